@@ -1,0 +1,84 @@
+// Values as they're written. Nothing here knows about types, so braces have no meaning yet.
+import ./source { Place, problem }
+import ./stream { Stream }
+
+pub data Notation { place: Place, form: Form }
+
+pub type Form =
+  | name(Text)
+  | boolean(Bool)
+  | null
+  | number(Text)  // with any leading zeros
+  | string(Text)
+  | binary(Text)
+  | hex(Text)
+  | chosen(Text, Box<Notation>)  // name : value
+  | braces(List<Item>)
+
+// What stands between two commas, such as a field's name and its value. It's never empty.
+pub type Item = List<Notation>
+
+// The limit on nesting, which keeps recursion inside the stack.
+pub const max_nesting = 500
+
+// Says what was written, for a message.
+pub fn Form.description(self) -> Text {
+  match self {
+    :name(name) => "'{name}'"
+    :boolean(truth) => if truth { "TRUE" } else { "FALSE" }
+    :null => "NULL"
+    :number(digits) => "the number {digits}"
+    :string(_) => "a \"...\" string"
+    :binary(_) => "a '...'B string"
+    :hex(_) => "a '...'H string"
+    :chosen(name, _) => "the choice '{name} : ...'"
+    :braces(_) => "braces"
+  }
+}
+
+pub fn parse(edit input: Stream) -> Notation {
+  // This leaves room for the braces of named bits, inside a value that's nested to the limit.
+  max_depth max_nesting + 1
+
+  token = input.peek()
+  place = token.place
+  if input.eat("\{") {
+    return Notation { place, form: :braces(parse_items(edit input, place)) }
+  }
+
+  form: Form = match token.kind {
+    :lower_name => :name(token.text)
+    :number => :number(token.text)
+    :string => :string(token.characters())
+    :binary => :binary(token.digits())
+    :hex => :hex(token.digits())
+    :upper_name if token.text is "TRUE" | "FALSE" => :boolean(token.text == "TRUE")
+    :upper_name if token.text == "NULL" => :null
+    else => fail input.unexpected("a value")
+  }
+
+  input.advance()
+  if form is :name(name) and input.eat(":") {
+    return Notation { place, form: :chosen(name, Box.of(parse(edit input))) }
+  }
+
+  Notation { place, form }
+}
+
+fn parse_items(edit input: Stream, opening: Place) -> List<Item> {
+  var items = List<Item>(), item = List<Notation>()
+  if input.eat("}") { return items }
+
+  loop {
+    if input.is_at_end() or input.is_at_definition() {
+      fail problem(opening, "this '\{' is never closed")
+    }
+
+    item.push(parse(edit input))
+    if input.is_at(",") or input.is_at("}") {
+      items.push(replace(edit item, []))
+      if input.eat("}") { return items }
+      input.advance()
+    }
+  }
+}

@@ -1,0 +1,63 @@
+// A position in a file's tokens, which the parsers share.
+import ./source { Place, Problem, problem }
+import ./tokens { Kind, Token }
+
+pub type Stream { tokens: List<Token>, pub readonly position: Size = 0 }
+
+pub fn Stream.new(text: Str, file: Size) -> Stream { Stream { tokens: tokens.split(text, file) } }
+
+pub fn Stream.peek(self) -> Token { @tokens[@position] }
+
+pub fn Stream.place(self) -> Place { @peek().place }
+
+pub fn Stream.is_at(self, text: Str) -> Bool { @peek().text == text }
+
+pub fn Stream.is_at_end(self) -> Bool { @peek().kind is :end }
+
+// Stays on the last token, which is the end of the file.
+pub fn Stream.advance(edit self) {
+  if not @is_at_end() { @position += 1 }
+}
+
+pub fn Stream.eat(edit self, text: Str) -> Bool {
+  if not @is_at(text) { return false }
+  @advance()
+  true
+}
+
+pub fn Stream.need(edit self, text: Str) {
+  if not @eat(text) { fail @unexpected("'{text}'") }
+}
+
+// Consumes a token of this kind, and returns its text.
+pub fn Stream.need_kind(edit self, kind: Kind, wanted: Str) -> Text {
+  if @peek().kind != kind { fail @unexpected(wanted) }
+  text: Text = @peek().text
+  @advance()
+  text
+}
+
+pub fn Stream.unexpected(self, wanted: Str) -> Problem {
+  token = @peek()
+  found = match token.kind {
+    :invalid(mistake) => return problem(token.place, mistake.message)
+    :end => "the end of the file"
+    :string => "a string"
+    :binary | :hex => "a bit or hex string"
+    :lower_name | :upper_name | :number | :symbol => "'{token.text}'"
+  }
+
+  problem(token.place, "expected {wanted}, found {found}")
+}
+
+// Whether a line such as `bob Profile ::=` starts here. ASN.1 has nothing that ends a definition,
+// so this is how a missing brace is noticed, and where parsing starts again after a mistake.
+pub fn Stream.is_at_definition(self) -> Bool {
+  if not @peek().starts_line or @peek().kind is not :lower_name | :upper_name { return false }
+  for token in @tokens[@position + 1..] {
+    if token.starts_line or token.text is "\{" | "}" | "," { return false }
+    if token.text == "::=" { return true }
+  }
+
+  false
+}
