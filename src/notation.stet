@@ -1,4 +1,5 @@
 // Values as they're written. Nothing here knows about types, so braces have no meaning yet.
+import big { Integer }
 import ./source { Place, problem }
 import ./stream { Stream }
 
@@ -20,6 +21,21 @@ pub type Item = List<Notation>
 
 // The limit on nesting, which keeps recursion inside the stack.
 pub const max_nesting = 500
+
+pub fn too_deep() -> Text { "this is nested more than {max_nesting} levels deep" }
+
+// Reads a number token. ASN.1 has no leading zeros, and dropping them could spoil an identifier.
+pub fn integer_of(digits: Str, place: Place) -> Integer {
+  magnitude = digits.trim_prefix("-")
+  if magnitude.size > 1 and magnitude.starts_with("0") {
+    fail problem(
+      place,
+      "a number can't have leading zeros; digits that keep them need a string type",
+    )
+  }
+
+  Integer.parse_decimal(digits, digits.size) else panic("a number token holds only digits")
+}
 
 // Says what was written, for a message.
 pub fn Form.description(self) -> Text {

@@ -37,6 +37,25 @@ pub fn Stream.need_kind(edit self, kind: Kind, wanted: Str) -> Text {
   text
 }
 
+// Consumes the comma or the closing brace that follows an item.
+pub fn Stream.has_more_items(edit self) -> Bool {
+  if @eat(",") { return true }
+  if not @eat("}") { fail @unexpected("',' or '}'") }
+  false
+}
+
+// The tokens since an earlier position, evenly spaced and without comments.
+pub fn Stream.text_since(self, start: Size) -> Text {
+  var text = "", is_joined = true
+  for token in @tokens[start..@position] {
+    if not is_joined and token.text is not ")" | "]" | "," | ".." { text.push(' ') }
+    text.add(token.text)
+    is_joined = token.text is "(" | "[" | ".."
+  }
+
+  text
+}
+
 pub fn Stream.unexpected(self, wanted: Str) -> Problem {
   token = @peek()
   found = match token.kind {
@@ -60,4 +79,12 @@ pub fn Stream.is_at_definition(self) -> Bool {
   }
 
   false
+}
+
+// Moves to the first definition after the one at `start`. A parser that missed the end of that one
+// may already have gone into the next.
+pub fn Stream.skip_to_definition_after(edit self, start: Size) {
+  @position = start
+  @advance()
+  while not @is_at_end() and not @is_at_definition() { @advance() }
 }

@@ -1,0 +1,67 @@
+import ./source
+
+fn file_of(text: Str) -> Source { Source { name: "f", bytes: copy text.bytes } }
+
+fn mistakes(text: Str) -> List<Text> {
+  _ = parse([file_of(text)]) catch Rejected(rejected) {
+    return source.describe([file_of(text)], rejected.problems)
+  }
+
+  []
+}
+
+test "every kind of type is parsed" {
+  program = parse([
+    file_of(`
+      Profile ::= SEQUENCE {
+        a BOOLEAN, b NULL OPTIONAL, c INTEGER { low(-1) }, d ENUMERATED { x, y(4), ..., z }, ...,
+        e BIT STRING { voice(0) }, f OCTET STRING, g NumericString, h SET { }, i SET OF item Other,
+        j CHOICE { k UTF8String, ... }
+      }
+      few SEQUENCE  OF -- a comment
+        INTEGER{one( 1 ),two(2)} ::= { one }
+      `),
+  ])
+
+  expect program.types
+      .map(each => match each.body {
+        :builtin(shape) => shape.keyword()
+        :reference(name) => name
+      })
+      .join(",")
+    == "BOOLEAN,NULL,INTEGER,ENUMERATED,BIT STRING,OCTET STRING,NumericString,SET,Other,"
+      + "SET OF,UTF8String,CHOICE,SEQUENCE,INTEGER,SEQUENCE OF"
+
+  expect program.type_names.keys() == ["Profile"]
+  expect program.values[0].type_text == `SEQUENCE OF INTEGER { one (1), two (2) }`
+}
+
+expect mistakes(`A ::= SEQUENCE { a NULL b NULL }`) == [`f:1:25: expected ',' or '}', found 'b'`]
+expect mistakes(`A ::= SET { a NULL, a NULL }`) == ["f:1:21: 'a' is declared twice in this type"]
+expect mistakes(`A ::= INTEGER { a(1), b(1) }`) == ["f:1:25: 1 is already the number of 'a'"]
+expect mistakes(`A ::= BIT STRING { a(-1) }`) == ["f:1:18: 'a' can't be bit number -1"]
+expect mistakes(`A ::= CHOICE { }`) == ["f:1:14: a CHOICE needs an alternative"]
+
+expect mistakes(`A ::= CHOICE { a NULL OPTIONAL }`)
+  == [`f:1:23: expected ',' or '}', found 'OPTIONAL'`]
+
+expect mistakes(`A ::= SET { a OPTIONAL }`) == ["f:1:15: expected a type, found 'OPTIONAL'"]
+expect mistakes("A ::= REAL") == ["f:1:7: REAL isn't supported"]
+expect mistakes("INTEGER ::= NULL") == ["f:1:1: expected a definition, found 'INTEGER'"]
+expect mistakes(`a A ::= header { }`) == [`f:1:16: expected ':', found '{'`]
+
+expect mistakes("a A ::= 1\na A ::= 2")
+  == ["f:1:1: 'a' is first defined here", "f:2:1: 'a' is defined again"]
+
+test "parsing carries on with the next definition" {
+  expect mistakes("a A ::= \{ x 1\nb A ::= 'G'H\nc A ::= 1\nD ::= SET\n") == [
+    `f:1:9: this '{' is never closed`,
+    "f:2:10: expected a hex digit or the closing '",
+    `f:5:1: expected '{' or 'OF', found the end of the file`,
+  ]
+}
+
+test "deep nesting is a located mistake" {
+  expect mistakes("A ::= " + "SET OF ".repeat(100_000))
+    == ["f:1:3507: this is nested more than 500 levels deep"]
+}

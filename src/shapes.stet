@@ -1,0 +1,59 @@
+// The built-in kinds of type. A shape refers to the types inside it by id, so types can recurse.
+import big { Integer }
+
+// A position in the list of every type that's written anywhere in the input.
+pub type TypeId = Size
+
+pub type Shape =
+  | boolean
+  | null
+  | integer(Names)
+  | enumerated(Set<Text>)
+  | bits(Names)
+  | octets
+  | string(Alphabet)
+  | record(Members, Order)
+  | choice(Members)
+  | list(Element, Order)
+
+// SEQUENCE and SET differ only in whether order counts.
+pub table Order | keyword: Str {
+  sequence      | "SEQUENCE"
+  set           | "SET"
+}
+
+pub table Alphabet | keyword: Str {
+  numeric          | "NumericString"
+  printable        | "PrintableString"
+  visible          | "VisibleString"
+  ia5              | "IA5String"
+  utf8             | "UTF8String"
+}
+
+// Named numbers or named bits. Each name has one number, and each number has at most one name.
+pub data Names { numbers: Map<Text, Integer> = Map(), by_number: Map<Integer, Text> = Map() }
+
+// A record's fields or a choice's alternatives, in the order that they're declared.
+pub type Members = Map<Text, Member>
+
+pub data Member { type_id: TypeId, presence: Presence }
+
+pub type Presence = required | optional
+
+// In `SEQUENCE OF apn Apn`, the name is apn.
+pub data Element { type_id: TypeId, name: Text? }
+
+pub fn Shape.keyword(self) -> Text {
+  match self {
+    :boolean => "BOOLEAN"
+    :null => "NULL"
+    :integer(_) => "INTEGER"
+    :enumerated(_) => "ENUMERATED"
+    :bits(_) => "BIT STRING"
+    :octets => "OCTET STRING"
+    :string(alphabet) => alphabet.keyword
+    :record(_, order) => order.keyword
+    :choice(_) => "CHOICE"
+    :list(_, order) => "{order.keyword} OF"
+  }
+}
