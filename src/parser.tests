@@ -1,6 +1,5 @@
+import ./helpers { file_of }
 import ./source
-
-fn file_of(text: Str) -> Source { Source { name: "f", bytes: copy text.bytes } }
 
 fn mistakes(text: Str) -> List<Text> {
   _ = parse([file_of(text)]) catch Rejected(rejected) {
