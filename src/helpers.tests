@@ -12,3 +12,9 @@ pub fn problems_in(text: Str) -> List<Text> {
 
   []
 }
+
+// Each problem with one value, which is named v, as `column: message`. The value's first character
+// is in column 1. `declared` may go on with other definitions.
+pub fn problems_with(declared: Str, written: Str) -> List<Text> {
+  problems_in("v T ::=\n{written}\nT ::= {declared}").map(line => copy line.trim_prefix("2:"))
+}

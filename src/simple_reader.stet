@@ -1,0 +1,101 @@
+// Reads the values that have no other values inside them.
+import codec
+import ./notation { Notation }
+import ./schema { Type }
+import ./shapes { Alphabet, Shape }
+import ./source { Place, Problem, problem }
+import ./values { Simple }
+
+pub fn parse(declared: Type, written: Notation) -> Simple {
+  place = written.place
+  match declared.shape.value {
+    :boolean if written.form is :boolean(truth) => :boolean(truth)
+    :null if written.form is :null => :null
+    :integer(_) if written.form is :number(digits) => :integer(notation.integer_of(digits, place))
+    :integer(names) if written.form is :name(name) and names.numbers.get(name) is some(number) =>
+      :integer(number)
+    :enumerated(items) if written.form is :name(name) and items.has(name) => :enumerated(name)
+    :octets if written.form is :hex(digits) => :octets(octets_of_hex(digits, place))
+    :octets if written.form is :binary(digits) => :octets(octets_of_binary(digits, place))
+    :string(alphabet) if written.form is :string(text) => :string(string_of(alphabet, text, place))
+    else => fail mismatch(declared, written)
+  }
+}
+
+// The problem with notation that can't be a value of this type.
+pub fn mismatch(declared: Type, written: Notation) -> Problem {
+  problem(
+    written.place,
+    "expected {wanted(declared.shape)} for {declared.label}, found {written.form.description()}",
+  )
+}
+
+fn wanted(shape: Shape) -> Text {
+  match shape {
+    :boolean => "TRUE or FALSE"
+    :null => "NULL"
+    :integer(names) if names.numbers.is_empty() => "a number"
+    :integer(names) => "a number or {one_of(names.numbers.keys())}"
+    :enumerated(items) => one_of(items.keys())
+    :bits(names) if names.numbers.is_empty() => "a '...'B or '...'H string"
+    :bits(_) => "named bits in braces"
+    :octets => "a '...'H string"
+    :string(_) => "a \"...\" string"
+    :record(_, _) => "fields in braces"
+    :choice(_) => "'alternative : value'"
+    :list(_, _) => "a list in braces"
+  }
+}
+
+// Lists the names that would do, or the first few of many.
+pub fn one_of(names: [Text]) -> Text {
+  shown = 8
+  listed = names.first_items(shown).join(", ")
+  if names.size > shown { "one of ({listed}, ...)" } else { "one of ({listed})" }
+}
+
+// X.680 would pad an odd number of digits with a zero, which changes an identifier unnoticed.
+fn octets_of_hex(digits: Str, place: Place) -> List<u8> {
+  codec.from_hex(digits) else fail problem(
+    place,
+    "{digits.size.with_noun("hex digit", "hex digits")} can't fill whole octets",
+  )
+}
+
+fn octets_of_binary(digits: Str, place: Place) -> List<u8> {
+  if digits.size % 8 != 0 {
+    fail problem(place, "{digits.size.with_noun("bit", "bits")} can't fill whole octets")
+  }
+
+  var octets = List<u8>()
+  for octet in digits.bytes.chunks(8) {
+    octets.push(u8(octet.parse_digits(2) else panic("a binary token holds only 0 and 1")))
+  }
+
+  octets
+}
+
+fn string_of(alphabet: Alphabet, text: Str, place: Place) -> Text {
+  for char in text.chars {
+    if not allows(alphabet, char) {
+      fail problem(place, "{show_char(char)} isn't allowed in {alphabet.keyword}")
+    }
+  }
+
+  text
+}
+
+fn allows(alphabet: Alphabet, char: Char) -> Bool {
+  match alphabet {
+    :numeric => char is '0'..='9' | ' '
+    :printable => char is 'A'..='Z' | 'a'..='z' | '0'..='9' or " '()+,-./:=?".contains("{char}")
+    :visible => char is ' '..='~'
+    :ia5 => Int(char) < 128
+    :utf8 => true
+  }
+}
+
+// Gives the code of anything but plain ASCII, since it may be invisible or look like a digit.
+fn show_char(char: Char) -> Text {
+  if char is ' '..='~' { "\"{char}\"" } else { "U+{Int(char).hex(4).upper_ascii()}" }
+}
