@@ -18,3 +18,16 @@ pub fn problems_in(text: Str) -> List<Text> {
 pub fn problems_with(declared: Str, written: Str) -> List<Text> {
   problems_in("v T ::=\n{written}\nT ::= {declared}").map(line => copy line.trim_prefix("2:"))
 }
+
+// The normal form of one value, on one line. It also has to read back, and print the same again.
+pub fn normal_form(declared: Str, written: Str) -> Text {
+  printed = first_value("v T ::= {written}\nT ::= {declared}")
+  expect first_value("{printed}T ::= {declared}") == printed
+  printed.trim_prefix("v T ::= ").lines().map(line => line.trim()).join(" ")
+}
+
+fn first_value(text: Str) -> Text {
+  expect problems_in(text) == []
+  checked = profiles.check([file_of(text)])
+  checked.normalized(checked.values_from(0)[0])
+}

@@ -2,42 +2,99 @@
 import cli
 import io
 import system
-import ./profiles
+import ./profiles { Checked }
 import ./source { Rejected, Source }
+import ./syntax { ValueId }
 
 // Checks and normalizes subscriber profiles that are written in ASN.1 value notation.
 type Command =
-  | check(files: Files)  // report the errors in these files
+  | check(files: Files, Check)          // report the errors in these files
+  | normalize(files: Files, Normalize)  // check them, and print their values in normal form
 
 type Files = List<cli.FileOrDash> where it.size > 0
 
-Command is cli.Cli
-
-const exit_rejected: u8 = 1
-const exit_unusable: u8 = 2
-
-fn read_sources(files: [cli.FileOrDash]) -> List<Source> {
-  files.map(file => {
-    reader = io.reader_or_stdin(file.path())
-    Source {
-      name: if file.file() is none { "<stdin>" } else { file.text() },
-      bytes: reader.read_all(),
-    }
-  })
+data Check {
+  types: List<cli.File>,  // a file of types and shared values
 }
 
-fn report_problems(sources: [Source], rejected: Rejected) -> u8 {
-  for line in source.describe(sources, rejected.problems) {
-    io.print_error("{system.unquoted_line(line)}")
+data Normalize {
+  types: List<cli.File>,  // a file of types and shared values, which aren't printed
+  value: List<Text>,      // print only this value
+}
+
+Command is cli.Cli
+Check is cli.Cli { types as "-t --types FILE" }
+Normalize is cli.Cli { types as "-t --types FILE", value as "--value NAME" }
+
+type Failure =
+  | rejected(List<Text>)  // a line for each error in the input
+  | unusable(Text)
+  | output_lost(Text)
+
+fn read_sources(types: [cli.File], files: [cli.FileOrDash]) -> List<Source> {
+  if files.count(file => file.file() is none) > 1 {
+    fail Failure.unusable("standard input can be read only once")
   }
 
-  exit_rejected
+  (types.map(file => read_source(file)) + files.map(file => read_source(file.file()))) catch e {
+    fail Failure.unusable("{e}")
+  }
+}
+
+fn read_source(file: cli.File?) -> Source {
+  reader = io.reader_or_stdin(file?.path())
+  Source { name: file?.text() else "<stdin>", bytes: reader.read_all() }
+}
+
+fn check(types: [cli.File], files: [cli.FileOrDash]) -> Checked {
+  sources = read_sources(types, files)
+  profiles.check(sources) catch Rejected(rejected) {
+    fail Failure.rejected(source.describe(sources, rejected.problems))
+  }
+}
+
+fn selected_values(checked: Checked, options: Normalize) -> List<ValueId> {
+  if options.value.is_empty() { return checked.values_from(options.types.size) }
+
+  options.value.map(
+    name => checked.value_named(name) else fail Failure.unusable("no value is named '{name}'")
+  )
+}
+
+fn normalize(files: [cli.FileOrDash], options: Normalize) {
+  checked = check(options.types, files)
+  ids = selected_values(checked, options)
+  io.with_stdout(
+    add => for index, id in ids {
+      if index > 0 { add("\n") }
+      add(checked.normalized(id))
+    }
+  ) catch e {
+    fail Failure.output_lost("the output is incomplete: {e.text()}")
+  }
+}
+
+fn run(command: Command) {
+  match command {
+    :check(files, options) => _ = check(options.types, files)
+    :normalize(files, options) => normalize(files, options)
+  }
+}
+
+// Returns the exit code.
+fn report(failure: Failure) -> u8 {
+  match failure {
+    :rejected(lines) => {
+      for line in lines { io.print_error("{system.unquoted_line(line)}") }
+      1
+    }
+    :unusable(message) => io.report(2, "subcheck: {system.unquoted_line(message)}")
+    :output_lost(message) => io.report(3, "subcheck: {system.unquoted_line(message)}")
+  }
 }
 
 fn main() -> u8 {
   command = cli.read<Command>("subcheck") catch e { return cli.report(e) }
-  :check(files) = command
-  sources = read_sources(files) catch e { return io.report(exit_unusable, "subcheck: {e}") }
-  _ = profiles.check(sources) catch rejected { return report_problems(sources, rejected) }
+  run(command) catch failure { return report(failure) }
   0
 }

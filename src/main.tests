@@ -1,15 +1,44 @@
 // These tests run the real main on a simulated machine.
-import server/scenarios { CommandResult, run_command }
+import server/scenarios { CommandResult, run_command, start_command }
+
+const types = `
+  Profile ::= SEQUENCE { imsi NumericString, apns SEQUENCE OF IA5String OPTIONAL }
+  limit INTEGER ::= 5
+  `
+
+const two_profiles = `
+  bob Profile ::= {imsi "001",apns {"ims"}} -- roams
+  amy Profile ::= {imsi "002"}
+  `
+
+const bob = "bob Profile ::= \{\n  imsi \"001\",\n  apns \{\n    \"ims\"\n  }\n}\n"
+const amy = "amy Profile ::= \{\n  imsi \"002\"\n}\n"
 
 fn with_tool(scene: fn()) {
-  scenarios.run(main, autostart: false, files: [("types.asn", "Imsi ::= NumericString\n")], scene)
+  scenarios.run(main, autostart: false, files: [("types", types), ("two", two_profiles)], scene)
 }
 
-test "check is silent, or locates each error" with scenarios {
+test "check is silent when all is well" with scenarios {
   with_tool(() => {
-    expect run_command("check types.asn -", input: "Id ::= Imsi") == CommandResult {}
-    expect run_command("check types.asn -", input: "Id ::= Imei")
-      == CommandResult { exit_code: 1, stderr: "<stdin>:1:8: the type 'Imei' isn't defined\n" }
+    expect run_command("check types two") == CommandResult {}
+    expect run_command("check -t types -", input: two_profiles) == CommandResult {}
+  })
+}
+
+test "normalize prints the values of its operands, or those that are named" with scenarios {
+  with_tool(() => {
+    expect run_command("normalize -t types two") == CommandResult { stdout: "{bob}\n{amy}" }
+    expect run_command("normalize -t types two --value amy --value limit")
+      == CommandResult { stdout: "{amy}\nlimit INTEGER ::= 5\n" }
+    expect run_command("normalize -t types -") == CommandResult {}
+  })
+}
+
+test "after an error in any file, nothing is printed" with scenarios {
+  with_tool(() => {
+    command = each("check", "normalize")
+    expect run_command("{command} -t types two -", input: "\neve Profile ::= \{}")
+      == CommandResult { exit_code: 1, stderr: "<stdin>:2:17: eve: the field 'imsi' is missing\n" }
   })
 }
 
@@ -17,7 +46,19 @@ test "a command line that can't be used ends with 2" with scenarios {
   with_tool(() => {
     expect run_command("check x")
       == CommandResult { exit_code: 2, stderr: "subcheck: \"x\": no such file or folder\n" }
+    expect run_command("normalize types --value eve")
+      == CommandResult { exit_code: 2, stderr: "subcheck: no value is named 'eve'\n" }
+    expect run_command("check - -")
+      == CommandResult { exit_code: 2, stderr: "subcheck: standard input can be read only once\n" }
     expect run_command("check").exit_code == 2
     expect run_command("--help").stdout.contains("usage")
+  })
+}
+
+test "a reader that goes away ends the tool with 141" with scenarios {
+  with_tool(() => {
+    process = start_command("normalize -t types two")
+    process.close_output()
+    expect process.wait_for_exit(1m) == 141
   })
 }

@@ -1,9 +1,10 @@
 // The whole job, from the files' bytes to checked values. It uses no ports.
 import ./parser
+import ./printer
 import ./reader
 import ./schema { Schema }
 import ./source { Rejected, Source }
-import ./syntax { Program }
+import ./syntax { Program, ValueId }
 import ./values { Value }
 
 // Only `check` makes one, so whatever is printed has been checked.
@@ -18,4 +19,19 @@ pub fn check(sources: [Source]) -> Checked {
   if not problems.is_empty() { fail Rejected { problems } }
 
   Checked { program, types, values: readings.filter_map(reading => reading.value) }
+}
+
+// The values that are defined in the source at `first_file`, or in a later one.
+pub fn Checked.values_from(self, first_file: Size) -> List<ValueId> {
+  @program.value_names.filter_map((_, named) => if named.place.file >= first_file {
+    named.id
+  } else {
+    none
+  })
+}
+
+pub fn Checked.value_named(self, name: Text) -> ValueId? { @program.value_names.get(name)?.id }
+
+pub fn Checked.normalized(self, id: ValueId) -> Text {
+  printer.definition_text(@types, @program.values[id], @values[id])
 }

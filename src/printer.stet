@@ -1,0 +1,78 @@
+// Writes a value in its normal form, which depends only on the value and its type.
+import codec
+import ./schema { Type }
+import ./shapes { Shape, TypeId }
+import ./syntax { Definition }
+import ./values { Simple, Value }
+
+pub fn definition_text(types: [Type], definition: Definition, value: Value) -> Text {
+  var printer = Printer { types, out: "{definition.name} {definition.type_text} ::= " }
+  printer.value(definition.type_id, value)
+  printer.out.push('\n')
+  printer.out
+}
+
+type Printer { types: [Type], out: Text, depth: Size = 0 }
+
+fn Printer.value(edit self, type_id: TypeId, value: Value) {
+  declared = @types[type_id]
+  match value {
+    :simple(simple) => @out.add(simple_text(declared, simple))
+    :record(given) => {
+      :record(fields, _) = declared.shape.value else panic("a record was read under this type")
+      var count = 0
+      for at, field in given.value {
+        if field is some(inner) {
+          @item(count, fields.key_at(at), fields.value_at(at).type_id, inner)
+          count += 1
+        }
+      }
+
+      @close(count)
+    }
+    :list(items) => {
+      :list(element, _) = declared.shape.value else panic("a list was read under this type")
+      for at, item in items.value { @item(at, element.name, element.type_id, item) }
+      @close(items.size)
+    }
+    :choice(name, inner) => {
+      :choice(alternatives) = declared.shape.value else panic("a choice was read under this type")
+      @out.add("{name} : ")
+      @value(alternatives[name].type_id, inner)
+    }
+  }
+}
+
+// Each item of a record or a list has its own line, so that profiles compare well line by line.
+fn Printer.item(edit self, index: Int, label: Str?, type_id: TypeId, value: Value) {
+  @out.add(if index == 0 { "\{" } else { "," })
+  @depth += 1
+  @new_line()
+  if label is some(name) { @out.add("{name} ") }
+  @value(type_id, value)
+  @depth -= 1
+}
+
+fn Printer.close(edit self, item_count: Int) {
+  if item_count == 0 { @out.add("\{") } else { @new_line() }
+  @out.add("}")
+}
+
+fn Printer.new_line(edit self) {
+  @out.push('\n')
+  for _ in 0..@depth { @out.add("  ") }
+}
+
+fn simple_text(declared: Type, simple: Simple) -> Text {
+  match simple {
+    :boolean(truth) => if truth { "TRUE" } else { "FALSE" }
+    :null => "NULL"
+    :integer(number) => {
+      :integer(names) = declared.shape.value else panic("a number was read under this type")
+      names.by_number.get(number) else number.decimal()
+    }
+    :enumerated(name) => name
+    :octets(octets) => "'{codec.hex(octets).upper_ascii()}'H"
+    :string(text) => "\"" + text.replace("\"", "\"\"") + "\""
+  }
+}
