@@ -1,5 +1,7 @@
 // Writes a value in its normal form, which depends only on the value and its type.
+import big { Integer }
 import codec
+import ./bits { Bits }
 import ./schema { Type }
 import ./shapes { Shape, TypeId }
 import ./syntax { Definition }
@@ -72,7 +74,29 @@ fn simple_text(declared: Type, simple: Simple) -> Text {
       names.by_number.get(number) else number.decimal()
     }
     :enumerated(name) => name
-    :octets(octets) => "'{codec.hex(octets).upper_ascii()}'H"
+    :bits(given) => bits_text(declared, given)
+    :octets(octets) => hex_text(octets)
     :string(text) => "\"" + text.replace("\"", "\"\"") + "\""
   }
+}
+
+fn hex_text(octets: [u8]) -> Text { "'{codec.hex(octets).upper_ascii()}'H" }
+
+fn binary_text(given: Bits, size: Int) -> Text { "'{given.binary(size).utf8_lossy()}'B" }
+
+fn bits_text(declared: Type, given: Bits) -> Text {
+  :bits(names) = declared.shape.value else panic("bits were read under this type")
+  if names.numbers.is_empty() {
+    return if given.size % 8 == 0 {
+      hex_text(given.octets())
+    } else {
+      binary_text(given, given.size)
+    }
+  }
+
+  // Braces can't hold a bit that has no name.
+  labels = given.ones.filter_map(position => names.by_number.get(Integer.from_int(position)))
+  if labels.size < given.ones.size { return binary_text(given, given.size) }
+
+  if labels.is_empty() { "\{}" } else { "\{ {labels.join(", ")} }" }
 }

@@ -1,8 +1,9 @@
 // Reads the values that have no other values inside them.
 import codec
-import ./notation { Notation }
+import ./bits { Bits }
+import ./notation { Item, Notation }
 import ./schema { Type }
-import ./shapes { Alphabet, Shape }
+import ./shapes { Alphabet, Names, Shape }
 import ./source { Place, Problem, problem }
 import ./values { Simple }
 
@@ -15,6 +16,10 @@ pub fn parse(declared: Type, written: Notation) -> Simple {
     :integer(names) if written.form is :name(name) and names.numbers.get(name) is some(number) =>
       :integer(number)
     :enumerated(items) if written.form is :name(name) and items.has(name) => :enumerated(name)
+    :bits(names) if written.form is :braces(items) => :bits(named_bits(declared, names, items))
+    :bits(names) if written.form is :binary(digits) =>
+      :bits(bits_under(names, Bits.of_binary(digits)))
+    :bits(names) if written.form is :hex(digits) => :bits(bits_under(names, Bits.of_hex(digits)))
     :octets if written.form is :hex(digits) => :octets(octets_of_hex(digits, place))
     :octets if written.form is :binary(digits) => :octets(octets_of_binary(digits, place))
     :string(alphabet) if written.form is :string(text) => :string(string_of(alphabet, text, place))
@@ -54,6 +59,34 @@ pub fn one_of(names: [Text]) -> Text {
   if names.size > shown { "one of ({listed}, ...)" } else { "one of ({listed})" }
 }
 
+// What a bit string means under a type that has these names for its bits.
+fn bits_under(names: Names, take given: Bits) -> Bits {
+  if names.numbers.is_empty() { given } else { given.without_trailing_zeros() }
+}
+
+fn named_bits(declared: Type, names: Names, items: [Item]) -> Bits {
+  var positions = Set<Int>()
+  for item in items {
+    place = item[0].place
+    :name(name) = item[0].form else fail problem(
+      place,
+      "expected the name of a bit of {declared.label}, found {item[0].form.description()}",
+    )
+
+    number =
+      names.numbers.get(name) else fail problem(place, "{declared.label} has no bit '{name}'")
+    if item.get(1) is some(extra) {
+      fail problem(extra.place, "expected ',' before {extra.form.description()}")
+    }
+
+    position = number.to_int() else panic("a bit's number was checked when it was declared")
+    if positions.has(position) { fail problem(place, "the bit '{name}' is given twice") }
+    positions.add(position)
+  }
+
+  Bits.of_positions(positions.keys())
+}
+
 // X.680 would pad an odd number of digits with a zero, which changes an identifier unnoticed.
 fn octets_of_hex(digits: Str, place: Place) -> List<u8> {
   codec.from_hex(digits) else fail problem(
@@ -67,12 +100,7 @@ fn octets_of_binary(digits: Str, place: Place) -> List<u8> {
     fail problem(place, "{digits.size.with_noun("bit", "bits")} can't fill whole octets")
   }
 
-  var octets = List<u8>()
-  for octet in digits.bytes.chunks(8) {
-    octets.push(u8(octet.parse_digits(2) else panic("a binary token holds only 0 and 1")))
-  }
-
-  octets
+  Bits.of_binary(digits).octets()
 }
 
 fn string_of(alphabet: Alphabet, text: Str, place: Place) -> Text {

@@ -1,5 +1,6 @@
 // What a profile means, however it was written. Parts are frozen so that values can share them.
 import big { Integer }
+import ./bits { Bits }
 
 pub type Value =
   | simple(Frozen<Simple>)
@@ -12,5 +13,6 @@ pub type Simple =
   | null
   | integer(Integer)
   | enumerated(Text)
+  | bits(Bits)  // without trailing zeros, if the type names its bits
   | octets(List<u8>)
   | string(Text)
