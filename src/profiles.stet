@@ -1,7 +1,7 @@
 // The whole job, from the files' bytes to checked values. It uses no ports.
 import ./parser
 import ./printer
-import ./reader
+import ./resolver
 import ./schema { Schema }
 import ./source { Rejected, Source }
 import ./syntax { Program, ValueId }
@@ -14,11 +14,8 @@ pub type Checked { program: Program, types: Schema, values: List<Value> }
 pub fn check(sources: [Source]) -> Checked {
   program = parser.parse(sources)
   types = schema.resolve(program)
-  readings = program.values.map(definition => reader.read_definition(types, definition))
-  problems = readings.flat_map(reading => reading.problems)
-  if not problems.is_empty() { fail Rejected { problems } }
-
-  Checked { program, types, values: readings.filter_map(reading => reading.value) }
+  values = resolver.read_all(program, types)
+  Checked { program, types, values }
 }
 
 // The values that are defined in the source at `first_file`, or in a later one.

@@ -1,39 +1,70 @@
 // Reads notation under its type. This is where braces get their meaning.
 import ./notation { Item, Notation }
+import ./references
 import ./schema { Type }
 import ./shapes { Element, Members, Order, TypeId }
 import ./simple_reader { mismatch, one_of }
 import ./source { Place, Problem, problem }
-import ./syntax { Definition }
+import ./syntax { Program, ValueId }
 import ./values { Value }
 
-// There's a value only if there are no problems.
-pub data Reading { value: Value?, problems: List<Problem> }
+// How far each definition has got. One that's `started` is waiting for the one that's being read.
+pub type Progress = pending | started | broken | known(Known)
 
-pub fn read_definition(types: [Type], definition: Definition) -> Reading {
-  var reader = Reader { types }
-  value = reader.part(definition.name, definition.type_id, [definition.notation])
-  Reading {
-    value: if reader.problems.is_empty() { value } else { none },
-    problems: reader.problems,
+// `height` is how many levels the value has.
+pub data Known { value: Value, height: Int }
+
+pub data Reading {
+  known: Known?,
+  problems: List<Problem>,
+  needs: List<ValueId>,  // pending definitions, which have to be read before this is read again
+}
+
+pub fn read_definition(
+  program: Program,
+  types: [Type],
+  progress: [Progress],
+  id: ValueId,
+) -> Reading {
+  definition = program.values[id]
+  var reader = Reader { program, types, progress }
+  value = reader.part(definition.name, definition.type_id, definition.notation)
+  known = if reader.is_whole {
+    value.map(whole => Known { value: whole, height: reader.height })
+  } else {
+    none
   }
+
+  Reading { known, problems: reader.problems, needs: reader.needs }
 }
 
 type Reader {
+  program: read Program,
   types: [Type],
+  progress: [Progress],
   path: List<Text> = [],  // the steps to the part that's being read, as in alice, .apns, [2]
+  height: Int = 0,
+  is_whole: Bool = true,
   problems: List<Problem> = [],
+  needs: List<ValueId> = [],
 }
 
 fn Reader.report(edit self, place: Place, message: Str) {
+  @is_whole = false
   @problems.push(problem(place, "{@path.join("")}: {message}"))
 }
 
-// Reads one part of a value, from the terms that are left in its item. A problem in it is reported
-// here, so that the parts beside it are still read.
-fn Reader.part(edit self, take step: Text, type_id: TypeId, terms: [Notation]) -> Value? {
+// Reads one part of a value. A problem in it is reported here, so that the parts beside it are
+// still read. `extra` is whatever follows it where a comma should be.
+fn Reader.part(
+  edit self,
+  take step: Text,
+  type_id: TypeId,
+  written: Notation,
+  extra: Notation? = none,
+) -> Value? {
   @path.push(step)
-  value = @only_term(@types[type_id], terms) catch Problem(found) {
+  value = @value_or_reference(@types[type_id], written, extra) catch Problem(found) {
     @report(found.place, found.message)
     none
   }
@@ -42,13 +73,52 @@ fn Reader.part(edit self, take step: Text, type_id: TypeId, terms: [Notation]) -
   value
 }
 
-fn Reader.only_term(edit self, declared: Type, terms: [Notation]) -> Value? {
-  if terms.get(1) is some(extra) {
-    missing = if declared.shape is :choice(_) and terms[0].form is :name(_) { ":" } else { "," }
-    fail problem(extra.place, "expected '{missing}' before {extra.form.description()}")
+fn Reader.value_or_reference(
+  edit self,
+  declared: Type,
+  written: Notation,
+  extra: Notation?,
+) -> Value? {
+  if extra is some(next) {
+    missing = if declared.shape is :choice(_) and written.form is :name(_) { ":" } else { "," }
+    fail problem(next.place, "expected '{missing}' before {next.form.description()}")
   }
 
-  @value(declared, terms[0])
+  @reach(@path.size, written.place)
+  if written.form is :name(name) and not declared.shape.has_item(name) {
+    return @reference(declared, name, written)
+  }
+
+  @value(declared, written)
+}
+
+// References can build a value that's deeper than any one definition, so depth is counted here too.
+fn Reader.reach(edit self, depth: Int, place: Place) {
+  if depth > notation.max_nesting { fail problem(place, notation.too_deep()) }
+  @height = max(@height, depth)
+}
+
+fn Reader.reference(edit self, declared: Type, name: Text, written: Notation) -> Value? {
+  named = @program.value_names.get(name)
+    else fail problem(written.place, "{mismatch(declared, written).message}, which isn't defined")
+
+  known = try @depend_on(named.id, written.place)
+  @reach(@path.size - 1 + known.height, written.place)
+  given = @types[@program.values[named.id].type_id]
+  references.convert(@types, known.value, given, declared, written.place)
+}
+
+// Returns none if the definition has yet to be read, or has problems, which are reported there.
+fn Reader.depend_on(edit self, id: ValueId, place: Place) -> Known? {
+  match @progress[id] {
+    :known(known) => return known
+    :started => fail problem(place, "'{@program.values[id].name}' is defined in terms of itself")
+    :pending => @needs.push(id)
+    :broken => {}
+  }
+
+  @is_whole = false
+  none
 }
 
 fn Reader.value(edit self, declared: Type, written: Notation) -> Value? {
@@ -68,7 +138,7 @@ fn Reader.value(edit self, declared: Type, written: Notation) -> Value? {
         "{declared.label} has no alternative '{name}'; expected {one_of(alternatives.keys())}",
       )
 
-      :choice(name, Frozen.of(try @part(".{name}", chosen.type_id, [inner])))
+      :choice(name, Frozen.of(try @part(".{name}", chosen.type_id, inner)))
     }
     else => :simple(Frozen.of(simple_reader.parse(declared, written)))
   }
@@ -102,7 +172,7 @@ fn Reader.record(
     if item.size == 1 {
       @report(item[0].place, "the field '{name}' has no value")
     } else {
-      given[at] = @part(".{name}", fields.value_at(at).type_id, item[1..])
+      given[at] = @part(".{name}", fields.value_at(at).type_id, item[1], item.get(2))
     }
   }
 
@@ -132,7 +202,9 @@ fn Reader.list(edit self, element: Element, items: [Item]) -> Value? {
   for index, item in items {
     is_labeled = item.size > 1 and item[0].form is :name(label) and element.name == label
     terms = if is_labeled { item[1..] } else { item[..] }
-    if @part("[{index}]", element.type_id, terms) is some(value) { elements.push(value) }
+    if @part("[{index}]", element.type_id, terms[0], terms.get(1)) is some(value) {
+      elements.push(value)
+    }
   }
 
   if elements.size < items.size { none } else { :list(Frozen.of(elements)) }

@@ -57,3 +57,9 @@ pub fn Shape.keyword(self) -> Text {
     :list(_, order) => "{order.keyword} OF"
   }
 }
+
+// Whether the type itself gives this name a meaning, which hides any value that has the same name.
+pub fn Shape.has_item(self, name: Text) -> Bool {
+  (self is :integer(names) and names.numbers.has(name))
+    or (self is :enumerated(items) and items.has(name))
+}

@@ -60,7 +60,7 @@ pub fn one_of(names: [Text]) -> Text {
 }
 
 // What a bit string means under a type that has these names for its bits.
-fn bits_under(names: Names, take given: Bits) -> Bits {
+pub fn bits_under(names: Names, take given: Bits) -> Bits {
   if names.numbers.is_empty() { given } else { given.without_trailing_zeros() }
 }
 
@@ -103,7 +103,7 @@ fn octets_of_binary(digits: Str, place: Place) -> List<u8> {
   Bits.of_binary(digits).octets()
 }
 
-fn string_of(alphabet: Alphabet, text: Str, place: Place) -> Text {
+pub fn string_of(alphabet: Alphabet, text: Str, place: Place) -> Text {
   for char in text.chars {
     if not allows(alphabet, char) {
       fail problem(place, "{show_char(char)} isn't allowed in {alphabet.keyword}")

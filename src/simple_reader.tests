@@ -5,7 +5,7 @@ expect problems_with("NULL", `{}`) == ["1: v: expected NULL for T, found braces"
 expect problems_with("INTEGER", `"1"`) == [`1: v: expected a number for T, found a "..." string`]
 
 expect problems_with(`ENUMERATED { on, off }`, "of")
-  == ["1: v: expected one of (on, off) for T, found 'of'"]
+  == ["1: v: expected one of (on, off) for T, found 'of', which isn't defined"]
 
 expect problems_with(`ENUMERATED { on(1) }`, "1")
   == ["1: v: expected one of (on) for T, found the number 1"]

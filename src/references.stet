@@ -1,0 +1,53 @@
+// Decides whether a named value can be used under another type, without changing its meaning.
+import ./schema { Type }
+import ./simple_reader
+import ./source { Place, problem }
+import ./values { Simple, Value }
+
+// Returns `value`, which was read under `given`, as a value of `target`. `place` is the reference.
+pub fn convert(types: [Type], value: Value, given: Type, target: Type, place: Place) -> Value {
+  if given.origin == target.origin { return value }
+
+  converted: Value? = match value {
+    :simple(simple) =>
+      convert_simple(simple, given, target, place).map(each => Value.simple(Frozen.of(each)))
+    :list(items) => convert_list(types, items.value, given, target, place)
+    :record(_) | :choice(_, _) => none
+  }
+
+  converted
+    else fail problem(place, "a value of {given.label} doesn't fit {other_label(given, target)}")
+}
+
+fn other_label(given: Type, target: Type) -> Text {
+  if given.label == target.label { "a different {target.label}" } else { target.label }
+}
+
+fn convert_list(types: [Type], items: [Value], given: Type, target: Type, place: Place) -> Value? {
+  :list(element, order) = given.shape.value else return none
+  :list(wanted, wanted_order) = target.shape.value else return none
+  if order != wanted_order { return none }
+
+  converted =
+    items.map(item => convert(types, item, types[element.type_id], types[wanted.type_id], place))
+  :list(Frozen.of(converted))
+}
+
+fn convert_simple(simple: Simple, given: Type, target: Type, place: Place) -> Simple? {
+  shape = target.shape.value
+  match simple {
+    :boolean(_) if shape is :boolean => simple
+    :null if shape is :null => simple
+    :integer(_) if shape is :integer(_) => simple
+    :octets(_) if shape is :octets => simple
+    :string(text) if shape is :string(alphabet) =>
+      :string(simple_reader.string_of(alphabet, text, place))
+    :bits(bits) if shape is :bits(wanted) and given.shape is :bits(names) => {
+      // Under other names the same bits would mean something else, and under none they'd need a
+      // length.
+      if not names.numbers.is_empty() and names.numbers != wanted.numbers { return none }
+      :bits(simple_reader.bits_under(wanted, bits))
+    }
+    else => none
+  }
+}

@@ -1,0 +1,34 @@
+import ./helpers { normal_form, problems_with }
+
+expect normal_form(`INTEGER { top(9) } x INTEGER ::= 9`, "x") == "top"
+expect normal_form(`IA5String x NumericString ::= "001"`, "x") == `"001"`
+expect normal_form(`U U ::= SET { a NULL } x U ::= { a NULL }`, "x") == `{ a NULL }`
+expect normal_form(`SET OF NULL x SET OF NULL ::= { y } y NULL ::= NULL`, "x") == `{ NULL }`
+expect normal_form(`BIT STRING { a(0) } x BIT STRING ::= '100'B`, "x") == `{ a }`
+expect normal_form(`BIT STRING { a(0) } x BIT STRING { a(0) } ::= { a }`, "x") == `{ a }`
+
+test "a type's own names hide values, and a bit's or a field's name is never a reference" {
+  expect normal_form(`ENUMERATED { on, off } on T ::= off`, "on") == "on"
+  expect normal_form(`INTEGER { n(1) } n INTEGER ::= 2`, "n") == "n"
+  expect normal_form(`SEQUENCE { n INTEGER } n INTEGER ::= 2`, `{ n n }`) == `{ n 2 }`
+  expect problems_with(`BIT STRING { a(0) } x T ::= { a }`, `{ x }`) == ["3: v: T has no bit 'x'"]
+}
+
+test "a reference is never read again under another type" {
+  misfit: List<Text> = ["1: v: a value of U doesn't fit T"]
+  expect problems_with(`BIT STRING { a(0) } U ::= SET OF ENUMERATED { a } x U ::= { a }`, "x")
+    == misfit
+  expect problems_with(`BIT STRING { a(0) } U ::= BIT STRING { a(1) } x U ::= { a }`, "x") == misfit
+  expect problems_with(`BIT STRING U ::= BIT STRING { a(1) } x U ::= { a }`, "x") == misfit
+  expect problems_with(`BIT STRING U ::= OCTET STRING x U ::= '01'H`, "x") == misfit
+  expect problems_with(`INTEGER U ::= NumericString x U ::= "01"`, "x") == misfit
+  expect problems_with(`ENUMERATED { a } U ::= ENUMERATED { a } x U ::= a`, "x") == misfit
+  expect problems_with(`SET { a NULL } U ::= SET { a NULL } x U ::= { a NULL }`, "x") == misfit
+  expect problems_with(`SEQUENCE OF NULL U ::= SET OF NULL x U ::= {}`, "x") == misfit
+}
+
+expect problems_with(`NumericString x IA5String ::= "a"`, "x")
+  == [`1: v: "a" isn't allowed in NumericString`]
+
+expect problems_with(`SET OF SET {} x SET OF SET {} ::= { {} }`, "x")
+  == ["1: v: a value of SET doesn't fit a different SET"]

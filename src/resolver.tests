@@ -1,0 +1,35 @@
+import ./helpers { normal_form, problems_in }
+
+expect problems_in("a NULL ::= a") == ["1:12: a: 'a' is defined in terms of itself"]
+
+expect problems_in("a T ::= \{ b }\nb T ::= \{ a }\nT ::= SET OF T")
+  == ["2:11: b[0]: 'a' is defined in terms of itself"]
+
+test "a mistake is reported once, however many values use it" {
+  expect problems_in("a T ::= \{ b, b, 1 }\nb T ::= 2\nc T ::= a\nT ::= SET OF T") == [
+    "1:17: a[2]: expected a list in braces for T, found the number 1",
+    "2:9: b: expected a list in braces for T, found the number 2",
+  ]
+}
+
+// Defines x0 as `link` of x1, and so on, with `@` standing for the next name.
+fn chain(length: Int, link: Str, last: Str) -> Text {
+  var text = "x{length} T ::= {last}\n"
+  for n in 0..length { text.add("x{n} T ::= {link.replace("@", "x{n + 1}")}\n") }
+  text
+}
+
+test "a long chain of references needs no stack" {
+  expect normal_form("INTEGER {chain(10_000, "@", "7")}", "x0") == "7"
+}
+
+test "values are shared, so checking doesn't expand them" {
+  expect problems_in("T ::= SET OF T {chain(100, `{ @, @ }`, `{}`)}") == []
+}
+
+test "the deepest value that references may build reads back" {
+  nested = `CHOICE { a T, b BIT STRING { c(0) } }`
+  expect normal_form("{nested} {chain(498, "a : @", `b : { c }`)}", "x0").count(":") == 499
+  expect problems_in("T ::= {nested} {chain(499, "a : @", `b : { c }`)}")
+    == ["2:14: x0.a: this is nested more than 500 levels deep"]
+}
