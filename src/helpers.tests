@@ -1,4 +1,4 @@
-import ./profiles
+import ./profiles { DefaultStyle }
 import ./source { Rejected, Source }
 
 pub fn file_of(text: Str) -> Source { Source { name: "f", bytes: copy text.bytes } }
@@ -19,15 +19,20 @@ pub fn problems_with(declared: Str, written: Str) -> List<Text> {
   problems_in("v T ::=\n{written}\nT ::= {declared}").map(line => copy line.trim_prefix("2:"))
 }
 
-// The normal form of one value, on one line. It also has to read back, and print the same again.
-pub fn normal_form(declared: Str, written: Str) -> Text {
-  printed = first_value("v T ::= {written}\nT ::= {declared}")
-  expect first_value("{printed}T ::= {declared}") == printed
+// The normal form of one value, on one line. It also has to read back as the same value, which
+// prints the same as the original does in either style.
+pub fn normal_form(declared: Str, written: Str, style: DefaultStyle = :spell) -> Text {
+  original = "v T ::= {written}\nT ::= {declared}"
+  printed = first_value(original, style)
+  for again in DefaultStyle.all {
+    expect first_value("{printed}T ::= {declared}", again) == first_value(original, again)
+  }
+
   printed.trim_prefix("v T ::= ").lines().map(line => line.trim()).join(" ")
 }
 
-fn first_value(text: Str) -> Text {
+fn first_value(text: Str, style: DefaultStyle) -> Text {
   expect problems_in(text) == []
   checked = profiles.check([file_of(text)])
-  checked.normalized(checked.values_from(0)[0])
+  checked.normalized(checked.values_from(0)[0], style)
 }

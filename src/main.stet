@@ -2,7 +2,7 @@
 import cli
 import io
 import system
-import ./profiles { Checked }
+import ./profiles { Checked, DefaultStyle }
 import ./source { Rejected, Source }
 import ./syntax { ValueId }
 
@@ -18,13 +18,17 @@ data Check {
 }
 
 data Normalize {
-  types: List<cli.File>,  // a file of types and shared values, which aren't printed
-  value: List<Text>,      // print only this value
+  types: List<cli.File>,            // a file of types and shared values, which aren't printed
+  defaults: DefaultStyle = :spell,  // spell out or omit the fields that have their default
+  value: List<Text>,                // print only this value
 }
 
 Command is cli.Cli
 Check is cli.Cli { types as "-t --types FILE" }
-Normalize is cli.Cli { types as "-t --types FILE", value as "--value NAME" }
+
+Normalize is cli.Cli {
+  types as "-t --types FILE", defaults as "--defaults", value as "--value NAME"
+}
 
 type Failure =
   | rejected(List<Text>)  // a line for each error in the input
@@ -67,7 +71,7 @@ fn normalize(files: [cli.FileOrDash], options: Normalize) {
   io.with_stdout(
     add => for index, id in ids {
       if index > 0 { add("\n") }
-      add(checked.normalized(id))
+      add(checked.normalized(id, options.defaults))
     }
   ) catch e {
     fail Failure.output_lost("the output is incomplete: {e.text()}")

@@ -34,6 +34,14 @@ test "normalize prints the values of its operands, or those that are named" with
   })
 }
 
+test "defaults are spelled out unless they're to be omitted" with scenarios {
+  with_tool(() => {
+    input = `T ::= SET { on BOOLEAN DEFAULT TRUE } v T ::= { on TRUE }`
+    expect run_command("normalize -", input: input).stdout == "v T ::= \{\n  on TRUE\n}\n"
+    expect run_command("normalize --defaults omit -", input: input).stdout == "v T ::= \{}\n"
+  })
+}
+
 test "after an error in any file, nothing is printed" with scenarios {
   with_tool(() => {
     command = each("check", "normalize")

@@ -61,7 +61,7 @@ fn parse_value_definition(name: Text, edit input: Stream, edit program: Program)
   written = notation.parse(edit input)
   if written.form is :name(_) and input.is_at("\{") { fail input.unexpected("':'") }
 
-  program.values.push(Definition { name, type_id, type_text, notation: written })
+  program.values.push(Definition { name, role: :named(type_text), type_id, notation: written })
   program.values.size - 1
 }
 

@@ -32,7 +32,7 @@ test "every kind of type is parsed" {
       + "SET OF,UTF8String,CHOICE,SEQUENCE,INTEGER,SEQUENCE OF"
 
   expect program.type_names.keys() == ["Profile"]
-  expect program.values[0].type_text == `SEQUENCE OF INTEGER { one (1), two (2) }`
+  expect program.values[0].role == :named(`SEQUENCE OF INTEGER { one (1), two (2) }`)
 }
 
 expect mistakes(`A ::= SEQUENCE { a NULL b NULL }`) == [`f:1:25: expected ',' or '}', found 'b'`]

@@ -8,7 +8,8 @@ import ./syntax { Definition }
 import ./values { Simple, Value }
 
 pub fn definition_text(types: [Type], definition: Definition, value: Value) -> Text {
-  var printer = Printer { types, out: "{definition.name} {definition.type_text} ::= " }
+  :named(type_text) = definition.role else panic("only named values are printed")
+  var printer = Printer { types, out: "{definition.name} {type_text} ::= " }
   printer.value(definition.type_id, value)
   printer.out.push('\n')
   printer.out
@@ -24,7 +25,7 @@ fn Printer.value(edit self, type_id: TypeId, value: Value) {
       :record(fields, _) = declared.shape.value else panic("a record was read under this type")
       var count = 0
       for at, field in given.value {
-        if field is some(inner) {
+        if field.value is some(inner) {
           @item(count, fields.key_at(at), fields.value_at(at).type_id, inner)
           count += 1
         }

@@ -2,11 +2,11 @@
 import ./notation { Item, Notation }
 import ./references
 import ./schema { Type }
-import ./shapes { Element, Members, Order, TypeId }
+import ./shapes { Element, Members, Order, Presence, TypeId }
 import ./simple_reader { mismatch, one_of }
 import ./source { Place, Problem, problem }
 import ./syntax { Program, ValueId }
-import ./values { Value }
+import ./values { Field, Value }
 
 // How far each definition has got. One that's `started` is waiting for the one that's being read.
 pub type Progress = pending | started | broken | known(Known)
@@ -28,7 +28,7 @@ pub fn read_definition(
 ) -> Reading {
   definition = program.values[id]
   var reader = Reader { program, types, progress }
-  value = reader.part(definition.name, definition.type_id, definition.notation)
+  value = reader.part(definition.label(), definition.type_id, definition.notation)
   known = if reader.is_whole {
     value.map(whole => Known { value: whole, height: reader.height })
   } else {
@@ -112,7 +112,7 @@ fn Reader.reference(edit self, declared: Type, name: Text, written: Notation) ->
 fn Reader.depend_on(edit self, id: ValueId, place: Place) -> Known? {
   match @progress[id] {
     :known(known) => return known
-    :started => fail problem(place, "'{@program.values[id].name}' is defined in terms of itself")
+    :started => fail problem(place, "{@program.values[id].label()} is defined in terms of itself")
     :pending => @needs.push(id)
     :broken => {}
   }
@@ -152,7 +152,11 @@ fn Reader.record(
   items: [Item],
   place: Place,
 ) -> Value {
-  var given: List<Value?> = List.filled(fields.size, none)
+  var given = fields.map((_, member) => Field {
+    default: if member.presence is :default(id) { id } else { none },
+    value: none,
+  })
+
   var is_named = List.filled(fields.size, false), previous: Int? = none
   for item in items {
     at = field_position(declared, fields, item[0]) catch Problem(found) {
@@ -172,20 +176,30 @@ fn Reader.record(
     if item.size == 1 {
       @report(item[0].place, "the field '{name}' has no value")
     } else {
-      given[at] = @part(".{name}", fields.value_at(at).type_id, item[1], item.get(2))
+      given[at].value = @part(".{name}", fields.value_at(at).type_id, item[1], item.get(2))
     }
   }
 
   // After a missing comma, a field that seems absent may only have run into the one before it.
   if items.all(item => item.size <= 2) {
     for at in 0..fields.size {
-      if not is_named[at] and fields.value_at(at).presence is :required {
-        @report(place, "the field '{fields.key_at(at)}' is missing")
+      if not is_named[at] {
+        @absent_field(fields.key_at(at), fields.value_at(at).presence, place)
       }
     }
   }
 
   :record(Frozen.of(given))
+}
+
+fn Reader.absent_field(edit self, name: Str, presence: Presence, place: Place) {
+  match presence {
+    :required => @report(place, "the field '{name}' is missing")
+    :optional => {}
+    :default(id) => if @depend_on(id, place) is some(known) {
+      @reach(@path.size + known.height, place)
+    }
+  }
 }
 
 fn field_position(declared: Type, fields: Members, label: Notation) -> Int {

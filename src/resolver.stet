@@ -1,15 +1,18 @@
 // Reads every value definition, each after those that it depends on.
+import ./defaults { Defaults }
 import ./reader { Progress }
 import ./schema { Type }
 import ./source { Problem, Rejected }
 import ./syntax { Program, ValueId }
 import ./values { Value }
 
-// Returns a value for each ValueId. This keeps its own stack, so references can chain without
-// limit.
-pub fn read_all(program: Program, types: [Type]) -> List<Value> {
+// `values` has one for each ValueId, with only the fields that were written.
+pub data Resolved { values: List<Value>, defaults: Defaults }
+
+// This keeps its own stack, so references can chain without limit.
+pub fn read_all(program: Program, types: [Type]) -> Resolved {
   var progress = List.filled(program.values.size, Progress.pending), problems = List<Problem>()
-  var stack = List<ValueId>()
+  var defaults = Defaults(), stack = List<ValueId>()
   for id in reverse 0..program.values.size { stack.push(id) }
 
   while stack.pop() is some(id) {
@@ -20,6 +23,9 @@ pub fn read_all(program: Program, types: [Type]) -> List<Value> {
     if reading.needs.is_empty() {
       progress[id] = if reading.known is some(known) { :known(known) } else { :broken }
       problems.extend(reading.problems)
+      if program.values[id].role is :default and reading.known is some(known) {
+        defaults.add(id, known.value)
+      }
     } else {
       // One reading finds all that it needs, so no definition is read more than twice.
       stack.push(id)
@@ -29,8 +35,10 @@ pub fn read_all(program: Program, types: [Type]) -> List<Value> {
 
   if not problems.is_empty() { fail Rejected { problems } }
 
-  progress.map(each => {
+  values = progress.map(each => {
     :known(known) = each else panic("a broken value was reported")
     known.value
   })
+
+  Resolved { values, defaults }
 }

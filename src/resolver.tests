@@ -1,9 +1,9 @@
 import ./helpers { normal_form, problems_in }
 
-expect problems_in("a NULL ::= a") == ["1:12: a: 'a' is defined in terms of itself"]
+expect problems_in("a NULL ::= a") == ["1:12: a: a is defined in terms of itself"]
 
 expect problems_in("a T ::= \{ b }\nb T ::= \{ a }\nT ::= SET OF T")
-  == ["2:11: b[0]: 'a' is defined in terms of itself"]
+  == ["2:11: b[0]: a is defined in terms of itself"]
 
 test "a mistake is reported once, however many values use it" {
   expect problems_in("a T ::= \{ b, b, 1 }\nb T ::= 2\nc T ::= a\nT ::= SET OF T") == [

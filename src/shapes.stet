@@ -1,5 +1,6 @@
 // The built-in kinds of type. A shape refers to the types inside it by id, so types can recurse.
 import big { Integer }
+import ./syntax { ValueId }
 
 // A position in the list of every type that's written anywhere in the input.
 pub type TypeId = Size
@@ -38,7 +39,7 @@ pub type Members = Map<Text, Member>
 
 pub data Member { type_id: TypeId, presence: Presence }
 
-pub type Presence = required | optional
+pub type Presence = required | optional | default(ValueId)
 
 // In `SEQUENCE OF apn Apn`, the name is apn.
 pub data Element { type_id: TypeId, name: Text? }

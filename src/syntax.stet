@@ -20,5 +20,13 @@ pub data WrittenType { place: Place, body: Body }
 
 pub type Body = reference(Text) | builtin(Frozen<Shape>)
 
-// `type_text` is how the type is written again when the value is printed.
-pub data Definition { name: Text, type_id: TypeId, type_text: Text, notation: Notation }
+// A value that's written once and can be used elsewhere. For a DEFAULT, `name` is the field's.
+pub data Definition { name: Text, role: Role, type_id: TypeId, notation: Notation }
+
+// A named value keeps the text of its type, to be printed with it.
+pub type Role = named(type_text: Text) | default
+
+// What a message calls it.
+pub fn Definition.label(self) -> Text {
+  if @role is :default { "DEFAULT of {@name}" } else { @name }
+}

@@ -3,7 +3,7 @@ import ./notation
 import ./shapes { Alphabet, Element, Member, Members, Names, Order, Presence, Shape, TypeId }
 import ./source { problem }
 import ./stream { Stream }
-import ./syntax { Body, Program, WrittenType }
+import ./syntax { Body, Definition, Program, WrittenType }
 
 // Types of ASN.1 that are outside the subset. They get a plainer message than "isn't defined".
 const unsupported: List<Text> = [
@@ -93,12 +93,36 @@ fn parse_members(edit input: Stream, edit program: Program, is_record: Bool) -> 
     if not input.eat("...") {
       name = parse_new_name(edit input, each => members.has(each))
       type_id = parse(edit input, edit program)
-      presence: Presence = if is_record and input.eat("OPTIONAL") { :optional } else { :required }
+      presence: Presence = if is_record {
+        parse_presence(name, type_id, edit input, edit program)
+      } else {
+        :required
+      }
+
       members[name] = Member { type_id, presence }
     }
 
     if not input.has_more_items() { return members }
   }
+}
+
+fn parse_presence(
+  name: Text,
+  type_id: TypeId,
+  edit input: Stream,
+  edit program: Program,
+) -> Presence {
+  if input.eat("OPTIONAL") { return :optional }
+  if not input.eat("DEFAULT") { return :required }
+
+  program.values.push(Definition {
+    name,
+    role: :default,
+    type_id,
+    notation: notation.parse(edit input),
+  })
+
+  :default(program.values.size - 1)
 }
 
 fn parse_new_name(edit input: Stream, is_taken: fn(Text) -> Bool) -> Text {

@@ -1,0 +1,150 @@
+// Spells out and omits the fields that have a DEFAULT.
+import ./syntax { ValueId }
+import ./values { Field, Value }
+
+// The value of each DEFAULT, with any defaults inside it spelled out.
+pub type Defaults { values: Map<ValueId, Value> }
+  claim every _, value in @values { is_spelled_out(value) }
+
+pub fn Defaults.new() -> Defaults { Defaults { values: Map() } }
+
+// The defaults that `written` leaves out have to be added first.
+pub fn Defaults.add(edit self, id: ValueId, written: Value) { @values[id] = @restore(written) }
+
+// Fills in every field that was left to its default, at any depth.
+pub fn Defaults.restore(self, value: Value) -> Value {
+  claim restores_to(@values, value, result)
+  claim is_spelled_out(result)
+
+  match value {
+    :simple(_) => value
+    :choice(name, inner) => :choice(name, Frozen.of(@restore(inner)))
+    :list(items) => {
+      var restored = List<Value>()
+      for item in items.value { restored.push(@restore(item)) }
+      :list(Frozen.of(restored))
+    }
+    :record(fields) => {
+      var restored = List<Field>()
+      for field in fields.value {
+        inner: Value? = match field.value {
+          some(given) => @restore(given)
+          none if field.default is some(id) => @values[id]
+          none => none
+        }
+
+        restored.push(Field { default: field.default, value: inner })
+      }
+
+      :record(Frozen.of(restored))
+    }
+  }
+}
+
+// Leaves out every field that equals its default, at any depth. It takes a value from `restore`, so
+// that a field is compared by what it means and not by how much of it was written.
+pub fn Defaults.omit(self, value: Value) -> Value {
+  proved require is_spelled_out(value)
+  claim restores_to(@values, result, value)
+  claim keeps_no_default(@values, value, result)
+
+  match value {
+    :simple(_) => value
+    :choice(name, inner) => :choice(name, Frozen.of(@omit(inner)))
+    :list(items) => {
+      var kept = List<Value>()
+      for item in items.value { kept.push(@omit(item)) }
+      :list(Frozen.of(kept))
+    }
+    :record(fields) => {
+      var kept = List<Field>()
+      for field in fields.value {
+        inner: Value? = match field.value {
+          some(given) if field.default is some(id) and @values[id] == given => none
+          some(given) => @omit(given)
+          none => none
+        }
+
+        kept.push(Field { default: field.default, value: inner })
+      }
+
+      :record(Frozen.of(kept))
+    }
+  }
+}
+
+// No field that has a default is absent, at any depth.
+pub spec fn is_spelled_out(value: Value) -> Bool {
+  match value {
+    :simple(_) => true
+    :choice(_, inner) => is_spelled_out(inner)
+    :list(items) => every item in items.value { is_spelled_out(item) }
+    :record(fields) => every field in fields.value {
+      if field.value is some(inner) { is_spelled_out(inner) } else { field.default is none }
+    }
+  }
+}
+
+// `full` is `short` with its absent defaults filled in, and with nothing else changed.
+spec fn restores_to(defaults: Map<ValueId, Value>, short: Value, full: Value) -> Bool {
+  match short {
+    :simple(_) => full == short
+    :choice(name, inner) => full is :choice(full_name, full_inner)
+      and full_name == name
+      and restores_to(defaults, inner, full_inner)
+    :list(items) => full is :list(full_items)
+      and full_items.size == items.size
+      and every at in 0..items.size { restores_to(defaults, items[at], full_items[at]) }
+    :record(fields) => full is :record(full_fields)
+      and full_fields.size == fields.size
+      and every at in 0..fields.size {
+        full_fields[at].default == fields[at].default and match fields[at].value {
+          some(inner) =>
+            full_fields[at].value is some(full_inner) and restores_to(defaults, inner, full_inner)
+          none if fields[at].default is some(id) =>
+            defaults.has(id) and full_fields[at].value == some(defaults[id])
+          none => full_fields[at].value is none
+        }
+      }
+  }
+}
+
+// No field that `short` keeps, at any depth, has its default value in `full`.
+spec fn keeps_no_default(defaults: Map<ValueId, Value>, full: Value, short: Value) -> Bool {
+  match full {
+    :simple(_) => true
+    :choice(_, inner) => short is :choice(_, kept) and keeps_no_default(defaults, inner, kept)
+    :list(items) => short is :list(kept)
+      and kept.size == items.size
+      and every at in 0..items.size { keeps_no_default(defaults, items[at], kept[at]) }
+    :record(fields) => short is :record(kept)
+      and kept.size == fields.size
+      and every at in 0..fields.size {
+        if fields[at].value is some(inner) and kept[at].value is some(kept_inner) {
+          not (fields[at].default is some(id) and defaults.has(id) and defaults[id] == inner)
+            and keeps_no_default(defaults, inner, kept_inner)
+        }
+      }
+  }
+}
+
+proof fn restores_one_way(
+  defaults: Map<ValueId, Value>,
+  short: Value,
+  first: Value,
+  second: Value,
+) {
+  require restores_to(defaults, short, first), restores_to(defaults, short, second)
+
+  about restores_to(defaults, short, first), restores_to(defaults, short, second)
+  claim first == second
+}
+
+// Omitting defaults and then restoring them gives the same value.
+pub proof fn omitting_loses_nothing(defaults: Defaults, written: Value) {
+  claim if defaults.restore(written) returns full {
+    if defaults.omit(full) returns short {
+      if defaults.restore(short) returns again { again == full }
+    }
+  }
+}
