@@ -1,4 +1,5 @@
 // All that the input files declare, before any name is looked up. The files share one set of names.
+import ./constraints { Constraint }
 import ./notation { Notation }
 import ./shapes { Shape, TypeId }
 import ./source { Place }
@@ -16,7 +17,7 @@ pub data Program {
 // Where a name is defined, and the id of its type or its value.
 pub data Named { place: Place, id: Size }
 
-pub data WrittenType { place: Place, body: Body }
+pub data WrittenType { place: Place, body: Body, constraints: List<Constraint> }
 
 pub type Body = reference(Text) | builtin(Frozen<Shape>)
 

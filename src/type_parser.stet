@@ -1,4 +1,5 @@
 // Parses a type, and adds it and the types inside it to the program.
+import ./constraints
 import ./notation
 import ./shapes { Alphabet, Element, Member, Members, Names, Order, Presence, Shape, TypeId }
 import ./source { problem }
@@ -29,6 +30,7 @@ pub fn parse(edit input: Stream, edit program: Program) -> TypeId {
   word = input.need_kind(:upper_name, "a type")
   if unsupported.has(word) { fail problem(place, "{word} isn't supported") }
 
+  leading = if word is "SEQUENCE" | "SET" { constraints.parse_before_of(edit input) } else { [] }
   body: Body = if parse_builtin(word, edit input, edit program) is some(shape) {
     :builtin(Frozen.of(shape))
   } else if is_reserved(word) {
@@ -37,7 +39,12 @@ pub fn parse(edit input: Stream, edit program: Program) -> TypeId {
     :reference(word)
   }
 
-  program.types.push(WrittenType { place, body })
+  program.types.push(WrittenType {
+    place,
+    body,
+    constraints: leading + constraints.parse_all(edit input),
+  })
+
   program.types.size - 1
 }
 
