@@ -98,3 +98,8 @@ fn parse_items(edit input: Stream, opening: Place) -> List<Item> {
     }
   }
 }
+
+// Gives the code of anything but plain ASCII, since it may be invisible or look like a digit.
+pub fn show_char(char: Char) -> Text {
+  if char is ' '..='~' { "\"{char}\"" } else { "U+{Int(char).hex(4).upper_ascii()}" }
+}

@@ -2,10 +2,13 @@
 import big { Integer }
 import codec
 import ./bits { Bits }
+import ./limits
 import ./schema { Type }
 import ./shapes { Shape, TypeId }
 import ./syntax { Definition }
 import ./values { Simple, Value }
+
+const max_padded_bits = 4096
 
 pub fn definition_text(types: [Type], definition: Definition, value: Value) -> Text {
   :named(type_text) = definition.role else panic("only named values are printed")
@@ -97,7 +100,14 @@ fn bits_text(declared: Type, given: Bits) -> Text {
 
   // Braces can't hold a bit that has no name.
   labels = given.ones.filter_map(position => names.by_number.get(Integer.from_int(position)))
-  if labels.size < given.ones.size { return binary_text(given, given.size) }
+  if labels.size < given.ones.size { return binary_text(given, written_size(declared, given)) }
 
   if labels.is_empty() { "\{}" } else { "\{ {labels.join(", ")} }" }
+}
+
+// Adds the zeros that the type's SIZE asks for. They don't change the value, so they're left off if
+// the size is too large to read.
+fn written_size(declared: Type, given: Bits) -> Int {
+  padded = limits.padded_size(declared.limits, given) else panic("the bits were checked to fit")
+  if padded.to_int() is some(size) and size <= max_padded_bits { size } else { given.size }
 }

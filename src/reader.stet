@@ -1,4 +1,5 @@
 // Reads notation under its type. This is where braces get their meaning.
+import ./fit
 import ./notation { Item, Notation }
 import ./references
 import ./schema { Type }
@@ -89,7 +90,9 @@ fn Reader.value_or_reference(
     return @reference(declared, name, written)
   }
 
-  @value(declared, written)
+  value = try @value(declared, written)
+  fit.check(declared, value, written.place)
+  value
 }
 
 // References can build a value that's deeper than any one definition, so depth is counted here too.

@@ -1,4 +1,5 @@
 // Decides whether a named value can be used under another type, without changing its meaning.
+import ./fit
 import ./schema { Type }
 import ./simple_reader
 import ./source { Place, problem }
@@ -6,17 +7,19 @@ import ./values { Simple, Value }
 
 // Returns `value`, which was read under `given`, as a value of `target`. `place` is the reference.
 pub fn convert(types: [Type], value: Value, given: Type, target: Type, place: Place) -> Value {
-  if given.origin == target.origin { return value }
-
   converted: Value? = match value {
+    _ if given.origin == target.origin => value
     :simple(simple) =>
       convert_simple(simple, given, target, place).map(each => Value.simple(Frozen.of(each)))
     :list(items) => convert_list(types, items.value, given, target, place)
     :record(_) | :choice(_, _) => none
   }
 
-  converted
+  fitted = converted
     else fail problem(place, "a value of {given.label} doesn't fit {other_label(given, target)}")
+
+  fit.check(target, fitted, place)
+  fitted
 }
 
 fn other_label(given: Type, target: Type) -> Text {

@@ -1,4 +1,6 @@
 // The types, with every name looked up.
+import ./bounds
+import ./limits { Limit }
 import ./shapes { Shape, TypeId }
 import ./source { Problem, Rejected, problem }
 import ./syntax { Program }
@@ -7,16 +9,24 @@ pub data Type {
   label: Text,     // what a message calls it
   origin: TypeId,  // the built-in type at the end of its aliases
   shape: Frozen<Shape>,
+  limits: List<Limit> = [],  // its own, and those of the types that it's an alias of
 }
 
 // Indexed by TypeId.
 pub type Schema = List<Type>
 
+// `alias` is written as the name of `base`.
+type Link { alias: TypeId, base: TypeId }
+
 type Lookup = pending | visiting | broken | found(Type)
 
 pub fn resolve(program: Program) -> Schema {
   var lookups = List.filled(program.types.size, Lookup.pending), problems = List<Problem>()
-  for id in 0..program.types.size { follow_aliases(program, id, edit lookups, edit problems) }
+  var links = List<Link>()
+  for id in 0..program.types.size {
+    links.append(follow_aliases(program, id, edit lookups, edit problems))
+  }
+
   if not problems.is_empty() { fail Rejected { problems } }
 
   var schema = lookups.map(lookup => {
@@ -25,7 +35,26 @@ pub fn resolve(program: Program) -> Schema {
   })
 
   for name, named in program.type_names { schema[named.id].label = name }
+  add_limits(program, links, edit schema)
   schema
+}
+
+// In `links`, an alias comes after any link of its base.
+fn add_limits(program: Program, links: [Link], edit schema: Schema) {
+  var problems = List<Problem>()
+  for id, written in program.types {
+    for constraint in written.constraints {
+      limit = bounds.limit_of(program, schema, schema[id].shape, constraint) catch found {
+        problems.push(found)
+        continue
+      }
+
+      schema[id].limits.push(limit)
+    }
+  }
+
+  if not problems.is_empty() { fail Rejected { problems } }
+  for link in links { schema[link.alias].limits += schema[link.base].limits }
 }
 
 // Settles `start` and each alias that it leads through. A broken link is reported only once.
@@ -34,7 +63,7 @@ fn follow_aliases(
   start: TypeId,
   edit lookups: List<Lookup>,
   edit problems: List<Problem>,
-) {
+) -> List<Link> {
   var aliases = List<(TypeId, Text)>(), id = start
   while lookups[id] is :pending {
     written = program.types[id]
@@ -56,6 +85,7 @@ fn follow_aliases(
     }
   }
 
+  var links = List<Link>()
   for (alias, name) in reverse aliases {
     lookups[alias] = if lookups[id] is :found(base) {
       :found(Type { ..base, label: name })
@@ -63,6 +93,9 @@ fn follow_aliases(
       :broken
     }
 
+    links.push(Link { alias, base: id })
     id = alias
   }
+
+  links
 }

@@ -106,7 +106,7 @@ fn octets_of_binary(digits: Str, place: Place) -> List<u8> {
 pub fn string_of(alphabet: Alphabet, text: Str, place: Place) -> Text {
   for char in text.chars {
     if not allows(alphabet, char) {
-      fail problem(place, "{show_char(char)} isn't allowed in {alphabet.keyword}")
+      fail problem(place, "{notation.show_char(char)} isn't allowed in {alphabet.keyword}")
     }
   }
 
@@ -121,9 +121,4 @@ fn allows(alphabet: Alphabet, char: Char) -> Bool {
     :ia5 => Int(char) < 128
     :utf8 => true
   }
-}
-
-// Gives the code of anything but plain ASCII, since it may be invisible or look like a digit.
-fn show_char(char: Char) -> Text {
-  if char is ' '..='~' { "\"{char}\"" } else { "U+{Int(char).hex(4).upper_ascii()}" }
 }

@@ -1,0 +1,88 @@
+// Constraints with their bounds worked out.
+import big { Integer }
+import ./bits { Bits }
+import ./constraints { Measure }
+
+// A bound of none leaves that end open. In an alphabet, the bounds are Unicode code points.
+pub data Range { low: Integer?, high: Integer? }
+
+// `text` is how a message shows it, as in SIZE (3..8).
+pub data Limit { measure: Measure, ranges: List<Range>, text: Text }
+
+spec fn is_within(limit: Limit, n: Int) -> Bool {
+  any range in limit.ranges {
+    (if range.low is some(low) { low.value() <= n })
+      and (if range.high is some(high) { n <= high.value() })
+  }
+}
+
+spec fn is_allowed(limits: [Limit], measure: Measure, n: Int) -> Bool {
+  every limit in limits {
+    if limit.measure == measure { is_within(limit, n) }
+  }
+}
+
+fn Range.has(self, n: Integer) -> Bool {
+  not (@low is some(low) and n.compare(low) < 0)
+    and not (@high is some(high) and n.compare(high) > 0)
+}
+
+// Returns the first limit on this measure that `n` is outside.
+pub fn broken_by(limits: [Limit], measure: Measure, n: Integer) -> read Limit? {
+  from limits
+  claim (result is none) == is_allowed(limits, measure, n.value())
+  claim if result is some(limit) {
+    limits.has(limit) and limit.measure == measure and not is_within(limit, n.value())
+  }
+
+  limits.first_where(
+    limit => limit.measure == measure and not limit.ranges.any(range => range.has(n))
+  )
+}
+
+// The fewest digits that named bits can be written with, by adding zeros, or none if they can't
+// fit.
+pub fn padded_size(limits: [Limit], given: Bits) -> Integer? {
+  claim if result is some(size) {
+    size.value() >= given.size and is_allowed(limits, :size, size.value())
+  }
+
+  claim every n: Int {
+    if n >= given.size and is_allowed(limits, :size, n) {
+      result is some(size) and size.value() <= n
+    }
+  }
+
+  var size = Integer.from_int(given.size)
+  while broken_by(limits, :size, size) is some(limit) {
+    invariant size.value() >= given.size
+    invariant every n: Int {
+      if n >= given.size and is_allowed(limits, :size, n) { size.value() <= n }
+    }
+
+    size = try limit.next_start(size)
+  }
+
+  size
+}
+
+// The lowest start of a range that's above `n`.
+fn Limit.next_start(self, n: Integer) -> Integer? {
+  claim if result is some(start) { start.value() > n.value() }
+  claim every range in @ranges {
+    if range.low is some(low) and low.value() > n.value() {
+      result is some(start) and start.value() <= low.value()
+    }
+  }
+
+  var lowest: Integer? = none
+  for range in @ranges {
+    if range.low is some(low)
+        and low.compare(n) > 0
+        and not (lowest is some(best) and best.compare(low) <= 0) {
+      lowest = low
+    }
+  }
+
+  lowest
+}
