@@ -27,7 +27,7 @@ fn simple_misfit(declared: Type, simple: Simple) -> Text? {
     :octets(octets) => size_misfit(declared, octets.size, "octet", "octets")
     :string(text) => size_misfit(declared, text.char_count(), "character", "characters")
       else alphabet_misfit(declared, text)
-    :boolean(_) | :null | :enumerated(_) => none
+    :boolean(_) | :null | :enumerated(_) | :identifier(_) => none
   }
 }
 

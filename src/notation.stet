@@ -9,7 +9,8 @@ pub type Form =
   | name(Text)
   | boolean(Bool)
   | null
-  | number(Text)  // with any leading zeros
+  | number(Text)          // with any leading zeros
+  | numbered(Text, Text)  // name(number)
   | string(Text)
   | binary(Text)
   | hex(Text)
@@ -44,6 +45,7 @@ pub fn Form.description(self) -> Text {
     :boolean(truth) => if truth { "TRUE" } else { "FALSE" }
     :null => "NULL"
     :number(digits) => "the number {digits}"
+    :numbered(name, digits) => "'{name}({digits})'"
     :string(_) => "a \"...\" string"
     :binary(_) => "a '...'B string"
     :hex(_) => "a '...'H string"
@@ -76,6 +78,12 @@ pub fn parse(edit input: Stream) -> Notation {
   input.advance()
   if form is :name(name) and input.eat(":") {
     return Notation { place, form: :chosen(name, Box.of(parse(edit input))) }
+  }
+
+  if form is :name(name) and input.eat("(") {
+    digits = input.need_kind(:number, "a number")
+    input.need(")")
+    return Notation { place, form: :numbered(name, digits) }
   }
 
   Notation { place, form }

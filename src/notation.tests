@@ -12,7 +12,7 @@ fn outline(written: Notation) -> Text {
       "<" + items.map(item => "[" + item.map(outline).join(" ") + "]").join("") + ">"
     :chosen(name, inner) => "{name}:{outline(inner)}"
     :name(text) | :number(text) | :string(text) | :binary(text) | :hex(text) => text
-    :boolean(_) | :null => written.form.description()
+    :boolean(_) | :null | :numbered(_, _) => written.form.description()
   }
 }
 

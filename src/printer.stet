@@ -80,6 +80,7 @@ fn simple_text(declared: Type, simple: Simple) -> Text {
     :enumerated(name) => name
     :bits(given) => bits_text(declared, given)
     :octets(octets) => hex_text(octets)
+    :identifier(arcs) => "\{ {arcs.map(arc => arc.decimal()).join(" ")} }"
     :string(text) => "\"" + text.replace("\"", "\"\"") + "\""
   }
 }

@@ -1,5 +1,6 @@
 // Reads notation under its type. This is where braces get their meaning.
 import ./fit
+import ./identifiers
 import ./notation { Item, Notation }
 import ./references
 import ./schema { Type }
@@ -111,6 +112,11 @@ fn Reader.reference(edit self, declared: Type, name: Text, written: Notation) ->
   references.convert(@types, known.value, given, declared, written.place)
 }
 
+fn Reader.named_value(edit self, name: Text, place: Place) -> Value? {
+  named = @program.value_names.get(name) else fail problem(place, "'{name}' isn't defined")
+  (try @depend_on(named.id, place)).value
+}
+
 // Returns none if the definition has yet to be read, or has problems, which are reported there.
 fn Reader.depend_on(edit self, id: ValueId, place: Place) -> Known? {
   match @progress[id] {
@@ -142,6 +148,11 @@ fn Reader.value(edit self, declared: Type, written: Notation) -> Value? {
       )
 
       :choice(name, Frozen.of(try @part(".{name}", chosen.type_id, inner)))
+    }
+    :identifier => {
+      :braces(items) = written.form else fail mismatch(declared, written)
+      arcs = try identifiers.parse(items, written.place, (name, place) => @named_value(name, place))
+      :simple(Frozen.of(:identifier(arcs)))
     }
     else => :simple(Frozen.of(simple_reader.parse(declared, written)))
   }

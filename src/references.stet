@@ -43,6 +43,7 @@ fn convert_simple(simple: Simple, given: Type, target: Type, place: Place) -> Si
     :null if shape is :null => simple
     :integer(_) if shape is :integer(_) => simple
     :octets(_) if shape is :octets => simple
+    :identifier(_) if shape is :identifier => simple
     :string(text) if shape is :string(alphabet) =>
       :string(simple_reader.string_of(alphabet, text, place))
     :bits(bits) if shape is :bits(wanted) and given.shape is :bits(names) => {

@@ -12,6 +12,7 @@ pub type Shape =
   | enumerated(Set<Text>)
   | bits(Names)
   | octets
+  | identifier
   | string(Alphabet)
   | record(Members, Order)
   | choice(Members)
@@ -52,6 +53,7 @@ pub fn Shape.keyword(self) -> Text {
     :enumerated(_) => "ENUMERATED"
     :bits(_) => "BIT STRING"
     :octets => "OCTET STRING"
+    :identifier => "OBJECT IDENTIFIER"
     :string(alphabet) => alphabet.keyword
     :record(_, order) => order.keyword
     :choice(_) => "CHOICE"

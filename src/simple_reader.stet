@@ -45,6 +45,7 @@ fn wanted(shape: Shape) -> Text {
     :bits(names) if names.numbers.is_empty() => "a '...'B or '...'H string"
     :bits(_) => "named bits in braces"
     :octets => "a '...'H string"
+    :identifier => "arcs in braces"
     :string(_) => "a \"...\" string"
     :record(_, _) => "fields in braces"
     :choice(_) => "'alternative : value'"

@@ -63,6 +63,10 @@ fn parse_builtin(word: Str, edit input: Stream, edit program: Program) -> Shape?
       input.need("STRING")
       :octets
     }
+    "OBJECT" => {
+      input.need("IDENTIFIER")
+      :identifier
+    }
     "CHOICE" => {
       place = input.place()
       members = parse_members(edit input, edit program, is_record: false)

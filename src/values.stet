@@ -19,4 +19,5 @@ pub type Simple =
   | enumerated(Text)
   | bits(Bits)  // without trailing zeros, if the type names its bits
   | octets(List<u8>)
+  | identifier(List<Integer>)
   | string(Text)
