@@ -22,34 +22,77 @@ pub fn parse(sources: [Source]) -> Program {
 }
 
 fn parse_file(take input: Stream, edit program: Program, edit problems: List<Problem>) {
+  var open_module: Place? = none, is_clean = true
   while not input.is_at_end() {
     start = input.position
-    parse_definition(edit input, edit program, edit problems) catch failure {
+    parse_statement(edit input, edit program, edit problems, edit open_module) catch failure {
       problems.push(match failure {
         Problem(found) => found
         TooDeep(_) => problem(input.place(), notation.too_deep())
       })
 
+      is_clean = false
       input.skip_to_definition_after(start)
     }
   }
+
+  // Skipping past a mistake may have skipped the END too.
+  if is_clean and open_module is some(place) {
+    problems.push(problem(place, "this module has no END"))
+  }
 }
 
-fn parse_definition(edit input: Stream, edit program: Program, edit problems: List<Problem>) {
+fn parse_statement(
+  edit input: Stream,
+  edit program: Program,
+  edit problems: List<Problem>,
+  edit open_module: Place?,
+) {
   place = input.place()
-  if input.peek().kind is :upper_name {
-    name = input.need_kind(:upper_name, "a definition")
-    if type_parser.is_reserved(name) {
-      fail problem(place, "expected a definition, found '{name}'")
-    }
+  if input.peek().kind is not :upper_name {
+    name = input.need_kind(:lower_name, "a definition")
+    id = parse_value_definition(name, edit input, edit program)
+    return declare(edit program.value_names, name, Named { place, id }, edit problems)
+  }
 
+  name = input.need_kind(:upper_name, "a definition")
+  if name == "END" and open_module is not none {
+    open_module = none
+  } else if name is "IMPORTS" | "EXPORTS" {
+    skip_name_list(edit input)
+  } else if type_parser.is_reserved(name) {
+    fail problem(place, "expected a definition, found '{name}'")
+  } else if input.is_at("DEFINITIONS") or input.is_at("\{") {
+    open_module = place
+    skip_module_header(edit input)
+  } else {
     input.need("::=")
     id = type_parser.parse(edit input, edit program)
     declare(edit program.type_names, name, Named { place, id }, edit problems)
-  } else {
-    name = input.need_kind(:lower_name, "a definition")
-    id = parse_value_definition(name, edit input, edit program)
-    declare(edit program.value_names, name, Named { place, id }, edit problems)
+  }
+}
+
+// Skips what follows a module's name, none of which changes what a value means.
+fn skip_module_header(edit input: Stream) {
+  if input.is_at("\{") { _ = notation.parse(edit input) }
+  input.need("DEFINITIONS")
+  while input.peek().text is "AUTOMATIC" | "EXPLICIT" | "IMPLICIT" | "TAGS" | "EXTENSIBILITY"
+      | "IMPLIED" {
+    input.advance()
+  }
+
+  input.need("::=")
+  input.need("BEGIN")
+}
+
+// Every name is visible in every file, so imports and exports add nothing.
+fn skip_name_list(edit input: Stream) {
+  while not input.eat(";") {
+    if input.peek().kind is :end | :invalid(_) or input.is_at("::=") {
+      fail input.unexpected("';'")
+    }
+
+    input.advance()
   }
 }
 

@@ -64,3 +64,24 @@ test "deep nesting is a located mistake" {
   expect mistakes("A ::= " + "SET OF ".repeat(100_000))
     == ["f:1:3507: this is nested more than 500 levels deep"]
 }
+
+test "module headers, imports and tags are passed over" {
+  program = parse([
+    file_of(`
+      Profiles { joint-iso-itu-t(2) 23 } DEFINITIONS AUTOMATIC TAGS EXTENSIBILITY IMPLIED ::=
+      BEGIN
+      EXPORTS ALL;
+      IMPORTS Imsi, top FROM Common { 0 4 } Key FROM Keys;
+      Profile ::= [APPLICATION 1] IMPLICIT SEQUENCE { imsi [0] [1] EXPLICIT Imsi }
+      END
+      Common DEFINITIONS ::= BEGIN top INTEGER ::= 9 END
+      `),
+  ])
+
+  expect program.type_names.keys() == ["Profile"] and program.value_names.keys() == ["top"]
+}
+
+expect mistakes("M DEFINITIONS ::= BEGIN A ::= NULL") == ["f:1:1: this module has no END"]
+expect mistakes("M DEFINITIONS ::= BEGIN A ::= 1 END") == ["f:1:31: expected a type, found '1'"]
+expect mistakes("A ::= NULL END") == ["f:1:12: expected a definition, found 'END'"]
+expect mistakes("IMPORTS A FROM M\nB ::= NULL") == ["f:2:3: expected ';', found '::='"]

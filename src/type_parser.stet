@@ -26,6 +26,7 @@ pub fn is_reserved(word: Text) -> Bool {
 pub fn parse(edit input: Stream, edit program: Program) -> TypeId {
   max_depth notation.max_nesting
 
+  skip_tags(edit input)
   place = input.place()
   word = input.need_kind(:upper_name, "a type")
   if unsupported.has(word) { fail problem(place, "{word} isn't supported") }
@@ -46,6 +47,16 @@ pub fn parse(edit input: Stream, edit program: Program) -> TypeId {
   })
 
   program.types.size - 1
+}
+
+// Tags such as [APPLICATION 3] IMPLICIT only matter to an encoding.
+fn skip_tags(edit input: Stream) {
+  while input.eat("[") {
+    if input.peek().text is "APPLICATION" | "PRIVATE" | "UNIVERSAL" { input.advance() }
+    _ = input.need_kind(:number, "a tag number")
+    input.need("]")
+    if input.peek().text is "IMPLICIT" | "EXPLICIT" { input.advance() }
+  }
 }
 
 // Parses what follows `word`. Returns none if no built-in type starts with it.
