@@ -116,7 +116,12 @@ fn Maker.make_record(edit self, slots: [Slot], is_set: Bool) -> Sample {
       continue
     }
 
-    given = @make_value(slot.held)
+    given = if slot.default is some(default) and @one_in(3) {
+      Sample { ..default, written: @pick([default.written, default.spelled, default.omitted]) }
+    } else {
+      @make_value(slot.held)
+    }
+
     written.push("{slot.name} {given.written}")
     spelled.push("{slot.name} {given.spelled}")
     if slot.default?.spelled != given.spelled { omitted.push("{slot.name} {given.omitted}") }
