@@ -16,7 +16,7 @@ spec fn is_within(limit: Limit, n: Int) -> Bool {
   }
 }
 
-spec fn is_allowed(limits: [Limit], measure: Measure, n: Int) -> Bool {
+spec fn is_allowed(limits: [Frozen<Limit>], measure: Measure, n: Int) -> Bool {
   every limit in limits {
     if limit.measure == measure { is_within(limit, n) }
   }
@@ -28,8 +28,7 @@ fn Range.has(self, n: Integer) -> Bool {
 }
 
 // Returns the first limit on this measure that `n` is outside.
-pub fn broken_by(limits: [Limit], measure: Measure, n: Integer) -> read Limit? {
-  from limits
+pub fn broken_by(limits: [Frozen<Limit>], measure: Measure, n: Integer) -> Frozen<Limit>? {
   claim (result is none) == is_allowed(limits, measure, n.value())
   claim if result is some(limit) {
     limits.has(limit) and limit.measure == measure and not is_within(limit, n.value())
@@ -42,7 +41,7 @@ pub fn broken_by(limits: [Limit], measure: Measure, n: Integer) -> read Limit? {
 
 // The fewest digits that named bits can be written with, by adding zeros, or none if they can't
 // fit.
-pub fn padded_size(limits: [Limit], given: Bits) -> Integer? {
+pub fn padded_size(limits: [Frozen<Limit>], given: Bits) -> Integer? {
   claim if result is some(size) {
     size.value() >= given.size and is_allowed(limits, :size, size.value())
   }

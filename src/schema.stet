@@ -9,7 +9,7 @@ pub data Type {
   label: Text,     // what a message calls it
   origin: TypeId,  // the built-in type at the end of its aliases
   shape: Frozen<Shape>,
-  limits: List<Limit> = [],  // its own, and those of the types that it's an alias of
+  limits: List<Frozen<Limit>> = [],  // its own, and those of the types that it's an alias of
 }
 
 // Indexed by TypeId.
@@ -49,7 +49,7 @@ fn add_limits(program: Program, links: [Link], edit schema: Schema) {
         continue
       }
 
-      schema[id].limits.push(limit)
+      schema[id].limits.push(Frozen.of(limit))
     }
   }
 
