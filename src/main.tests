@@ -70,3 +70,16 @@ test "a reader that goes away ends the tool with 141" with scenarios {
     expect process.wait_for_exit(1m) == 141
   })
 }
+
+const example_types: [u8] = embed "../examples/types.asn"
+const example_profiles: [u8] = embed "../examples/profiles.asn"
+
+// A thorough run damages this input, which has every kind of notation in it.
+test "the examples are normalized" with scenarios {
+  with_tool(() => {
+    result =
+      run_command("normalize --defaults omit -", input: concat([example_types, example_profiles]))
+    expect result.exit_code == 0 and result.stderr == ""
+    expect result.stdout.contains("  services \{ voice, sms, data, roaming },\n")
+  })
+}

@@ -18,8 +18,41 @@ expect_text() {
   grep -qF -- "$2" "$1" || { echo "expected '$2' in $1, but got: $(cat "$1")"; exit 1; }
 }
 
-echo 'Imsi ::= NumericString' > types.asn
-expect_exit 0 "$PROGRAM" check types.asn
+cp "$(dirname "$0")"/../examples/*.asn .
+
+expect_exit 0 "$PROGRAM" check -t types.asn profiles.asn
+
+expect_exit 0 "$PROGRAM" normalize -t types.asn --defaults omit --value alice profiles.asn
+diff - out <<'END'
+alice Profile ::= {
+  imsi "001010000000001",
+  apns {
+    {
+      name "ims",
+      qci signalling
+    },
+    {
+      name "internet"
+    }
+  }
+}
+END
+
+# Omitting defaults and then restoring them gives the same profiles.
+"$PROGRAM" normalize -t types.asn profiles.asn > spelled
+"$PROGRAM" normalize -t types.asn --defaults omit profiles.asn > omitted
+expect_exit 0 "$PROGRAM" normalize -t types.asn - < omitted
+diff spelled out
+expect_text out 'pdnType ipv4v6'
+
+expect_exit 1 "$PROGRAM" normalize -t types.asn mistakes.asn
+test ! -s out
+diff - err <<'END'
+mistakes.asn:2:8: carol.imsi: Imsi allows SIZE (6..15), found 16 characters
+mistakes.asn:3:21: carol.services: Services has no bit 'fax'
+mistakes.asn:4:33: carol.apns[0].qci: INTEGER allows (1..255), found 256
+mistakes.asn:4:40: carol.apns[1]: expected fields in braces for Apn, found 'enterprise', which isn't defined
+END
 
 expect_exit 2 "$PROGRAM" check missing
 expect_text err 'no such file or folder'
