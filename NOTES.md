@@ -18,3 +18,39 @@
 5. A reference gives me the value that I named, and it has to fit the place where I use it.
 6. A profile that breaks its type is never printed, and I'm told the file, line and column.
 7. What's printed reads back under the same types, and normalizing it again changes nothing.
+
+## Other rules
+Names and references
+- All files share one set of names, whatever their modules import, and order doesn't matter. A name
+  that's defined twice is an error, as is a type, a value or a DEFAULT that's defined as itself.
+- A type's own named numbers and enumeration items hide values of the same name.
+- A reference may cross to another type of the same kind, if it meets that type's limits. Any string
+  type may stand for another. Named bits only cross to a type with the same names and numbers.
+
+Values
+- A SEQUENCE's fields have to be in their declared order, and a SET's needn't be. A field after
+  `...` is required unless it's OPTIONAL or has a DEFAULT.
+- An INTEGER may have any size, but no leading zeros. A digit string has to be in quotes.
+- Where a type names its bits, trailing zeros mean nothing, and a value meets a SIZE if adding zeros
+  would make it. In any other bit string, the length is part of the value.
+- Hex digits may be in lower case. A string that runs over lines loses each break and the blanks
+  around it. A string's SIZE counts Unicode code points.
+- An object identifier has at least two arcs. Only its first may be a bare name, such as `iso`,
+  unless the name is a value that's defined.
+- Types and values nest at most 500 levels, counting what references and defaults bring in.
+
+The normal form
+- Values are printed in the order of the input, a field or an item to a line, without comments.
+- A SET's fields are printed in declared order. A SET OF keeps its written order, and equals its
+  default only in the same order.
+- A number that has a name is printed by name. Named bits are printed by name, in bit order.
+- If a bit without a name is set, they're printed as `'…'B`, padded to the least SIZE that fits,
+  unless that's above 4,096 bits.
+- Octets, and plain bit strings of whole octets, are printed in upper-case hex.
+
+Errors
+- Syntax is checked first, then type names, then constraints, then values. An error in one stage
+  stops those after it.
+- Each definition reports its first syntax error, and each field or item its first other error. A
+  value that uses a wrong one gets no error for that.
+- Files are UTF-8. Lines and columns count from 1, columns in characters. List items count from 0.
