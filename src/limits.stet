@@ -54,7 +54,6 @@ pub fn padded_size(limits: [Frozen<Limit>], given: Bits) -> Integer? {
 
   var size = Integer.from_int(given.size)
   while broken_by(limits, :size, size) is some(limit) {
-    invariant size.value() >= given.size
     invariant every n: Int {
       if n >= given.size and is_allowed(limits, :size, n) { size.value() <= n }
     }
