@@ -60,6 +60,11 @@ test "parsing carries on with the next definition" {
   ]
 }
 
+test "a missing quote is located at its own string" {
+  expect mistakes("a A ::= \{ x \"001 }\nb A ::= \{ x \"002\" }\nc A ::= \{ x \"003\" }")
+    == ["f:1:13: this string is never closed"]
+}
+
 test "deep nesting is a located mistake" {
   expect mistakes("A ::= " + "SET OF ".repeat(100_000))
     == ["f:1:3507: this is nested more than 500 levels deep"]

@@ -165,14 +165,30 @@ fn skip_name(edit input: scan.Scanner) {
   }
 }
 
-// A doubled quote stands for one, so it reads as two strings that touch.
+// Strings may run over lines, so one that lacks its closing quote would end at the next string's
+// opening quote, and the error would show up far away. That's recognized by the word that follows.
 fn scan_string(edit input: scan.Scanner) -> Kind {
-  while input.eat("\"") {
-    _ = input.eat_until('"')
-    if not input.eat("\"") { return :invalid(:open_string) }
+  var ahead = input
+  if skip_quoted(edit ahead) {
+    has_break = ahead.text_since(input.offset()).bytes.find_in(line_breaks) is not none
+    if not (has_break and letters_and_digits.has(ahead.peek_byte() else ' ')) {
+      input = ahead
+      return :string
+    }
   }
 
-  :string
+  _ = input.eat_until_one_of(line_breaks)
+  :invalid(:open_string)
+}
+
+// Returns whether the string is closed. A doubled quote reads as two strings that touch.
+fn skip_quoted(edit input: scan.Scanner) -> Bool {
+  while input.eat("\"") {
+    _ = input.eat_until('"')
+    if not input.eat("\"") { return false }
+  }
+
+  true
 }
 
 // Scans '0110'B or '0A'H. Also returns the offset of its start, or of the mistake in it.
