@@ -29,6 +29,12 @@ test "the type alone decides what braces hold" {
     == ["8: v: the field 'b' is given twice"]
 }
 
+test "each hex digit is four bits, highest first" {
+  n = each(0..16)
+  digit = each(n.hex(1), n.hex(1).upper_ascii())
+  expect normal_form("BIT STRING", "'0{digit}0'H") == "'0000{n.to_radix(2, 4)}0000'B"
+}
+
 test "a bit string keeps its length and its bits" (flags: List<Bool>) {
   digits = flags.map(flag => if flag { "1" } else { "0" }).join("")
   (printed, radix) = normal_form("BIT STRING", "'{digits}'B").trim_prefix("'").cut('\'')

@@ -85,7 +85,7 @@ fn named_bits(declared: Type, names: Names, items: [Item]) -> Bits {
     positions.add(position)
   }
 
-  Bits.of_positions(positions.keys())
+  Bits.of_positions(positions)
 }
 
 // X.680 would pad an odd number of digits with a zero, which changes an identifier unnoticed.
