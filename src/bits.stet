@@ -11,6 +11,8 @@ pub spec fn Bits.bit(self, at: Int) -> Int {
   if @ones.has(at) { 1 } else { 0 }
 }
 
+pub spec fn Bits.has_no_trailing_zero(self) -> Bool { @size == 0 or @ones.has(@size - 1) }
+
 // The value of the hex digit at this position. Its first bit is its highest.
 pub spec fn Bits.hex_digit(self, at: Int) -> Int {
   8 * @bit(4 * at) + 4 * @bit(4 * at + 1) + 2 * @bit(4 * at + 2) + @bit(4 * at + 3)

@@ -4,7 +4,7 @@ import codec
 import ./bits { Bits }
 import ./limits
 import ./schema { Type }
-import ./shapes { Shape, TypeId }
+import ./shapes { Names, Shape, TypeId }
 import ./syntax { Definition }
 import ./values { Simple, Value }
 
@@ -100,10 +100,25 @@ fn bits_text(declared: Type, given: Bits) -> Text {
   }
 
   // Braces can't hold a bit that has no name.
-  labels = given.ones.filter_map(position => names.by_number.get(Integer.from_int(position)))
-  if labels.size < given.ones.size { return binary_text(given, written_size(declared, given)) }
-
+  labels = bit_names(names, given) else return binary_text(given, written_size(declared, given))
   if labels.is_empty() { "\{}" } else { "\{ {labels.join(", ")} }" }
+}
+
+// The name of each bit that's set, in order, or none if one has no name.
+fn bit_names(names: Names, given: Bits) -> List<Text>? {
+  claim (result is none) == any at in given.ones { not names.by_number.has(Integer.from_int(at)) }
+  claim if result is some(labels) {
+    labels.size == given.ones.size and every at, label in labels {
+      names.numbers.get(label) is some(number) and number.value() == given.ones[at]
+    }
+  }
+
+  var labels = List<Text>()
+  for position in given.ones {
+    labels.push(try names.by_number.get(Integer.from_int(position)))
+  }
+
+  labels
 }
 
 // Adds the zeros that the type's SIZE asks for. They don't change the value, so they're left off if

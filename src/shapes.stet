@@ -33,7 +33,22 @@ pub table Alphabet | keyword: Str {
 }
 
 // Named numbers or named bits. Each name has one number, and each number has at most one name.
-pub data Names { numbers: Map<Text, Integer> = Map(), by_number: Map<Integer, Text> = Map() }
+pub type Names {
+  pub readonly numbers: Map<Text, Integer>,
+  pub readonly by_number: Map<Integer, Text>,
+}
+  claim every name, number in @numbers { @by_number.get(number) == name }
+  claim every number, name in @by_number { @numbers.get(name) == number }
+
+pub fn Names.new() -> Names { Names { numbers: Map(), by_number: Map() } }
+
+pub fn Names.add(edit self, name: Text, number: Integer) {
+  require not @numbers.has(name) and not @by_number.has(number)
+  claim @numbers.get(name) == number
+
+  @numbers[name] = number
+  @by_number[number] = name
+}
 
 // A record's fields or a choice's alternatives, in the order that they're declared.
 pub type Members = Map<Text, Member>

@@ -1,6 +1,7 @@
 // Reads the values that have no other values inside them.
 import codec
 import ./bits { Bits }
+import ./meaning
 import ./notation { Item, Notation }
 import ./schema { Type }
 import ./shapes { Alphabet, Names, Shape }
@@ -8,6 +9,10 @@ import ./source { Place, Problem, problem }
 import ./values { Simple }
 
 pub fn parse(declared: Type, written: Notation) -> Simple {
+  claim if succeeds and declared.shape is :bits(names) {
+    result is :bits(given) and meaning.means_bits(names, written.form, given)
+  }
+
   place = written.place
   match declared.shape.value {
     :boolean if written.form is :boolean(truth) => :boolean(truth)
@@ -62,12 +67,24 @@ pub fn one_of(names: [Text]) -> Text {
 
 // What a bit string means under a type that has these names for its bits.
 pub fn bits_under(names: Names, take given: Bits) -> Bits {
+  claim result.ones == old given.ones and meaning.has_length(names, result, old given.size)
+
   if names.numbers.is_empty() { given } else { given.without_trailing_zeros() }
 }
 
 fn named_bits(declared: Type, names: Names, items: [Item]) -> Bits {
+  claim if succeeds { meaning.means_named_bits(names, items, result) }
+
   var positions = Set<Int>()
-  for item in items {
+  for done, item in items {
+    invariant every each in items[..done] {
+      meaning.bit_named(names, each) is some(at) and positions.has(at)
+    }
+
+    invariant every at in positions {
+      any each in items[..done] { meaning.bit_named(names, each) == at }
+    }
+
     place = item[0].place
     :name(name) = item[0].form else fail problem(
       place,

@@ -159,7 +159,7 @@ fn parse_new_name(edit input: Stream, is_taken: fn(Text) -> Bool) -> Text {
 
 // The items' numbers only matter to an encoding, so they're checked and then dropped.
 fn parse_enumeration(edit input: Stream) -> Set<Text> {
-  var items = Set<Text>(), numbered = Names {}
+  var items = Set<Text>(), numbered = Names()
   input.need("\{")
   loop {
     if items.is_empty() or not input.eat("...") {
@@ -174,7 +174,7 @@ fn parse_enumeration(edit input: Stream) -> Set<Text> {
 
 // Parses `{ name(1), ... }`, if it's there.
 fn parse_names(edit input: Stream) -> Names {
-  var names = Names {}
+  var names = Names()
   if not input.eat("\{") { return names }
 
   loop {
@@ -205,6 +205,5 @@ fn parse_number_of(name: Text, edit input: Stream, edit names: Names) {
   }
 
   input.need(")")
-  names.numbers[name] = number
-  names.by_number[number] = name
+  names.add(name, number)
 }
