@@ -1,5 +1,6 @@
 // Values as they're written. Nothing here knows about types, so braces have no meaning yet.
 import big { Integer }
+import ./meaning
 import ./source { Place, problem }
 import ./stream { Stream }
 
@@ -27,6 +28,8 @@ pub fn too_deep() -> Text { "this is nested more than {max_nesting} levels deep"
 
 // Reads a number token. ASN.1 has no leading zeros, and dropping them could spoil an identifier.
 pub fn integer_of(digits: Str, place: Place) -> Integer {
+  claim fails == meaning.has_leading_zero(digits)
+
   magnitude = digits.trim_prefix("-")
   if magnitude.size > 1 and magnitude.starts_with("0") {
     fail problem(

@@ -3,6 +3,7 @@ import big { Integer }
 import codec
 import ./bits { Bits }
 import ./limits
+import ./meaning
 import ./schema { Type }
 import ./shapes { Names, Shape, TypeId }
 import ./syntax { Definition }
@@ -70,6 +71,19 @@ fn Printer.new_line(edit self) {
 }
 
 fn simple_text(declared: Type, simple: Simple) -> Text {
+  // A string of digits is printed as it is, and octets with two digits each.
+  claim if simple is :string(text) and every byte in text.bytes { byte.is_digit() } {
+    result.bytes == ['"'] + text.bytes + ['"']
+  }
+
+  claim if simple is :octets(octets) {
+    is_quoted(result, 'H') and meaning.are_hex_of(digits_in(result), octets)
+  }
+
+  claim if simple is :bits(given) and declared.shape is :bits(names) {
+    shows_bits(names, given, result)
+  }
+
   match simple {
     :boolean(truth) => if truth { "TRUE" } else { "FALSE" }
     :null => "NULL"
@@ -85,11 +99,56 @@ fn simple_text(declared: Type, simple: Simple) -> Text {
   }
 }
 
-fn hex_text(octets: [u8]) -> Text { "'{codec.hex(octets).upper_ascii()}'H" }
+// `text` is '...'B or '...'H.
+spec fn is_quoted(text: [u8], radix: u8) -> Bool {
+  text.size >= 3
+    and text[0] == '\''
+    and text[text.size - 2] == '\''
+    and text[text.size - 1] == radix
+}
 
-fn binary_text(given: Bits, size: Int) -> Text { "'{given.binary(size).utf8_lossy()}'B" }
+spec fn digits_in(text: [u8]) -> [u8] {
+  if text.size >= 3 { text[1..text.size - 2] } else { [] }
+}
+
+// The digits set the same bits, and only a type that names its bits may get more zeros or braces.
+// `bit_names` says what's in the braces.
+spec fn shows_bits(names: Names, given: Bits, text: [u8]) -> Bool {
+  digits = digits_in(text)
+  has_names = not names.numbers.is_empty()
+  if is_quoted(text, 'H') {
+    4 * digits.size == given.size
+      and every at in 0..digits.size { digit_of(digits[at]) == given.hex_digit(at) }
+  } else if is_quoted(text, 'B') {
+    (digits.size == given.size or (has_names and digits.size > given.size))
+      and every at in 0..digits.size {
+        digits[at] == if given.ones.has(at) { '1' } else { '0' }
+      }
+  } else {
+    has_names and text.get(0) == '{'
+  }
+}
+
+fn hex_text(octets: [u8]) -> Text {
+  claim is_quoted(result, 'H') and digits_in(result).size == 2 * octets.size
+  claim every at in 0..octets.size {
+    digit_of(digits_in(result)[2 * at]) == octets[at] / 16
+      and digit_of(digits_in(result)[2 * at + 1]) == octets[at] % 16
+  }
+
+  proof codec.hex_digits_match_bytes(octets)
+  "'{codec.hex(octets).upper_ascii()}'H"
+}
+
+fn binary_text(given: Bits, size: Int) -> Text {
+  claim is_quoted(result, 'B') and digits_in(result) == given.binary(size)
+
+  "'{given.binary(size).utf8_lossy()}'B"
+}
 
 fn bits_text(declared: Type, given: Bits) -> Text {
+  claim if declared.shape is :bits(names) { shows_bits(names, given, result) }
+
   :bits(names) = declared.shape.value else panic("bits were read under this type")
   if names.numbers.is_empty() {
     return if given.size % 8 == 0 {

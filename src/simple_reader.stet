@@ -9,8 +9,11 @@ import ./source { Place, Problem, problem }
 import ./values { Simple }
 
 pub fn parse(declared: Type, written: Notation) -> Simple {
-  claim if succeeds and declared.shape is :bits(names) {
-    result is :bits(given) and meaning.means_bits(names, written.form, given)
+  claim if succeeds { meaning.means_simple(declared.shape, written.form, result) }
+
+  // Decimal digits in quotes are a value of every string type.
+  claim if declared.shape is :string(_) and written.form is :string(text) {
+    if every byte in text.bytes { byte.is_digit() } { succeeds }
   }
 
   place = written.place
@@ -107,13 +110,27 @@ fn named_bits(declared: Type, names: Names, items: [Item]) -> Bits {
 
 // X.680 would pad an odd number of digits with a zero, which changes an identifier unnoticed.
 fn octets_of_hex(digits: Str, place: Place) -> List<u8> {
+  claim if succeeds { meaning.are_hex_of(digits, result) }
+
+  proof decodes_each_pair(digits)
   codec.from_hex(digits) else fail problem(
     place,
     "{digits.size.with_noun("hex digit", "hex digits")} can't fill whole octets",
   )
 }
 
+proof fn decodes_each_pair(digits: [u8]) {
+  claim if codec.hex_decoded(digits) is some(octets) { meaning.are_hex_of(digits, octets) }
+
+  if digits.size >= 2 {
+    decodes_each_pair(digits[..digits.size - 2])
+    decodes_each_pair(digits[2..])
+  }
+}
+
 fn octets_of_binary(digits: Str, place: Place) -> List<u8> {
+  claim if succeeds { meaning.means_octets(:binary(digits), result) }
+
   if digits.size % 8 != 0 {
     fail problem(place, "{digits.size.with_noun("bit", "bits")} can't fill whole octets")
   }

@@ -213,12 +213,23 @@ fn scan_digit_string(edit input: scan.Scanner) -> (Kind, Size) {
 
 // The digits of a `:binary` or `:hex` token, in upper case and without white space.
 pub fn Token.digits(self) -> Text {
+  // With no white space in it, every digit between the quotes is kept.
+  claim if every byte in @text.bytes { not white_space.has(byte) } {
+    result.size == @text.size - 3
+      and every at in 0..result.size { result[at] == @text[at + 1].upper_ascii() }
+  }
+
   @text[1..@text.size - 2].split_in(white_space).join("").upper_ascii()
 }
 
 // The characters of a `:string` token. As X.680 says, a line break and the blanks on each side of
 // it aren't part of the string.
 pub fn Token.characters(self) -> Text {
+  // A string of digits is kept as it is.
+  claim if every at in 1..@text.size - 1 { @text[at].is_digit() } {
+    result.bytes == @text.bytes[1..@text.size - 1]
+  }
+
   lines = @text[1..@text.size - 1].split_in(line_breaks)
   var joined = ""
   for index, line in lines {
