@@ -5,10 +5,18 @@ import ./constraints { Measure }
 import ./limits
 import ./notation
 import ./schema { Type }
-import ./source { Place, problem }
+import ./source { Place, Problem, problem }
+import ./validity { has_allowed_chars, meets_limits, simple_meets_limits }
 import ./values { Simple, Value }
 
 pub fn check(declared: Type, value: Value, place: Place) {
+  claim succeeds == meets_limits(declared, value)
+  claim if fails Problem(found) { found.place == place }
+
+  if value is :simple(:bits(given)) {
+    proof limits.can_pad_to(declared.limits, given.size, limits.Length { bits: given.size })
+  }
+
   if declared.limits.is_empty() { return }
 
   misfit = match value {
@@ -21,6 +29,8 @@ pub fn check(declared: Type, value: Value, place: Place) {
 }
 
 fn simple_misfit(declared: Type, simple: Simple) -> Text? {
+  claim (result is none) == simple_meets_limits(declared, simple)
+
   match simple {
     :integer(number) => allows_only(declared, :value, number).map(text => "{text}, found {number}")
     :bits(given) => bits_misfit(declared, given)
@@ -44,7 +54,11 @@ fn size_misfit(declared: Type, size: Int, one: Str, many: Str) -> Text? {
 }
 
 fn alphabet_misfit(declared: Type, text: Str) -> Text? {
+  claim (result is none) == has_allowed_chars(declared, text)
+
   for char in text.chars {
+    invariant has_allowed_chars(declared, text) == has_allowed_chars(declared, _rest)
+
     if allows_only(declared, :alphabet, Integer.from_int(Int(char))) is some(allowed) {
       return "{allowed}, found {notation.show_char(char)}"
     }

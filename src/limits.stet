@@ -9,14 +9,14 @@ pub data Range { low: Integer?, high: Integer? }
 // `text` is how a message shows it, as in SIZE (3..8).
 pub data Limit { measure: Measure, ranges: List<Range>, text: Text }
 
-spec fn is_within(limit: Limit, n: Int) -> Bool {
+pub spec fn is_within(limit: Limit, n: Int) -> Bool {
   any range in limit.ranges {
     (if range.low is some(low) { low.value() <= n })
       and (if range.high is some(high) { n <= high.value() })
   }
 }
 
-spec fn is_allowed(limits: [Frozen<Limit>], measure: Measure, n: Int) -> Bool {
+pub spec fn is_allowed(limits: [Frozen<Limit>], measure: Measure, n: Int) -> Bool {
   every limit in limits {
     if limit.measure == measure { is_within(limit, n) }
   }
@@ -39,28 +39,45 @@ pub fn broken_by(limits: [Frozen<Limit>], measure: Measure, n: Integer) -> Froze
   )
 }
 
+// A SIZE may be too large for an Int.
+pub spec data Length { bits: Int }
+
+pub spec fn fits_when_padded(limits: [Frozen<Limit>], size: Int) -> Bool {
+  any padded: Length {
+    padded.bits >= size and is_allowed(limits, :size, padded.bits)
+  }
+}
+
+pub proof fn can_pad_to(limits: [Frozen<Limit>], size: Int, padded: Length) {
+  claim if padded.bits >= size and is_allowed(limits, :size, padded.bits) {
+    fits_when_padded(limits, size)
+  }
+}
+
 // The fewest digits that named bits can be written with, by adding zeros, or none if they can't
 // fit.
 pub fn padded_size(limits: [Frozen<Limit>], given: Bits) -> Integer? {
+  claim (result is not none) == fits_when_padded(limits, given.size)
   claim if result is some(size) {
     size.value() >= given.size and is_allowed(limits, :size, size.value())
   }
 
-  claim every n: Int {
-    if n >= given.size and is_allowed(limits, :size, n) {
-      result is some(size) and size.value() <= n
+  claim every n: Length {
+    if n.bits >= given.size and is_allowed(limits, :size, n.bits) {
+      result is some(size) and size.value() <= n.bits
     }
   }
 
   var size = Integer.from_int(given.size)
   while broken_by(limits, :size, size) is some(limit) {
-    invariant every n: Int {
-      if n >= given.size and is_allowed(limits, :size, n) { size.value() <= n }
+    invariant every n: Length {
+      if n.bits >= given.size and is_allowed(limits, :size, n.bits) { size.value() <= n.bits }
     }
 
     size = try limit.next_start(size)
   }
 
+  proof can_pad_to(limits, given.size, Length { bits: size.value() })
   size
 }
 

@@ -6,10 +6,12 @@ import ./notation { Item, Notation }
 import ./schema { Type }
 import ./shapes { Alphabet, Names, Shape }
 import ./source { Place, Problem, problem }
+import ./validity
 import ./values { Simple }
 
 pub fn parse(declared: Type, written: Notation) -> Simple {
   claim if succeeds { meaning.means_simple(declared.shape, written.form, result) }
+  claim if succeeds { validity.is_simple_of(declared.shape, result) }
 
   // Decimal digits in quotes are a value of every string type.
   claim if declared.shape is :string(_) and written.form is :string(text) {
@@ -139,7 +141,12 @@ fn octets_of_binary(digits: Str, place: Place) -> List<u8> {
 }
 
 pub fn string_of(alphabet: Alphabet, text: Str, place: Place) -> Text {
+  claim succeeds == validity.is_string_of(alphabet, text)
+  claim if succeeds { result == text }
+
   for char in text.chars {
+    invariant validity.is_string_of(alphabet, text) == validity.is_string_of(alphabet, _rest)
+
     if not allows(alphabet, char) {
       fail problem(place, "{notation.show_char(char)} isn't allowed in {alphabet.keyword}")
     }
@@ -149,9 +156,12 @@ pub fn string_of(alphabet: Alphabet, text: Str, place: Place) -> Text {
 }
 
 fn allows(alphabet: Alphabet, char: Char) -> Bool {
+  claim result == validity.is_char_of(alphabet, Int(char))
+
   match alphabet {
     :numeric => char is '0'..='9' | ' '
-    :printable => char is 'A'..='Z' | 'a'..='z' | '0'..='9' or " '()+,-./:=?".contains("{char}")
+    :printable => char is 'A'..='Z' | 'a'..='z' | '0'..='9' | ' ' | '\'' | '(' | ')' | '+' | ','
+      | '-' | '.' | '/' | ':' | '=' | '?'
     :visible => char is ' '..='~'
     :ia5 => Int(char) < 128
     :utf8 => true
