@@ -7,6 +7,8 @@ import ./type_parser
 
 // Reports the first mistake in each definition.
 pub fn parse(sources: [Source]) -> Program {
+  claim if succeeds { result.is_linked() }
+
   var program = Program {}, problems = List<Problem>()
   for file, source in sources {
     text = source.text(file) catch found {
@@ -22,6 +24,8 @@ pub fn parse(sources: [Source]) -> Program {
 }
 
 fn parse_file(take input: Stream, edit program: Program, edit problems: List<Problem>) {
+  claim program.extends(old program)
+
   var open_module: Place? = none, is_clean = true
   while not input.is_at_end() {
     start = input.position
@@ -48,6 +52,8 @@ fn parse_statement(
   edit problems: List<Problem>,
   edit open_module: Place?,
 ) {
+  claim program.extends(old program)
+
   place = input.place()
   if input.peek().kind is not :upper_name {
     name = input.need_kind(:lower_name, "a definition")

@@ -15,12 +15,31 @@ pub data Type {
 // Indexed by TypeId.
 pub type Schema = List<Type>
 
+// Each type has the shape that's written at its origin.
+pub spec fn is_schema_of(program: Program, types: [Type]) -> Bool {
+  types.size == program.types.size and every each in types { comes_from(program, each) }
+}
+
+pub spec fn comes_from(program: Program, resolved: Type) -> Bool {
+  resolved.origin < program.types.size
+    and program.types[resolved.origin].body is :builtin(shape)
+    and identical(shape, resolved.shape)
+}
+
+spec fn are_found_in(program: Program, lookups: [Lookup]) -> Bool {
+  lookups.size == program.types.size and every lookup in lookups {
+    if lookup is :found(resolved) { comes_from(program, resolved) }
+  }
+}
+
 // `alias` is written as the name of `base`.
 type Link { alias: TypeId, base: TypeId }
 
 type Lookup = pending | visiting | broken | found(Type)
 
 pub fn resolve(program: Program) -> Schema {
+  claim if succeeds { is_schema_of(program, result) }
+
   var lookups = List.filled(program.types.size, Lookup.pending), problems = List<Problem>()
   var links = List<Link>()
   for id in 0..program.types.size {
@@ -41,6 +60,8 @@ pub fn resolve(program: Program) -> Schema {
 
 // In `links`, an alias comes after any link of its base.
 fn add_limits(program: Program, links: [Link], edit schema: Schema) {
+  claim if is_schema_of(program, old schema) { is_schema_of(program, schema) }
+
   var problems = List<Problem>()
   for id, written in program.types {
     for constraint in written.constraints {
@@ -64,6 +85,8 @@ fn follow_aliases(
   edit lookups: List<Lookup>,
   edit problems: List<Problem>,
 ) -> List<Link> {
+  claim if are_found_in(program, old lookups) { are_found_in(program, lookups) }
+
   var aliases = List<(TypeId, Text)>(), id = start
   while lookups[id] is :pending {
     written = program.types[id]

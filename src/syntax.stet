@@ -1,7 +1,7 @@
 // All that the input files declare, before any name is looked up. The files share one set of names.
 import ./constraints { Constraint }
 import ./notation { Notation }
-import ./shapes { Shape, TypeId }
+import ./shapes { Member, Members, Shape, TypeId }
 import ./source { Place }
 
 // A position in `Program.values`.
@@ -30,4 +30,32 @@ pub type Role = named(type_text: Text) | default
 // What a message calls it.
 pub fn Definition.label(self) -> Text {
   if @role is :default { "DEFAULT of {@name}" } else { @name }
+}
+
+// Every field's DEFAULT is among the values, and is declared with the field's own type.
+pub spec fn Program.is_linked(self) -> Bool {
+  every written in @types {
+    if written.body is :builtin(shape) { has_defaults_for(@values, shape) }
+  }
+}
+
+pub spec fn has_defaults_for(values: [Definition], shape: Shape) -> Bool {
+  if shape is :record(members, _) { has_each_default(values, members) }
+}
+
+pub spec fn has_each_default(values: [Definition], members: Members) -> Bool {
+  every _, member in members { has_default(values, member) }
+}
+
+pub spec fn has_default(values: [Definition], member: Member) -> Bool {
+  if member.presence is :default(id) {
+    id < values.size and values[id].role is :default and values[id].type_id == member.type_id
+  }
+}
+
+// Definitions were only added, and the links still hold.
+pub spec fn Program.extends(self, before: Program) -> Bool {
+  before.values.size <= @values.size
+    and (every id in 0..before.values.size { identical(@values[id], before.values[id]) })
+    and if before.is_linked() { @is_linked() }
 }

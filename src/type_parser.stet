@@ -25,6 +25,7 @@ pub fn is_reserved(word: Text) -> Bool {
 
 pub fn parse(edit input: Stream, edit program: Program) -> TypeId {
   max_depth notation.max_nesting
+  claim program.extends(old program)
 
   skip_tags(edit input)
   place = input.place()
@@ -61,6 +62,9 @@ fn skip_tags(edit input: Stream) {
 
 // Parses what follows `word`. Returns none if no built-in type starts with it.
 fn parse_builtin(word: Str, edit input: Stream, edit program: Program) -> Shape? {
+  claim program.extends(old program)
+  claim if succeeds and result is some(shape) { syntax.has_defaults_for(program.values, shape) }
+
   match word {
     "BOOLEAN" => :boolean
     "NULL" => :null
@@ -91,6 +95,9 @@ fn parse_builtin(word: Str, edit input: Stream, edit program: Program) -> Shape?
 }
 
 fn parse_record_or_list(order: Order, edit input: Stream, edit program: Program) -> Shape {
+  claim program.extends(old program)
+  claim if succeeds { syntax.has_defaults_for(program.values, result) }
+
   if input.is_at("\{") {
     return :record(parse_members(edit input, edit program, is_record: true), order)
   }
@@ -107,11 +114,16 @@ fn parse_record_or_list(order: Order, edit input: Stream, edit program: Program)
 }
 
 fn parse_members(edit input: Stream, edit program: Program, is_record: Bool) -> Members {
+  claim program.extends(old program)
+  claim if succeeds { syntax.has_each_default(program.values, result) }
+
   var members = Map<Text, Member>()
   input.need("\{")
   if input.eat("}") { return members }
 
   loop {
+    invariant program.extends(old program) and syntax.has_each_default(program.values, members)
+
     if not input.eat("...") {
       name = parse_new_name(edit input, each => members.has(each))
       type_id = parse(edit input, edit program)
