@@ -8,6 +8,7 @@ import ./shapes { Element, Members, Order, Presence, TypeId }
 import ./simple_reader { mismatch, one_of }
 import ./source { Place, Problem, problem }
 import ./syntax { Program, ValueId }
+import ./validity { belongs_to, has_shape }
 import ./values { Field, Value }
 
 // How far each definition has got. One that's `started` is waiting for the one that's being read.
@@ -15,6 +16,13 @@ pub type Progress = pending | started | broken | known(Known)
 
 // `height` is how many levels the value has.
 pub data Known { value: Value, height: Int }
+
+// Each value that's known belongs to its declared type.
+pub spec fn is_sound(program: Program, types: [Type], progress: [Progress]) -> Bool {
+  progress.size == program.values.size and every id in 0..progress.size {
+    if progress[id] is :known(known) { belongs_to(types, program.values[id].type_id, known.value) }
+  }
+}
 
 pub data Reading {
   known: Known?,
@@ -28,6 +36,11 @@ pub fn read_definition(
   progress: [Progress],
   id: ValueId,
 ) -> Reading {
+  proved require schema.agree_with_origins(types) and is_sound(program, types, progress)
+  claim if result.known is some(known) {
+    belongs_to(types, program.values[id].type_id, known.value)
+  }
+
   definition = program.values[id]
   var reader = Reader { program, types, progress }
   value = reader.part(definition.label(), definition.type_id, definition.notation)
@@ -50,6 +63,11 @@ type Reader {
   problems: List<Problem> = [],
   needs: List<ValueId> = [],
 }
+  claim schema.agree_with_origins(@types) and is_sound(@program, @types, @progress)
+  // Once a part has gone wrong, the definition is never taken to be whole.
+  claim every method {
+    if @is_whole { old @is_whole }
+  }
 
 fn Reader.report(edit self, place: Place, message: Str) {
   @is_whole = false
@@ -65,8 +83,12 @@ fn Reader.part(
   written: Notation,
   extra: Notation? = none,
 ) -> Value? {
+  claim if @is_whole { result is some(value) and belongs_to(@types, type_id, value) }
+
+  claim if @is_whole { extra is none }
+
   @path.push(step)
-  value = @value_or_reference(@types[type_id], written, extra) catch Problem(found) {
+  value = @value_or_reference(type_id, written, extra) catch Problem(found) {
     @report(found.place, found.message)
     none
   }
@@ -77,10 +99,15 @@ fn Reader.part(
 
 fn Reader.value_or_reference(
   edit self,
-  declared: Type,
+  type_id: TypeId,
   written: Notation,
   extra: Notation?,
 ) -> Value? {
+  claim if succeeds and @is_whole { result is some(value) and belongs_to(@types, type_id, value) }
+
+  claim if succeeds { extra is none }
+
+  declared = @types[type_id]
   if extra is some(next) {
     missing = if declared.shape is :choice(_) and written.form is :name(_) { ":" } else { "," }
     fail problem(next.place, "expected '{missing}' before {next.form.description()}")
@@ -88,7 +115,7 @@ fn Reader.value_or_reference(
 
   @reach(@path.size, written.place)
   if written.form is :name(name) and not declared.shape.has_item(name) {
-    return @reference(declared, name, written)
+    return @reference(type_id, name, written)
   }
 
   value = try @value(declared, written)
@@ -102,14 +129,15 @@ fn Reader.reach(edit self, depth: Int, place: Place) {
   @height = max(@height, depth)
 }
 
-fn Reader.reference(edit self, declared: Type, name: Text, written: Notation) -> Value? {
-  named = @program.value_names.get(name)
-    else fail problem(written.place, "{mismatch(declared, written).message}, which isn't defined")
+fn Reader.reference(edit self, type_id: TypeId, name: Text, written: Notation) -> Value? {
+  named = @program.value_names.get(name) else fail problem(
+    written.place,
+    "{mismatch(@types[type_id], written).message}, which isn't defined",
+  )
 
   known = try @depend_on(named.id, written.place)
   @reach(@path.size - 1 + known.height, written.place)
-  given = @types[@program.values[named.id].type_id]
-  references.convert(@types, known.value, given, declared, written.place)
+  references.convert(@types, known.value, @program.values[named.id].type_id, type_id, written.place)
 }
 
 fn Reader.named_value(edit self, name: Text, place: Place) -> Value? {
@@ -131,6 +159,10 @@ fn Reader.depend_on(edit self, id: ValueId, place: Place) -> Known? {
 }
 
 fn Reader.value(edit self, declared: Type, written: Notation) -> Value? {
+  claim if succeeds and @is_whole {
+    result is some(value) and has_shape(@types, declared.shape, value)
+  }
+
   match declared.shape.value {
     :record(fields, order) => {
       :braces(items) = written.form else fail mismatch(declared, written)
@@ -166,13 +198,31 @@ fn Reader.record(
   items: [Item],
   place: Place,
 ) -> Value {
+  claim if succeeds and @is_whole { has_shape(@types, :record(fields, order), result) }
+
   var given = fields.map((_, member) => Field {
     default: if member.presence is :default(id) { id } else { none },
     value: none,
   })
 
   var is_named = List.filled(fields.size, false), previous: Int? = none
-  for item in items {
+  for done, item in items {
+    invariant given.size == fields.size and is_named.size == fields.size
+    invariant every at in 0..fields.size { validity.has_default_of(fields.value_at(at), given[at]) }
+    invariant if @is_whole {
+      every each in items[..done] { each.size == 2 }
+    }
+
+    invariant if @is_whole {
+      every at in 0..fields.size {
+        if given[at].value is some(inner) {
+          is_named[at] and belongs_to(@types, fields.value_at(at).type_id, inner)
+        } else {
+          not is_named[at]
+        }
+      }
+    }
+
     at = field_position(declared, fields, item[0]) catch Problem(found) {
       @report(found.place, found.message)
       continue
@@ -196,7 +246,14 @@ fn Reader.record(
 
   // After a missing comma, a field that seems absent may only have run into the one before it.
   if items.all(item => item.size <= 2) {
+    spec was_whole = @is_whole
     for at in 0..fields.size {
+      invariant if @is_whole {
+        was_whole and every done in 0..at {
+          is_named[done] or fields.value_at(done).presence is not :required
+        }
+      }
+
       if not is_named[at] {
         @absent_field(fields.key_at(at), fields.value_at(at).presence, place)
       }
@@ -226,6 +283,11 @@ fn field_position(declared: Type, fields: Members, label: Notation) -> Int {
 }
 
 fn Reader.list(edit self, element: Element, items: [Item]) -> Value? {
+  claim if @is_whole {
+    result is some(:list(list))
+      and every item in list.value { belongs_to(@types, element.type_id, item) }
+  }
+
   var elements = List<Value>()
   for index, item in items {
     is_labeled = item.size > 1 and item[0].form is :name(label) and element.name == label

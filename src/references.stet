@@ -1,12 +1,20 @@
 // Decides whether a named value can be used under another type, without changing its meaning.
 import ./fit
 import ./schema { Type }
+import ./shapes { TypeId }
 import ./simple_reader
 import ./source { Place, problem }
+import ./validity { belongs_to, has_shape }
 import ./values { Simple, Value }
 
-// Returns `value`, which was read under `given`, as a value of `target`. `place` is the reference.
-pub fn convert(types: [Type], value: Value, given: Type, target: Type, place: Place) -> Value {
+// Returns `value`, which was read under the type `from`, as a value of the type `to`. `place` is
+// the reference.
+pub fn convert(types: [Type], value: Value, from: TypeId, to: TypeId, place: Place) -> Value {
+  proved require schema.agree_with_origins(types) and belongs_to(types, from, value)
+  claim if succeeds { belongs_to(types, to, result) }
+
+  given = types[from]
+  target = types[to]
   converted: Value? = match value {
     _ if given.origin == target.origin => value
     :simple(simple) =>
@@ -27,16 +35,28 @@ fn other_label(given: Type, target: Type) -> Text {
 }
 
 fn convert_list(types: [Type], items: [Value], given: Type, target: Type, place: Place) -> Value? {
+  proved require schema.agree_with_origins(types)
+  proved require if given.shape is :list(element, _) {
+    every item in items { belongs_to(types, element.type_id, item) }
+  }
+
+  claim if succeeds and result is some(list) { has_shape(types, target.shape, list) }
+
   :list(element, order) = given.shape.value else return none
   :list(wanted, wanted_order) = target.shape.value else return none
   if order != wanted_order { return none }
 
-  converted =
-    items.map(item => convert(types, item, types[element.type_id], types[wanted.type_id], place))
+  var converted = List<Value>()
+  for item in items {
+    converted.push(convert(types, item, element.type_id, wanted.type_id, place))
+  }
+
   :list(Frozen.of(converted))
 }
 
 fn convert_simple(simple: Simple, given: Type, target: Type, place: Place) -> Simple? {
+  claim if succeeds and result is some(converted) { validity.is_simple_of(target.shape, converted) }
+
   shape = target.shape.value
   match simple {
     :boolean(_) if shape is :boolean => simple

@@ -4,6 +4,7 @@ import ./reader { Progress }
 import ./schema { Type }
 import ./source { Problem, Rejected }
 import ./syntax { Program, ValueId }
+import ./validity
 import ./values { Value }
 
 // `values` has one for each ValueId, with only the fields that were written.
@@ -11,11 +12,20 @@ pub data Resolved { values: List<Value>, defaults: Defaults }
 
 // This keeps its own stack, so references can chain without limit.
 pub fn read_all(program: Program, types: [Type]) -> Resolved {
+  proved require schema.is_schema_of(program, types)
+  claim if succeeds {
+    result.values.size == program.values.size and every id, value in result.values {
+      validity.belongs_to(types, program.values[id].type_id, value)
+    }
+  }
+
   var progress = List.filled(program.values.size, Progress.pending), problems = List<Problem>()
   var defaults = Defaults(), stack = List<ValueId>()
   for id in reverse 0..program.values.size { stack.push(id) }
 
   while stack.pop() is some(id) {
+    invariant reader.is_sound(program, types, progress)
+
     if progress[id] is :known(_) | :broken { continue }
 
     progress[id] = :started

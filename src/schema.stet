@@ -26,6 +26,15 @@ pub spec fn comes_from(program: Program, resolved: Type) -> Bool {
     and identical(shape, resolved.shape)
 }
 
+// Types that have the same origin have the same shape.
+pub spec fn agree_with_origins(types: [Type]) -> Bool {
+  every a in 0..types.size {
+    every b in 0..types.size {
+      if types[a].origin == types[b].origin { identical(types[a].shape, types[b].shape) }
+    }
+  }
+}
+
 spec fn are_found_in(program: Program, lookups: [Lookup]) -> Bool {
   lookups.size == program.types.size and every lookup in lookups {
     if lookup is :found(resolved) { comes_from(program, resolved) }

@@ -2,8 +2,39 @@
 // values so that a slip in that can't change it.
 import ./limits { fits_when_padded, is_allowed }
 import ./schema { Type }
-import ./shapes { Alphabet, Shape }
-import ./values { Simple, Value }
+import ./shapes { Alphabet, Member, Shape, TypeId }
+import ./values { Field, Simple, Value }
+
+// The value and every part of it, at any depth, is of its type's kind and inside its type's limits.
+pub spec fn belongs_to(types: [Type], id: TypeId, value: Value) -> Bool {
+  id < types.size and has_shape(types, types[id].shape, value) and meets_limits(types[id], value)
+}
+
+// The same, but for the limits on the value itself.
+pub spec fn has_shape(types: [Type], shape: Shape, value: Value) -> Bool {
+  match value {
+    :simple(simple) => is_simple_of(shape, simple)
+    :choice(name, inner) => shape is :choice(alternatives)
+      and alternatives.get(name) is some(chosen)
+      and belongs_to(types, chosen.type_id, inner)
+    :list(items) => shape is :list(element, _)
+      and every item in items.value { belongs_to(types, element.type_id, item) }
+    :record(fields) => shape is :record(members, _)
+      and fields.size == members.size
+      and every at in 0..fields.size {
+        has_default_of(members.value_at(at), fields[at])
+          and if fields[at].value is some(inner) {
+            belongs_to(types, members.value_at(at).type_id, inner)
+          } else {
+            members.value_at(at).presence is not :required
+          }
+      }
+  }
+}
+
+pub spec fn has_default_of(member: Member, field: Field) -> Bool {
+  if member.presence is :default(id) { field.default == id } else { field.default is none }
+}
 
 // The value itself is inside every range, SIZE and FROM of the type. This doesn't look at its
 // parts.
