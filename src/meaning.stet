@@ -2,9 +2,128 @@
 // that a slip in them can't change it.
 import big { Integer }
 import ./bits { Bits }
-import ./notation { Form, Item }
-import ./shapes { Names, Shape }
-import ./values { Simple }
+import ./notation { Form, Item, Notation }
+import ./schema { Type }
+import ./shapes { Element, Members, Names, Order, Shape, TypeId }
+import ./syntax { Program }
+import ./values { Simple, Value }
+
+// `written` stands for this value, under the type `id`. `known` has the value of each definition
+// that has been read.
+pub spec fn means(
+  program: Program,
+  types: [Type],
+  known: [Value?],
+  id: TypeId,
+  written: Notation,
+  value: Value,
+) -> Bool {
+  id < types.size
+    and if written.form is :name(name) and not is_own_name(types[id].shape, name) {
+      program.value_names.get(name) is some(named)
+        and named.id < known.size
+        and known[named.id] is some(original)
+        and is_same_value(types, id, original, value)
+    } else {
+      means_literal(program, types, known, types[id].shape, written.form, value)
+    }
+}
+
+pub spec fn is_own_name(shape: Shape, name: Text) -> Bool {
+  match shape {
+    :integer(names) => names.numbers.has(name)
+    :enumerated(items) => items.has(name)
+    else => false
+  }
+}
+
+// The shape alone picks the rule, so it alone decides what braces hold. This doesn't say which arcs
+// an object identifier has.
+pub spec fn means_literal(
+  program: Program,
+  types: [Type],
+  known: [Value?],
+  shape: Shape,
+  form: Form,
+  value: Value,
+) -> Bool {
+  match shape {
+    :record(members, order) => form is :braces(items)
+      and value is :record(fields)
+      and fields.size == members.size
+      and names_fields(members, order, items)
+      and (every item in items { fields[field_of(members, item)].value is not none })
+      and every at in 0..fields.size {
+        if fields[at].value is some(inner) {
+          any item in items {
+            field_of(members, item) == at
+              and means(program, types, known, members.value_at(at).type_id, item[1], inner)
+          }
+        }
+      }
+    :list(element, _) => form is :braces(items)
+      and value is :list(elements)
+      and elements.size == items.size
+      and every at in 0..items.size {
+        element_in(element, items[at]) is some(term)
+          and means(program, types, known, element.type_id, term, elements[at])
+      }
+    :choice(alternatives) => form is :chosen(name, term)
+      and value is :choice(chosen, inner)
+      and chosen == name
+      and alternatives.get(name) is some(member)
+      and means(program, types, known, member.type_id, term, inner)
+    :identifier => form is :braces(_) and value is :simple(:identifier(_))
+    else => value is :simple(simple) and means_simple(shape, form, simple)
+  }
+}
+
+// The position of the field that `name value` gives, or -1 if the item is anything else.
+pub spec fn field_of(members: Members, item: Item) -> Int {
+  if item.size == 2 and item[0].form is :name(name) { members.position(name) else -1 } else { -1 }
+}
+
+// Each item gives a different field, and a SEQUENCE's are in their declared order.
+pub spec fn names_fields(members: Members, order: Order, items: [Item]) -> Bool {
+  every later in 0..items.size {
+    0 <= field_of(members, items[later]) < members.size and every earlier in 0..later {
+      field_of(members, items[earlier]) != field_of(members, items[later])
+        and if order is :sequence {
+          field_of(members, items[earlier]) < field_of(members, items[later])
+        }
+    }
+  }
+}
+
+// An item of a list is one value, which may follow the name that the type gives its elements.
+pub spec fn element_in(element: Element, item: Item) -> Notation? {
+  if item.size == 1 { return item[0] }
+  if item.size == 2 and item[0].form is :name(label) and element.name == label {
+    item[1]
+  } else {
+    none
+  }
+}
+
+// `value` is `original`, used under the type `id`. Only trailing zeros may differ, and only where
+// that type names its bits.
+pub spec fn is_same_value(types: [Type], id: TypeId, original: Value, value: Value) -> Bool {
+  value == original
+    or (id < types.size and match original {
+      :simple(simple) => simple is :bits(before)
+        and value is :simple(:bits(after))
+        and types[id].shape is :bits(names)
+        and after.ones == before.ones
+        and has_length(names, after, before.size)
+      :list(before) => value is :list(after)
+        and types[id].shape is :list(element, _)
+        and after.size == before.size
+        and every at in 0..before.size {
+          is_same_value(types, element.type_id, before[at], after[at])
+        }
+      :record(_) | :choice(_, _) => false
+    })
+}
 
 // `form` stands for this value. The shape picks the rule, and the notation has to suit it.
 pub spec fn means_simple(shape: Shape, form: Form, simple: Simple) -> Bool {
@@ -100,5 +219,27 @@ pub spec fn has_length(names: Names, given: Bits, written: Int) -> Bool {
     given.size == written
   } else {
     given.size <= written and given.has_no_trailing_zero()
+  }
+}
+
+pub spec fn knows_all_of(known: [Value?], before: [Value?]) -> Bool {
+  known.size == before.size and every id in 0..before.size {
+    if before[id] is not none { known[id] == before[id] }
+  }
+}
+
+// Reading more definitions doesn't change what earlier notation means.
+pub proof fn meaning_lasts(
+  program: Program,
+  types: [Type],
+  before: [Value?],
+  known: [Value?],
+  id: TypeId,
+  written: Notation,
+  value: Value,
+) {
+  require knows_all_of(known, before)
+  claim if means(program, types, before, id, written, value) {
+    means(program, types, known, id, written, value)
   }
 }

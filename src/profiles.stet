@@ -9,6 +9,7 @@ import ./values { Value }
 
 // Only `check` makes one, so whatever is printed has been checked.
 pub type Checked { program: Program, types: Schema, resolved: Resolved }
+  claim resolver.are_values_of(@program, @types, @resolved.values)
 
 // What to do with a field that has its default value.
 pub type DefaultStyle = spell | omit

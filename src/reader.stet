@@ -1,10 +1,11 @@
 // Reads notation under its type. This is where braces get their meaning.
 import ./fit
 import ./identifiers
-import ./notation { Item, Notation }
+import ./meaning { field_of, means, means_literal }
+import ./notation { Form, Item, Notation }
 import ./references
 import ./schema { Type }
-import ./shapes { Element, Members, Order, Presence, TypeId }
+import ./shapes { Element, Members, Order, Presence, Shape, TypeId }
 import ./simple_reader { mismatch, one_of }
 import ./source { Place, Problem, problem }
 import ./syntax { Program, ValueId }
@@ -16,6 +17,15 @@ pub type Progress = pending | started | broken | known(Known)
 
 // `height` is how many levels the value has.
 pub data Known { value: Value, height: Int }
+
+pub spec fn known_values(progress: [Progress]) -> [Value?] {
+  claim result.size == progress.size
+  claim every id in 0..progress.size {
+    if progress[id] is :known(known) { result[id] == some(known.value) } else { result[id] is none }
+  }
+
+  progress.map(each => if each is :known(known) { some(known.value) } else { none })
+}
 
 // Each value that's known belongs to its declared type.
 pub spec fn is_sound(program: Program, types: [Type], progress: [Progress]) -> Bool {
@@ -39,6 +49,17 @@ pub fn read_definition(
   proved require schema.agree_with_origins(types) and is_sound(program, types, progress)
   claim if result.known is some(known) {
     belongs_to(types, program.values[id].type_id, known.value)
+  }
+
+  claim if result.known is some(known) {
+    means(
+      program,
+      types,
+      known_values(progress),
+      program.values[id].type_id,
+      program.values[id].notation,
+      known.value,
+    )
   }
 
   definition = program.values[id]
@@ -69,6 +90,18 @@ type Reader {
     if @is_whole { old @is_whole }
   }
 
+// `value` is what `written` means under the type, and belongs to it.
+spec fn Reader.has_read(self, type_id: TypeId, written: Notation, value: Value) -> Bool {
+  belongs_to(@types, type_id, value)
+    and means(@program, @types, known_values(@progress), type_id, written, value)
+}
+
+// The same for a value that's written out, before its own limits are tested.
+spec fn Reader.has_read_literal(self, shape: Shape, form: Form, value: Value) -> Bool {
+  has_shape(@types, shape, value)
+    and means_literal(@program, @types, known_values(@progress), shape, form, value)
+}
+
 fn Reader.report(edit self, place: Place, message: Str) {
   @is_whole = false
   @problems.push(problem(place, "{@path.join("")}: {message}"))
@@ -83,7 +116,7 @@ fn Reader.part(
   written: Notation,
   extra: Notation? = none,
 ) -> Value? {
-  claim if @is_whole { result is some(value) and belongs_to(@types, type_id, value) }
+  claim if @is_whole { result is some(value) and @has_read(type_id, written, value) }
 
   claim if @is_whole { extra is none }
 
@@ -103,7 +136,7 @@ fn Reader.value_or_reference(
   written: Notation,
   extra: Notation?,
 ) -> Value? {
-  claim if succeeds and @is_whole { result is some(value) and belongs_to(@types, type_id, value) }
+  claim if succeeds and @is_whole { result is some(value) and @has_read(type_id, written, value) }
 
   claim if succeeds { extra is none }
 
@@ -160,7 +193,7 @@ fn Reader.depend_on(edit self, id: ValueId, place: Place) -> Known? {
 
 fn Reader.value(edit self, declared: Type, written: Notation) -> Value? {
   claim if succeeds and @is_whole {
-    result is some(value) and has_shape(@types, declared.shape, value)
+    result is some(value) and @has_read_literal(declared.shape, written.form, value)
   }
 
   match declared.shape.value {
@@ -198,7 +231,9 @@ fn Reader.record(
   items: [Item],
   place: Place,
 ) -> Value {
-  claim if succeeds and @is_whole { has_shape(@types, :record(fields, order), result) }
+  claim if succeeds and @is_whole {
+    @has_read_literal(:record(fields, order), :braces(items), result)
+  }
 
   var given = fields.map((_, member) => Field {
     default: if member.presence is :default(id) { id } else { none },
@@ -209,14 +244,21 @@ fn Reader.record(
   for done, item in items {
     invariant given.size == fields.size and is_named.size == fields.size
     invariant every at in 0..fields.size { validity.has_default_of(fields.value_at(at), given[at]) }
+    invariant if @is_whole { meaning.names_fields(fields, order, items[..done]) }
     invariant if @is_whole {
-      every each in items[..done] { each.size == 2 }
+      every each in items[..done] { is_named[field_of(fields, each)] }
+    }
+
+    invariant if @is_whole and order is :sequence {
+      every each in items[..done] { previous is some(last) and field_of(fields, each) <= last }
     }
 
     invariant if @is_whole {
       every at in 0..fields.size {
         if given[at].value is some(inner) {
-          is_named[at] and belongs_to(@types, fields.value_at(at).type_id, inner)
+          is_named[at] and any each in items[..done] {
+            field_of(fields, each) == at and @has_read(fields.value_at(at).type_id, each[1], inner)
+          }
         } else {
           not is_named[at]
         }
@@ -284,12 +326,21 @@ fn field_position(declared: Type, fields: Members, label: Notation) -> Int {
 
 fn Reader.list(edit self, element: Element, items: [Item]) -> Value? {
   claim if @is_whole {
-    result is some(:list(list))
-      and every item in list.value { belongs_to(@types, element.type_id, item) }
+    result is some(:list(list)) and list.size == items.size and every at in 0..items.size {
+      meaning.element_in(element, items[at]) is some(term)
+        and @has_read(element.type_id, term, list[at])
+    }
   }
 
   var elements = List<Value>()
   for index, item in items {
+    invariant if @is_whole {
+      elements.size == index and every at in 0..index {
+        meaning.element_in(element, items[at]) is some(term)
+          and @has_read(element.type_id, term, elements[at])
+      }
+    }
+
     is_labeled = item.size > 1 and item[0].form is :name(label) and element.name == label
     terms = if is_labeled { item[1..] } else { item[..] }
     if @part("[{index}]", element.type_id, terms[0], terms.get(1)) is some(value) {

@@ -1,5 +1,6 @@
 // Decides whether a named value can be used under another type, without changing its meaning.
 import ./fit
+import ./meaning { is_same_value }
 import ./schema { Type }
 import ./shapes { TypeId }
 import ./simple_reader
@@ -12,6 +13,7 @@ import ./values { Simple, Value }
 pub fn convert(types: [Type], value: Value, from: TypeId, to: TypeId, place: Place) -> Value {
   proved require schema.agree_with_origins(types) and belongs_to(types, from, value)
   claim if succeeds { belongs_to(types, to, result) }
+  claim if succeeds { is_same_value(types, to, value, result) }
 
   given = types[from]
   target = types[to]
@@ -41,6 +43,12 @@ fn convert_list(types: [Type], items: [Value], given: Type, target: Type, place:
   }
 
   claim if succeeds and result is some(list) { has_shape(types, target.shape, list) }
+  claim if succeeds and result is some(list) {
+    list is :list(after)
+      and target.shape is :list(wanted, _)
+      and after.size == items.size
+      and every at in 0..items.size { is_same_value(types, wanted.type_id, items[at], after[at]) }
+  }
 
   :list(element, order) = given.shape.value else return none
   :list(wanted, wanted_order) = target.shape.value else return none
@@ -56,6 +64,12 @@ fn convert_list(types: [Type], items: [Value], given: Type, target: Type, place:
 
 fn convert_simple(simple: Simple, given: Type, target: Type, place: Place) -> Simple? {
   claim if succeeds and result is some(converted) { validity.is_simple_of(target.shape, converted) }
+
+  // Bits that have names only cross to a type that gives each name the same number.
+  claim if succeeds and result is not none and simple is :bits(_) and given.shape is :bits(names) {
+    target.shape is :bits(wanted)
+      and every name, number in names.numbers { wanted.numbers.get(name) == number }
+  }
 
   shape = target.shape.value
   match simple {

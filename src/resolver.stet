@@ -1,6 +1,7 @@
 // Reads every value definition, each after those that it depends on.
 import ./defaults { Defaults }
-import ./reader { Progress }
+import ./meaning
+import ./reader { Progress, known_values }
 import ./schema { Type }
 import ./source { Problem, Rejected }
 import ./syntax { Program, ValueId }
@@ -10,14 +11,68 @@ import ./values { Value }
 // `values` has one for each ValueId, with only the fields that were written.
 pub data Resolved { values: List<Value>, defaults: Defaults }
 
+// Each definition has the value that its notation means under its declared type, and that value
+// belongs to the type.
+pub spec fn are_values_of(program: Program, types: [Type], values: [Value]) -> Bool {
+  values.size == program.values.size and every id in 0..values.size {
+    is_value_of(program, types, values.map(each => some(each)), id, values[id])
+  }
+}
+
+pub spec fn is_value_of(
+  program: Program,
+  types: [Type],
+  known: [Value?],
+  id: Int,
+  value: Value,
+) -> Bool {
+  0 <= id < program.values.size
+    and validity.belongs_to(types, program.values[id].type_id, value)
+    and meaning.means(
+      program,
+      types,
+      known,
+      program.values[id].type_id,
+      program.values[id].notation,
+      value,
+    )
+}
+
+spec fn are_values_so_far(program: Program, types: [Type], known: [Value?]) -> Bool {
+  known.size == program.values.size and every id in 0..known.size {
+    if known[id] is some(value) { is_value_of(program, types, known, id, value) }
+  }
+}
+
+proof fn values_last(program: Program, types: [Type], before: [Value?], known: [Value?]) {
+  require meaning.knows_all_of(known, before) and known.size == program.values.size
+  require every id in 0..known.size {
+    if known[id] is some(value) { is_value_of(program, types, before, id, value) }
+  }
+
+  claim are_values_so_far(program, types, known)
+
+  prove every id in 0..known.size {
+    if known[id] is some(value) { is_value_of(program, types, known, id, value) }
+  } by {
+    if known[id] is some(value) {
+      meaning.meaning_lasts(
+        program,
+        types,
+        before,
+        known,
+        program.values[id].type_id,
+        program.values[id].notation,
+        value,
+      )
+    }
+  }
+}
+
 // This keeps its own stack, so references can chain without limit.
 pub fn read_all(program: Program, types: [Type]) -> Resolved {
   proved require schema.is_schema_of(program, types)
-  claim if succeeds {
-    result.values.size == program.values.size and every id, value in result.values {
-      validity.belongs_to(types, program.values[id].type_id, value)
-    }
-  }
+  claim if succeeds { are_values_of(program, types, result.values) }
 
   var progress = List.filled(program.values.size, Progress.pending), problems = List<Problem>()
   var defaults = Defaults(), stack = List<ValueId>()
@@ -25,13 +80,17 @@ pub fn read_all(program: Program, types: [Type]) -> Resolved {
 
   while stack.pop() is some(id) {
     invariant reader.is_sound(program, types, progress)
+    invariant are_values_so_far(program, types, known_values(progress))
 
     if progress[id] is :known(_) | :broken { continue }
 
+    spec earlier = known_values(progress)
     progress[id] = :started
+    prove known_values(progress) == earlier
     reading = reader.read_definition(program, types, progress, id)
     if reading.needs.is_empty() {
       progress[id] = if reading.known is some(known) { :known(known) } else { :broken }
+      proof values_last(program, types, earlier, known_values(progress))
       problems.extend(reading.problems)
       if program.values[id].role is :default and reading.known is some(known) {
         defaults.add(id, known.value)
@@ -50,5 +109,6 @@ pub fn read_all(program: Program, types: [Type]) -> Resolved {
     known.value
   })
 
+  prove values.map(each => some(each)) == known_values(progress)
   Resolved { values, defaults }
 }
