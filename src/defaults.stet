@@ -3,16 +3,39 @@ import ./syntax { ValueId }
 import ./values { Field, Value }
 
 // The value of each DEFAULT, with any defaults inside it spelled out.
-pub type Defaults { values: Map<ValueId, Value> }
+pub type Defaults { pub readonly values: Map<ValueId, Value> }
   claim every _, value in @values { is_spelled_out(value) }
 
 pub fn Defaults.new() -> Defaults { Defaults { values: Map() } }
 
 // The defaults that `written` leaves out have to be added first.
-pub fn Defaults.add(edit self, id: ValueId, written: Value) { @values[id] = @restore(written) }
+pub fn Defaults.add(edit self, id: ValueId, written: Value) {
+  proved require @can_restore(written)
+  claim @values.has(id) and restores_to(old @values, written, @values[id])
+  claim every other: ValueId {
+    other == id or @values.get(other) == (old @values).get(other)
+  }
+
+  @values[id] = @restore(written)
+}
+
+pub spec fn Defaults.can_restore(self, value: Value) -> Bool {
+  every id: ValueId {
+    if leaves_out(value, id) { @values.has(id) }
+  }
+}
+
+pub spec fn Defaults.can_omit(self, value: Value) -> Bool {
+  every id: ValueId {
+    if has_field_with(value, id) { @values.has(id) }
+  }
+}
 
 // Fills in every field that was left to its default, at any depth.
 pub fn Defaults.restore(self, value: Value) -> Value {
+  proved require @can_restore(value)
+  claim never panics except ["deep recursion"]
+  claim terminates
   claim restores_to(@values, value, result)
   claim is_spelled_out(result)
 
@@ -44,7 +67,10 @@ pub fn Defaults.restore(self, value: Value) -> Value {
 // Leaves out every field that equals its default, at any depth. It takes a value from `restore`, so
 // that a field is compared by what it means and not by how much of it was written.
 pub fn Defaults.omit(self, value: Value) -> Value {
-  proved require is_spelled_out(value)
+  proved require is_spelled_out(value) and @can_omit(value)
+  claim never panics except ["deep recursion", "deep values"]
+  claim terminates
+  claim @can_restore(result)
   claim restores_to(@values, result, value)
   claim keeps_no_default(@values, value, result)
 
@@ -85,8 +111,32 @@ pub spec fn is_spelled_out(value: Value) -> Bool {
   }
 }
 
+// A field that has this default is absent, at some depth.
+pub spec fn leaves_out(value: Value, id: ValueId) -> Bool {
+  match value {
+    :simple(_) => false
+    :choice(_, inner) => leaves_out(inner, id)
+    :list(items) => any item in items.value { leaves_out(item, id) }
+    :record(fields) => any field in fields.value {
+      if field.value is some(inner) { leaves_out(inner, id) } else { field.default == id }
+    }
+  }
+}
+
+// A field at some depth has this default, whether or not it's absent.
+pub spec fn has_field_with(value: Value, id: ValueId) -> Bool {
+  match value {
+    :simple(_) => false
+    :choice(_, inner) => has_field_with(inner, id)
+    :list(items) => any item in items.value { has_field_with(item, id) }
+    :record(fields) => any field in fields.value {
+      field.default == id or (field.value is some(inner) and has_field_with(inner, id))
+    }
+  }
+}
+
 // `full` is `short` with its absent defaults filled in, and with nothing else changed.
-spec fn restores_to(defaults: Map<ValueId, Value>, short: Value, full: Value) -> Bool {
+pub spec fn restores_to(defaults: Map<ValueId, Value>, short: Value, full: Value) -> Bool {
   match short {
     :simple(_) => full == short
     :choice(name, inner) => full is :choice(full_name, full_inner)
@@ -110,7 +160,7 @@ spec fn restores_to(defaults: Map<ValueId, Value>, short: Value, full: Value) ->
 }
 
 // No field that `short` keeps, at any depth, has its default value in `full`.
-spec fn keeps_no_default(defaults: Map<ValueId, Value>, full: Value, short: Value) -> Bool {
+pub spec fn keeps_no_default(defaults: Map<ValueId, Value>, full: Value, short: Value) -> Bool {
   match full {
     :simple(_) => true
     :choice(_, inner) => short is :choice(_, kept) and keeps_no_default(defaults, inner, kept)
@@ -141,10 +191,7 @@ proof fn restores_one_way(
 }
 
 // Omitting defaults and then restoring them gives the same value.
-pub proof fn omitting_loses_nothing(defaults: Defaults, written: Value) {
-  claim if defaults.restore(written) returns full {
-    if defaults.omit(full) returns short {
-      if defaults.restore(short) returns again { again == full }
-    }
-  }
+pub proof fn omitting_loses_nothing(defaults: Defaults, full: Value) {
+  require is_spelled_out(full) and defaults.can_omit(full)
+  claim defaults.restore(defaults.omit(full)) == full
 }

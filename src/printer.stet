@@ -7,11 +7,15 @@ import ./meaning
 import ./schema { Type }
 import ./shapes { Names, Shape, TypeId }
 import ./syntax { Definition }
+import ./validity
 import ./values { Simple, Value }
 
 const max_padded_bits = 4096
 
 pub fn definition_text(types: [Type], definition: Definition, value: Value) -> Text {
+  // Nothing that breaks its type is printed.
+  proved require validity.belongs_to(types, definition.type_id, value)
+
   :named(type_text) = definition.role else panic("only named values are printed")
   var printer = Printer { types, out: "{definition.name} {type_text} ::= " }
   printer.value(definition.type_id, value)

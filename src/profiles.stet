@@ -1,15 +1,20 @@
 // The whole job, from the files' bytes to checked values. It uses no ports.
+import ./defaults { has_field_with, is_spelled_out, keeps_no_default, leaves_out, restores_to }
 import ./parser
 import ./printer
 import ./resolver { Resolved }
+import ./restoring
 import ./schema { Schema }
+import ./shapes { TypeId }
 import ./source { Rejected, Source }
 import ./syntax { Program, ValueId }
+import ./validity
 import ./values { Value }
 
 // Only `check` makes one, so whatever is printed has been checked.
 pub type Checked { program: Program, types: Schema, resolved: Resolved }
   claim resolver.are_values_of(@program, @types, @resolved.values)
+  claim resolver.has_every_default(@program, @types, @resolved)
 
 // What to do with a field that has its default value.
 pub type DefaultStyle = spell | omit
@@ -34,7 +39,74 @@ pub fn Checked.values_from(self, first_file: Size) -> List<ValueId> {
 pub fn Checked.value_named(self, name: Text) -> ValueId? { @program.value_names.get(name)?.id }
 
 pub fn Checked.normalized(self, id: ValueId, style: DefaultStyle) -> Text {
+  require id < @program.values.size
+  claim result == printer.definition_text(@types, @program.values[id], @in_style(id, style))
+
+  printer.definition_text(@types, @program.values[id], @in_style(id, style))
+}
+
+// The value that's printed.
+fn Checked.in_style(self, id: ValueId, style: DefaultStyle) -> Value {
+  require id < @program.values.size
+  claim never panics except ["deep recursion", "deep values"]
+  claim terminates
+  claim validity.belongs_to(@types, @program.values[id].type_id, result)
+
+  // Spelling out adds every default to what was written, and changes nothing else.
+  claim if style is :spell {
+    is_spelled_out(result) and restores_to(@resolved.defaults.values, @resolved.values[id], result)
+  }
+
+  // Omitting leaves no default, and restoring gives back the value that's spelled out.
+  claim if style is :omit {
+    keeps_no_default(@resolved.defaults.values, @spelled_out(id), result)
+      and @resolved.defaults.can_restore(result)
+      and @resolved.defaults.restore(result) == @spelled_out(id)
+  }
+
+  full = @spelled_out(id)
+  if style is :spell { return full }
+
+  proof every_default_is_there(self, @program.values[id].type_id, full)
+  short = @resolved.defaults.omit(full)
+  proof restoring.omitting_keeps_type(
+    @types,
+    @resolved.defaults.values,
+    @program.values[id].type_id,
+    short,
+    full,
+  )
+  short
+}
+
+fn Checked.spelled_out(self, id: ValueId) -> Value {
+  require id < @program.values.size
+  claim validity.belongs_to(@types, @program.values[id].type_id, result)
+
+  spec type_id = @program.values[id].type_id
+  proof every_default_is_there(self, type_id, @resolved.values[id])
   full = @resolved.defaults.restore(@resolved.values[id])
-  shown = if style is :omit { @resolved.defaults.omit(full) } else { full }
-  printer.definition_text(@types, @program.values[id], shown)
+  proof restoring.restoring_keeps_type(
+    @program.values,
+    @types,
+    @resolved.defaults.values,
+    type_id,
+    @resolved.values[id],
+    full,
+  )
+  full
+}
+
+// No value of a declared type needs a DEFAULT that's missing.
+proof fn every_default_is_there(checked: Checked, type_id: TypeId, value: Value) {
+  require validity.belongs_to(checked.types, type_id, value)
+  claim checked.resolved.defaults.can_restore(value) and checked.resolved.defaults.can_omit(value)
+
+  prove every id: ValueId {
+    if has_field_with(value, id) or leaves_out(value, id) {
+      checked.resolved.defaults.values.has(id)
+    }
+  } by {
+    restoring.defaults_are_declared(checked.program.values, checked.types, type_id, value, id)
+  }
 }

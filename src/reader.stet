@@ -1,4 +1,5 @@
 // Reads notation under its type. This is where braces get their meaning.
+import ./defaults { leaves_out }
 import ./fit
 import ./identifiers
 import ./meaning { field_of, means, means_literal }
@@ -27,10 +28,20 @@ pub spec fn known_values(progress: [Progress]) -> [Value?] {
   progress.map(each => if each is :known(known) { some(known.value) } else { none })
 }
 
-// Each value that's known belongs to its declared type.
+// Every DEFAULT that the value leaves out has been read.
+pub spec fn has_its_defaults(progress: [Progress], value: Value) -> Bool {
+  every id: ValueId {
+    if leaves_out(value, id) { progress.get(id) is some(:known(_)) }
+  }
+}
+
+// Each value that's known belongs to its declared type, and can have its defaults spelled out.
 pub spec fn is_sound(program: Program, types: [Type], progress: [Progress]) -> Bool {
   progress.size == program.values.size and every id in 0..progress.size {
-    if progress[id] is :known(known) { belongs_to(types, program.values[id].type_id, known.value) }
+    if progress[id] is :known(known) {
+      belongs_to(types, program.values[id].type_id, known.value)
+        and has_its_defaults(progress, known.value)
+    }
   }
 }
 
@@ -61,6 +72,8 @@ pub fn read_definition(
       known.value,
     )
   }
+
+  claim if result.known is some(known) { has_its_defaults(progress, known.value) }
 
   definition = program.values[id]
   var reader = Reader { program, types, progress }
@@ -93,12 +106,14 @@ type Reader {
 // `value` is what `written` means under the type, and belongs to it.
 spec fn Reader.has_read(self, type_id: TypeId, written: Notation, value: Value) -> Bool {
   belongs_to(@types, type_id, value)
+    and has_its_defaults(@progress, value)
     and means(@program, @types, known_values(@progress), type_id, written, value)
 }
 
 // The same for a value that's written out, before its own limits are tested.
 spec fn Reader.has_read_literal(self, shape: Shape, form: Form, value: Value) -> Bool {
   has_shape(@types, shape, value)
+    and has_its_defaults(@progress, value)
     and means_literal(@program, @types, known_values(@progress), shape, form, value)
 }
 
@@ -292,7 +307,7 @@ fn Reader.record(
     for at in 0..fields.size {
       invariant if @is_whole {
         was_whole and every done in 0..at {
-          is_named[done] or fields.value_at(done).presence is not :required
+          is_named[done] or @may_be_absent(fields.value_at(done).presence)
         }
       }
 
@@ -303,6 +318,10 @@ fn Reader.record(
   }
 
   :record(Frozen.of(given))
+}
+
+spec fn Reader.may_be_absent(self, presence: Presence) -> Bool {
+  presence is :optional or (presence is :default(id) and @progress.get(id) is some(:known(_)))
 }
 
 fn Reader.absent_field(edit self, name: Str, presence: Presence, place: Place) {

@@ -1,10 +1,12 @@
 // Decides whether a named value can be used under another type, without changing its meaning.
+import ./defaults { leaves_out }
 import ./fit
 import ./meaning { is_same_value }
 import ./schema { Type }
 import ./shapes { TypeId }
 import ./simple_reader
 import ./source { Place, problem }
+import ./syntax { ValueId }
 import ./validity { belongs_to, has_shape }
 import ./values { Simple, Value }
 
@@ -14,6 +16,11 @@ pub fn convert(types: [Type], value: Value, from: TypeId, to: TypeId, place: Pla
   proved require schema.agree_with_origins(types) and belongs_to(types, from, value)
   claim if succeeds { belongs_to(types, to, result) }
   claim if succeeds { is_same_value(types, to, value, result) }
+  claim if succeeds {
+    every id: ValueId {
+      if leaves_out(result, id) { leaves_out(value, id) }
+    }
+  }
 
   given = types[from]
   target = types[to]
@@ -48,6 +55,14 @@ fn convert_list(types: [Type], items: [Value], given: Type, target: Type, place:
       and target.shape is :list(wanted, _)
       and after.size == items.size
       and every at in 0..items.size { is_same_value(types, wanted.type_id, items[at], after[at]) }
+  }
+
+  claim if succeeds and result is some(list) {
+    every id: ValueId {
+      if leaves_out(list, id) {
+        any item in items { leaves_out(item, id) }
+      }
+    }
   }
 
   :list(element, order) = given.shape.value else return none

@@ -1,7 +1,8 @@
 // Reads every value definition, each after those that it depends on.
-import ./defaults { Defaults }
+import ./defaults { Defaults, leaves_out, restores_to }
 import ./meaning
 import ./reader { Progress, known_values }
+import ./restoring
 import ./schema { Type }
 import ./source { Problem, Rejected }
 import ./syntax { Program, ValueId }
@@ -38,6 +39,34 @@ pub spec fn is_value_of(
     )
 }
 
+// Every DEFAULT is there, as it was written but with its own defaults spelled out.
+pub spec fn has_every_default(program: Program, types: [Type], resolved: Resolved) -> Bool {
+  restoring.are_linked(program.values, types)
+    and are_defaults_so_far(
+      program,
+      types,
+      resolved.values.map(each => some(each)),
+      resolved.defaults,
+    )
+}
+
+pub spec fn are_defaults_so_far(
+  program: Program,
+  types: [Type],
+  known: [Value?],
+  defaults: Defaults,
+) -> Bool {
+  known.size == program.values.size
+    and restoring.have_their_types(program.values, types, defaults.values)
+    and every id in 0..known.size {
+      if program.values[id].role is :default and known[id] is some(written) {
+        defaults.values.has(id) and restores_to(defaults.values, written, defaults.values[id])
+      } else {
+        not defaults.values.has(id)
+      }
+    }
+}
+
 spec fn are_values_so_far(program: Program, types: [Type], known: [Value?]) -> Bool {
   known.size == program.values.size and every id in 0..known.size {
     if known[id] is some(value) { is_value_of(program, types, known, id, value) }
@@ -71,16 +100,19 @@ proof fn values_last(program: Program, types: [Type], before: [Value?], known: [
 
 // This keeps its own stack, so references can chain without limit.
 pub fn read_all(program: Program, types: [Type]) -> Resolved {
-  proved require schema.is_schema_of(program, types)
+  proved require program.is_linked() and schema.is_schema_of(program, types)
+  claim if succeeds { has_every_default(program, types, result) }
   claim if succeeds { are_values_of(program, types, result.values) }
 
   var progress = List.filled(program.values.size, Progress.pending), problems = List<Problem>()
   var defaults = Defaults(), stack = List<ValueId>()
   for id in reverse 0..program.values.size { stack.push(id) }
 
+  prove restoring.are_linked(program.values, types)
   while stack.pop() is some(id) {
     invariant reader.is_sound(program, types, progress)
     invariant are_values_so_far(program, types, known_values(progress))
+    invariant are_defaults_so_far(program, types, known_values(progress), defaults)
 
     if progress[id] is :known(_) | :broken { continue }
 
@@ -93,7 +125,26 @@ pub fn read_all(program: Program, types: [Type]) -> Resolved {
       proof values_last(program, types, earlier, known_values(progress))
       problems.extend(reading.problems)
       if program.values[id].role is :default and reading.known is some(known) {
+        spec before = defaults.values
+        spec type_id = program.values[id].type_id
+        prove defaults.can_restore(known.value) by {
+          prove every other: ValueId {
+            if leaves_out(known.value, other) { before.has(other) }
+          } by {
+            restoring.defaults_are_declared(program.values, types, type_id, known.value, other)
+          }
+        }
+
         defaults.add(id, known.value)
+        proof restoring.restoring_keeps_type(
+          program.values,
+          types,
+          before,
+          type_id,
+          known.value,
+          defaults.values[id],
+        )
+        proof restoring.restoring_lasts(before, defaults.values)
       }
     } else {
       // One reading finds all that it needs, so no definition is read more than twice.
