@@ -35,6 +35,10 @@ type Failure =
   | unusable(Text)
   | output_lost(Text)
 
+// No profile is printed until all the input has passed its check.
+claim before io.with_stdout(_) { profiles.check returned _ }
+claim never uses Stdout except [io.with_stdout, cli.read, cli.report]
+
 fn read_sources(types: [cli.File], files: [cli.FileOrDash]) -> List<Source> {
   if files.count(file => file.file() is none) > 1 {
     fail Failure.unusable("standard input can be read only once")
@@ -67,11 +71,16 @@ fn selected_values(checked: Checked, options: Normalize) -> List<ValueId> {
 
 fn normalize(files: [cli.FileOrDash], options: Normalize) {
   checked = check(options.types, files)
-  ids = selected_values(checked, options)
+  print(checked, selected_values(checked, options), options.defaults)
+}
+
+fn print(checked: Checked, ids: [ValueId], style: DefaultStyle) {
+  claim before Checked.normalized(_, id, used) { ids.has(id) and used == style }
+
   io.with_stdout(
     add => for index, id in ids {
       if index > 0 { add("\n") }
-      add(checked.normalized(id, options.defaults))
+      add(checked.normalized(id, style))
     }
   ) catch e {
     fail Failure.output_lost("the output is incomplete: {e.text()}")

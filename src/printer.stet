@@ -15,6 +15,10 @@ const max_padded_bits = 4096
 pub fn definition_text(types: [Type], definition: Definition, value: Value) -> Text {
   // Nothing that breaks its type is printed.
   proved require validity.belongs_to(types, definition.type_id, value)
+  require definition.role is :named(_)
+
+  // Printer.item counts the depth, which the reader limits.
+  claim never panics except ["deep recursion", Printer.item]
 
   :named(type_text) = definition.role else panic("only named values are printed")
   var printer = Printer { types, out: "{definition.name} {type_text} ::= " }
@@ -26,6 +30,8 @@ pub fn definition_text(types: [Type], definition: Definition, value: Value) -> T
 type Printer { types: [Type], out: Text, depth: Size = 0 }
 
 fn Printer.value(edit self, type_id: TypeId, value: Value) {
+  proved require validity.belongs_to(@types, type_id, value)
+
   declared = @types[type_id]
   match value {
     :simple(simple) => @out.add(simple_text(declared, simple))
@@ -56,6 +62,8 @@ fn Printer.value(edit self, type_id: TypeId, value: Value) {
 
 // Each item of a record or a list has its own line, so that profiles compare well line by line.
 fn Printer.item(edit self, index: Int, label: Str?, type_id: TypeId, value: Value) {
+  proved require validity.belongs_to(@types, type_id, value)
+
   @out.add(if index == 0 { "\{" } else { "," })
   @depth += 1
   @new_line()
@@ -75,6 +83,9 @@ fn Printer.new_line(edit self) {
 }
 
 fn simple_text(declared: Type, simple: Simple) -> Text {
+  proved require validity.is_simple_of(declared.shape, simple)
+    and validity.simple_meets_limits(declared, simple)
+
   // A string of digits is printed as it is, and octets with two digits each.
   claim if simple is :string(text) and every byte in text.bytes { byte.is_digit() } {
     result.bytes == ['"'] + text.bytes + ['"']
@@ -151,6 +162,7 @@ fn binary_text(given: Bits, size: Int) -> Text {
 }
 
 fn bits_text(declared: Type, given: Bits) -> Text {
+  proved require declared.shape is :bits(_) and validity.simple_meets_limits(declared, :bits(given))
   claim if declared.shape is :bits(names) { shows_bits(names, given, result) }
 
   :bits(names) = declared.shape.value else panic("bits were read under this type")

@@ -39,7 +39,10 @@ pub fn Checked.values_from(self, first_file: Size) -> List<ValueId> {
 pub fn Checked.value_named(self, name: Text) -> ValueId? { @program.value_names.get(name)?.id }
 
 pub fn Checked.normalized(self, id: ValueId, style: DefaultStyle) -> Text {
-  require id < @program.values.size
+  require id < @program.values.size and @program.values[id].role is :named(_)
+  claim never panics except ["deep recursion", "deep values", printer.Printer.item]
+
+  // This ties the text to the claims of `in_style`.
   claim result == printer.definition_text(@types, @program.values[id], @in_style(id, style))
 
   printer.definition_text(@types, @program.values[id], @in_style(id, style))
