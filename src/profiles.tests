@@ -7,27 +7,33 @@ import ./helpers { normal_form, problems_with }
 type Kind =
   | number
   | digits
+  | words
+  | octets
   | flags
   | plain_bits
+  | fixed(List<List<Text>>)  // for each value, its normal form and then other ways to write it
   | record(List<Slot>, is_set: Bool)
   | list(Box<ModelType>)
   | choice(Box<ModelType>)
 
-type ModelType { name: Text, kind: Kind }
+// `allowed` is numbers or sizes that pass its limits, in rising order. A value of the type
+// `wide` may stand for one of this type. Where it can be, that's a separate type with no limits.
+type ModelType { name: Text, wide: Text, kind: Kind, allowed: List<Int> = [] }
 type Slot { name: Text, held: ModelType, is_optional: Bool, default: Sample? }
 type Sample { written: Text, spelled: Text, omitted: Text }
 
 // `definitions` collects the types and the named values that have been made up.
-type Maker { rng: random.Rng, definitions: Text = "", count: Int = 0 }
+type Maker { rng: random.Rng, definitions: List<Text> = [] }
 
 fn Maker.one_in(edit self, n: Int) -> Bool { @rng.below(n) == 0 }
 
-fn Maker.pick(edit self, choices: List<Text>) -> Text { choices[@rng.below(choices.size)] }
+fn Maker.pick<T: Copy>(edit self, choices: List<T>) -> T { choices[@rng.below(choices.size)] }
 
+// Definitions go in any order.
 fn Maker.define(edit self, prefix: Str, rest: Str) -> Text {
-  @count += 1
-  @definitions.add("\n{prefix}{@count} {rest}")
-  "{prefix}{@count}"
+  name = "{prefix}{@definitions.size + 1}"
+  @definitions.insert(@rng.below(@definitions.size + 1), "\n{name} {rest}")
+  name
 }
 
 fn braces(items: [Text]) -> Text {
@@ -35,23 +41,100 @@ fn braces(items: [Text]) -> Text {
 }
 
 fn Maker.make_type(edit self, depth: Int) -> ModelType {
-  (kind, text): (Kind, Text) = match @rng.below(if depth == 0 { 4 } else { 10 }) {
-    0 => (:number, `INTEGER { a(1) } (0..1)`)
-    1 => (:digits, "NumericString (SIZE (1..2))")
-    2 => (:flags, `BIT STRING { a(0), b(2) }`)
-    3 => (:plain_bits, "BIT STRING")
-    4 => {
-      held = @make_type(depth - 1)
-      (:list(Box.of(held)), "SEQUENCE OF {held.name}")
+  match @rng.below(if depth == 0 { 10 } else { 26 }) {
+    0 => @limited(:number, `INTEGER { a(1) } @`, `INTEGER { z(0), a(1) }`, -1)
+    1 => @limited(:digits, `NumericString @ (FROM ("0".."1"))`, "IA5String", 0)
+    2 => @limited(:words, `UTF8String (FROM ("""" | "é")) @`, "UTF8String", 0)
+    3 => @limited(:octets, "OCTET STRING @", "OCTET STRING", 0)
+    4 => @limited(:flags, `BIT STRING { a(0), b(2) } @`, `BIT STRING { b(2), a(0) }`, 1)
+    5 => @limited(:plain_bits, "BIT STRING @", "BIT STRING", @pick<Int>([0, 3, 6]))
+    6 => @unlimited(:fixed([["a"], ["b"]]), `ENUMERATED { a, b(7) }`, can_cross: false)
+    7 => @unlimited(:fixed([["TRUE"], ["FALSE"]]), "BOOLEAN", can_cross: true)
+    8 => @unlimited(:fixed([["NULL"]]), "NULL", can_cross: true)
+    9 => {
+      base = @define("v", `OBJECT IDENTIFIER ::= { 2 40 }`)
+      arc = @define("v", "INTEGER ::= 39")
+      spellings: List<List<Text>> = [
+        [`{ 0 39 }`, "\{ itu-t {arc} }", `{ ccitt a(39) }`],
+        [`{ 2 40 39 }`, "\{ {base} {arc} }", `{ joint-iso-itu-t 40 39 }`],
+      ]
+
+      @unlimited(:fixed(spellings), "OBJECT IDENTIFIER", can_cross: true)
     }
-    5 => {
+    10..=14 => {
       held = @make_type(depth - 1)
-      (:choice(Box.of(held)), "CHOICE \{ a {held.name}, b {held.name} }")
+      word = @pick<Text>(["SEQUENCE", "SET"])
+      @limited(:list(Box.of(held)), "{word} @ OF {held.name}", "{word} OF {held.wide}", 0)
     }
-    else => @make_record_type(depth)
+    15..=17 => {
+      held = @make_type(depth - 1)
+      text = "CHOICE \{ a {held.name}, b {held.name} }"
+      @unlimited(:choice(Box.of(held)), text, can_cross: false)
+    }
+    else => {
+      (kind, text) = @make_record_type(depth)
+      @unlimited(kind, text, can_cross: false)
+    }
+  }
+}
+
+fn Maker.unlimited(edit self, take kind: Kind, text: Str, can_cross: Bool) -> ModelType {
+  name = @define("T", "::= {text}")
+  ModelType { name, wide: @define("T", "::= {if can_cross { text } else { name }}"), kind }
+}
+
+// Allows some of the four numbers from `start`. The limit that goes in place of the `@` in `text`
+// and those on a chain of aliases each rule out some of the others, so none can be dropped.
+fn Maker.limited(edit self, take kind: Kind, text: Str, wide: Str, start: Int) -> ModelType {
+  if @one_in(6) {
+    plain = @define("T", "::= {text.replace("@", "")}")
+    return ModelType { name: plain, wide: plain, kind, allowed: List.filled_by(4, n => start + n) }
   }
 
-  ModelType { name: @define("T", "::= {text}"), kind }
+  last_layer = @rng.below(3)
+  var allowed = List<Int>(), layers = List.filled(last_layer + 1, List<Int>())
+  sure = start + @rng.below(4)
+  for n in max(start - 1, if kind is :number { -9 } else { 0 })..=start + 4 {
+    is_allowed = n == sure or (start <= n < start + 4 and @one_in(2))
+    if is_allowed { allowed.push(n) }
+
+    refusing = @rng.below(layers.size)
+    for at, edit layer in layers {
+      if is_allowed or at != refusing { layer.push(n) }
+    }
+  }
+
+  var name = ""
+  for at, layer in layers {
+    ranges = @ranges(layer)
+    limit = if kind is :number { "({ranges})" } else { "(SIZE ({ranges}))" }
+    name = @define("T", "::= {if at == 0 { text.replace("@", limit) } else { "{name} {limit}" }}")
+  }
+
+  ModelType { name, wide: @define("T", "::= {wide}"), kind, allowed }
+}
+
+// Writes rising numbers as a union of ranges.
+fn Maker.ranges(edit self, numbers: [Int]) -> Text {
+  var ranges = List<Text>(), at = 0
+  while at < numbers.size {
+    low = numbers[at]
+    var high = low
+    while numbers.get(at + 1) == high + 1 and not @one_in(4) {
+      at += 1
+      high += 1
+    }
+
+    ranges.push(if low == high { @bound(low) } else { "{@bound(low)}..{@bound(high)}" })
+    at += 1
+  }
+
+  @rng.shuffle(edit ranges)
+  ranges.join(" | ")
+}
+
+fn Maker.bound(edit self, n: Int) -> Text {
+  if @one_in(6) { @define("v", "INTEGER ::= {n}") } else { "{n}" }
 }
 
 fn Maker.make_record_type(edit self, depth: Int) -> (Kind, Text) {
@@ -74,18 +157,53 @@ fn Maker.simple(edit self, normal: Str, others: List<Text>) -> Sample {
   Sample { written: @pick(others + [normal]), spelled: normal, omitted: normal }
 }
 
+// `count` of these pieces, in any mix.
+fn Maker.run_of(edit self, count: Int, pieces: List<Text>) -> Text {
+  List.filled_by(count, _ => @pick(pieces)).join("")
+}
+
+fn as_hex(binary: Str) -> Text {
+  digits = binary.bytes.chunks(4).map(four => (four.parse_digits(2) else panic("binary")).hex(1))
+  "'{digits.join("").upper_ascii()}'H"
+}
+
 fn Maker.make_value(edit self, model: ModelType) -> Sample {
-  sample = match model.kind {
-    :number => if @one_in(2) { @simple("a", ["1"]) } else { @simple("0", []) }
-    :digits => if @one_in(2) { @simple(`"01"`, []) } else { @simple(`"1"`, []) }
-    :plain_bits => if @one_in(2) { @simple("'1'B", []) } else { @simple("'1000'B", ["'8'H"]) }
-    :flags => match @rng.below(3) {
-      0 => @simple(`{}`, ["'00'B"])
-      1 => @simple(`{ a, b }`, [`{b,a}`, "'101'B", "'a0'H"])
-      else => @simple("'11'B", ["'C'H"])
+  measure = match model.kind {
+    :flags => @rng.below(model.allowed[model.allowed.size - 1] + 1)
+    _ if model.allowed.is_empty() => 0
+    else => @pick(model.allowed)
+  }
+
+  sample = @make_measured(model, measure)
+  if not @one_in(3) { return sample }
+  Sample {
+    ..sample,
+    written: @define("v", "{@pick([model.name, model.wide])} ::= {sample.written}"),
+  }
+}
+
+// A value that is this number or has this size, whether or not the type allows it.
+fn Maker.make_measured(edit self, model: ModelType, measure: Int) -> Sample {
+  match model.kind {
+    :number => if measure == 1 { @simple("a", ["1"]) } else { @simple("{measure}", []) }
+    :digits => @simple("\"{@run_of(measure, ["0", "0", "1"])}\"", [])
+    :words => @simple("\"{@run_of(measure, ["é", `""`])}\"", [])
+    :octets => {
+      binary = @run_of(measure, ["00000000", "00001010", "11100001"])
+      @simple(as_hex(binary), ["'{binary}'B", as_hex(binary).lower_ascii().replace("h", "H")])
+    }
+    :plain_bits => {
+      binary = @run_of(measure, ["0", "0", "1"])
+      if measure % 8 == 0 { return @simple(as_hex(binary), ["'{binary}'B"]) }
+      @simple("'{binary}'B", if measure % 4 == 0 { [as_hex(binary)] } else { [] })
+    }
+    :flags => @make_flags(model, measure)
+    :fixed(values) => {
+      spellings = @pick(values)
+      @simple(spellings[0], spellings)
     }
     :choice(held) => {
-      name = @pick(["a", "b"])
+      name = @pick<Text>(["a", "b"])
       inner = @make_value(held)
       Sample {
         written: "{name}:{inner.written}",
@@ -94,7 +212,7 @@ fn Maker.make_value(edit self, model: ModelType) -> Sample {
       }
     }
     :list(held) => {
-      items = List.filled_by(@rng.below(3), _ => @make_value(held))
+      items = List.filled_by(measure, _ => @make_value(held))
       Sample {
         written: braces(items.map(item => item.written)),
         spelled: braces(items.map(item => item.spelled)),
@@ -103,9 +221,24 @@ fn Maker.make_value(edit self, model: ModelType) -> Sample {
     }
     :record(slots, is_set) => @make_record(slots, is_set)
   }
+}
 
-  if not @one_in(4) { return sample }
-  Sample { ..sample, written: @define("v", "{model.name} ::= {sample.written}") }
+// Named bits whose last one is the `size`th.
+fn Maker.make_flags(edit self, model: ModelType, size: Int) -> Sample {
+  binary = if size == 0 { "" } else { @run_of(size - 1, ["0", "1"]) + "1" }
+  var others: List<Text> = ["'{binary}'B", as_hex(binary.pad_end(8, '0'))]
+  if @one_in(4) { others = [@define("v", "BIT STRING ::= '{binary}00'B")] }
+
+  match binary[..] {
+    "" => @simple(`{}`, others)
+    "1" => @simple(`{ a }`, others)
+    "001" => @simple(`{ b }`, others)
+    "101" => @simple(`{ a, b }`, others + [`{b,a}`])
+    else => {
+      padded = model.allowed.first_where(allowed => allowed >= size) else size
+      @simple("'{binary.pad_end(padded, '0')}'B", others)
+    }
+  }
 }
 
 fn Maker.make_record(edit self, slots: [Slot], is_set: Bool) -> Sample {
@@ -136,7 +269,7 @@ fn made_up(seed: u32) -> (Text, Sample) {
   var maker = Maker { rng: random.new(seed) }
   model = maker.make_type(3)
   sample = maker.make_value(model)
-  (model.name + maker.definitions, sample)
+  (model.name + maker.definitions.join(""), sample)
 }
 
 test "both normal forms match the model, and read back" (seed: u32) {
