@@ -2,7 +2,7 @@
 // makes up a value together with one way to write it and the two normal forms that it should have.
 // Each simple type has few values, so that a field often equals its default.
 import random
-import ./helpers { normal_form, problems_with }
+import ./helpers { normal_form, problems_in, problems_with }
 
 type Kind =
   | number
@@ -18,7 +18,14 @@ type Kind =
 
 // `allowed` is numbers or sizes that pass its limits, in rising order. A value of the type
 // `wide` may stand for one of this type. Where it can be, that's a separate type with no limits.
-type ModelType { name: Text, wide: Text, kind: Kind, allowed: List<Int> = [] }
+type ModelType {
+  name: Text,
+  wide: Text,
+  kind: Kind,
+  allowed: List<Int> = [],
+  refused: List<Int> = [],  // the numbers or sizes between and beside those
+}
+
 type Slot { name: Text, held: ModelType, is_optional: Bool, default: Sample? }
 type Sample { written: Text, spelled: Text, omitted: Text }
 
@@ -85,24 +92,29 @@ fn Maker.unlimited(edit self, take kind: Kind, text: Str, can_cross: Bool) -> Mo
 
 // Allows some of the four numbers from `start`. The limit that goes in place of the `@` in `text`
 // and those on a chain of aliases each rule out some of the others, so none can be dropped.
-fn Maker.limited(edit self, take kind: Kind, text: Str, wide: Str, start: Int) -> ModelType {
+fn Maker.limited(edit self, take kind: Kind, text: Str, wide_text: Str, start: Int) -> ModelType {
+  wide = @define("T", "::= {wide_text}")
   if @one_in(6) {
     plain = @define("T", "::= {text.replace("@", "")}")
-    return ModelType { name: plain, wide: plain, kind, allowed: List.filled_by(4, n => start + n) }
+    return ModelType { name: plain, wide, kind, allowed: List.filled_by(4, n => start + n) }
   }
 
   last_layer = @rng.below(3)
-  var allowed = List<Int>(), layers = List.filled(last_layer + 1, List<Int>())
+  var allowed = List<Int>(), refused = List<Int>()
+  var layers = List.filled(last_layer + 1, List<Int>())
   sure = start + @rng.below(4)
   for n in max(start - 1, if kind is :number { -9 } else { 0 })..=start + 4 {
     is_allowed = n == sure or (start <= n < start + 4 and @one_in(2))
-    if is_allowed { allowed.push(n) }
+    if is_allowed { allowed.push(n) } else { refused.push(n) }
 
     refusing = @rng.below(layers.size)
     for at, edit layer in layers {
       if is_allowed or at != refusing { layer.push(n) }
     }
   }
+
+  // Named bits can be padded to any size that's allowed.
+  if kind is :flags { refused.retain(n => allowed.all(size => size < n)) }
 
   var name = ""
   for at, layer in layers {
@@ -111,7 +123,7 @@ fn Maker.limited(edit self, take kind: Kind, text: Str, wide: Str, start: Int) -
     name = @define("T", "::= {if at == 0 { text.replace("@", limit) } else { "{name} {limit}" }}")
   }
 
-  ModelType { name, wide: @define("T", "::= {wide}"), kind, allowed }
+  ModelType { name, wide, kind, allowed, refused }
 }
 
 // Writes rising numbers as a union of ranges.
@@ -289,4 +301,143 @@ test "with a word replaced, a profile is refused or else reads back" (
   words[Int(at) % words.size] = replacements[Int(pick) % replacements.size]
   damaged = words.join(" ")
   if problems_with(declared, damaged).is_empty() { _ = normal_form(declared, damaged, :omit) }
+}
+
+// A value with one mistake. A § marks where the error has to be placed, either in `written` or, if
+// `is_elsewhere`, in another definition. The message has to be `path: starts ... ends`.
+type Wrong {
+  written: Text,
+  starts: Text,
+  ends: Text,
+  path: Text = "",
+  is_elsewhere: Bool = false,
+  fits_wide: Bool = false,  // It only breaks a limit that the wide type doesn't have.
+}
+
+// The mistake is in this part of a larger value.
+fn Wrong.inside(self, step: Str, take written: Text, is_list: Bool) -> Wrong {
+  path = if @is_elsewhere { @path } else { "{step}{@path}" }
+  Wrong { ..self, written, path, fits_wide: @fits_wide and is_list }
+}
+
+// The mistake is reported where it's written, unless it's only wrong where it's used.
+fn Maker.make_wrong(edit self, model: ModelType) -> Wrong {
+  wrong = (if @one_in(4) { none } else { @wrong_part(model) }) else @wrong_here(model)
+  if wrong.is_elsewhere { return wrong }
+
+  match @rng.below(12) {
+    0..=2 if wrong.fits_wide => {
+      name = @define("v", "{model.wide} ::= {wrong.written.replace("§", "")}")
+      Wrong { ..wrong, written: "§{name}", path: "" }
+    }
+    3 => {
+      name = @define("v", "{model.name} ::= {wrong.written}")
+      Wrong { ..wrong, written: name, path: name + wrong.path, is_elsewhere: true }
+    }
+    4 => {
+      _ = @define("T", "::= SET \{ f {model.name} DEFAULT {wrong.written} }")
+      written = @make_value(model).written
+      Wrong { ..wrong, written, path: "DEFAULT of f{wrong.path}", is_elsewhere: true }
+    }
+    else => wrong
+  }
+}
+
+// Returns none if this value has no parts.
+fn Maker.wrong_part(edit self, model: ModelType) -> Wrong? {
+  match model.kind {
+    :choice(held) => {
+      wrong = @make_wrong(held)
+      wrong.inside(".b", "b : {wrong.written}", is_list: false)
+    }
+    :list(held) => {
+      var items = List.filled_by(@pick(model.allowed), _ => @make_value(held).written)
+      if items.is_empty() { return none }
+
+      at = @rng.below(items.size)
+      wrong = @make_wrong(held)
+      items[at] = wrong.written
+      wrong.inside("[{at}]", braces(items), is_list: true)
+    }
+    :record(slots, _) if not slots.is_empty() => {
+      var fields = @every_field(slots)
+      at = @rng.below(slots.size)
+      wrong = @make_wrong(slots[at].held)
+      fields[at] = "{slots[at].name} {wrong.written}"
+      wrong.inside(".{slots[at].name}", braces(fields), is_list: false)
+    }
+    else => none
+  }
+}
+
+fn Maker.every_field(edit self, slots: [Slot]) -> List<Text> {
+  slots.map(slot => "{slot.name} {@make_value(slot.held).written}")
+}
+
+fn Maker.wrong_here(edit self, model: ModelType) -> Wrong {
+  if model.kind is :digits and model.allowed.last() is some(size) and size > 0 and @one_in(3) {
+    written = "§\"{"0".repeat(size - 1)}2\""
+    return Wrong { written, starts: "{model.name} allows FROM", ends: `found "2"`, fits_wide: true }
+  }
+
+  if not model.refused.is_empty() {
+    measure = @pick(model.refused)
+    return Wrong {
+      written: "§{@make_measured(model, measure).written}",
+      starts: "{model.name} allows ",
+      ends: "), found {with_unit(model.kind, measure)}",
+      fits_wide: true,
+    }
+  }
+
+  if model.kind is :record(slots, _) { return @wrong_record(model.name, slots) }
+  Wrong {
+    written: "§nothing",
+    starts: "expected ",
+    ends: " for {model.name}, found 'nothing', which isn't defined",
+  }
+}
+
+fn Maker.wrong_record(edit self, name: Str, slots: [Slot]) -> Wrong {
+  var fields = @every_field(slots)
+  if slots.find_where(slot => not slot.is_optional and slot.default is none) is some(at) {
+    _ = fields.remove(at)
+    return Wrong {
+      written: "§{braces(fields)}",
+      starts: "the field '{slots[at].name}'",
+      ends: " is missing",
+    }
+  }
+
+  fields.insert(@rng.below(fields.size + 1), "§z NULL")
+  Wrong { written: braces(fields), starts: "{name} has no field", ends: " 'z'" }
+}
+
+fn with_unit(kind: Kind, n: Int) -> Text {
+  match kind {
+    :digits | :words => n.with_noun("character", "characters")
+    :octets => n.with_noun("octet", "octets")
+    :flags | :plain_bits => n.with_noun("bit", "bits")
+    :list(_) => n.with_noun("item", "items")
+    else => "{n}"
+  }
+}
+
+test "one mistake, such as a value just outside a limit, gets one error at its place" (seed: u32) {
+  var maker = Maker { rng: random.new(seed) }
+  model = maker.make_type(maker.rng.below(4))
+  wrong = maker.make_wrong(model)
+  marked = "v {model.name} ::= {wrong.written}{maker.definitions.join("")}".replace(
+    ", ",
+    maker.pick<Text>([", ", ",\n  ", ",\r\n\t", ", /* é\n€ */ ", ", -- é\n"]),
+  )
+
+  before = marked.cut_text("§").0.split('\n').list()
+  place = "{before.size}:{before[before.size - 1].char_count() + 1}"
+  path = if wrong.is_elsewhere { wrong.path } else { "v{wrong.path}" }
+
+  found = problems_in(marked.replace("§", ""))
+  expect found.size == 1
+  expect found[0].starts_with("{place}: {path}: {wrong.starts}")
+  expect found[0].ends_with(wrong.ends)
 }
