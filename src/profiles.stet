@@ -13,6 +13,7 @@ import ./values { Value }
 
 // Only `check` makes one, so whatever is printed has been checked.
 pub type Checked { program: Program, types: Schema, resolved: Resolved }
+  claim schema.is_schema_of(@program, @types) and schema.follows_names(@program, @types)
   claim resolver.are_values_of(@program, @types, @resolved.values)
   claim resolver.has_every_default(@program, @types, @resolved)
 

@@ -3,7 +3,7 @@ import ./bounds
 import ./limits { Limit }
 import ./shapes { Shape, TypeId }
 import ./source { Problem, Rejected, problem }
-import ./syntax { Program }
+import ./syntax { Program, WrittenType }
 
 pub data Type {
   label: Text,     // what a message calls it
@@ -26,6 +26,40 @@ pub spec fn comes_from(program: Program, resolved: Type) -> Bool {
     and identical(shape, resolved.shape)
 }
 
+// A built-in type is its own origin. An alias has the origin of the type that it names, and all of
+// that type's limits. Each constraint gives its type a limit on the same measure.
+pub spec fn follows_names(program: Program, types: [Type]) -> Bool {
+  types.size == program.types.size and every id in 0..types.size {
+    has_own_limits(program.types[id], types[id])
+      and if base_of(program, id) is some(base) {
+        base < types.size
+          and types[id].origin == types[base].origin
+          and inherits(types[id], types[base])
+      } else {
+        types[id].origin == id
+      }
+  }
+}
+
+// The type that an alias names.
+pub spec fn base_of(program: Program, id: Int) -> TypeId? {
+  if program.types.get(id) is some(written) and written.body is :reference(name) {
+    program.type_names.get(name)?.id
+  } else {
+    none
+  }
+}
+
+pub spec fn inherits(alias: Type, base: Type) -> Bool {
+  every limit in base.limits { alias.limits.has(limit) }
+}
+
+pub spec fn has_own_limits(written: WrittenType, resolved: Type) -> Bool {
+  written.constraints.size <= resolved.limits.size and every at in 0..written.constraints.size {
+    resolved.limits[at].measure == written.constraints[at].measure
+  }
+}
+
 // Types that have the same origin have the same shape.
 pub spec fn agree_with_origins(types: [Type]) -> Bool {
   every a in 0..types.size {
@@ -41,6 +75,36 @@ spec fn are_found_in(program: Program, lookups: [Lookup]) -> Bool {
   }
 }
 
+spec fn is_settled(lookups: [Lookup], id: Int) -> Bool {
+  lookups.get(id) is some(:found(_) | :broken)
+}
+
+spec fn is_found(lookups: [Lookup], id: Int) -> Bool { lookups.get(id) is some(:found(_)) }
+
+// Each alias that's been found has its base's origin, and has a link, which no link of the base
+// follows.
+spec fn are_linked(program: Program, lookups: [Lookup], links: [Link]) -> Bool {
+  (every id in 0..lookups.size {
+    if lookups[id] is :found(resolved) {
+      resolved.limits.is_empty()
+        and if base_of(program, id) is some(base) {
+          lookups.get(base) is some(:found(named))
+            and named.origin == resolved.origin
+            and any link in links { link.alias == id and link.base == base }
+        } else {
+          resolved.origin == id
+        }
+    }
+  })
+    and every at in 0..links.size {
+      is_settled(lookups, links[at].alias)
+        and if is_found(lookups, links[at].alias) {
+          is_found(lookups, links[at].base)
+            and every later in at..links.size { links[later].alias != links[at].base }
+        }
+    }
+}
+
 // `alias` is written as the name of `base`.
 type Link { alias: TypeId, base: TypeId }
 
@@ -49,10 +113,14 @@ type Lookup = pending | visiting | broken | found(Type)
 pub fn resolve(program: Program) -> Schema {
   claim if succeeds { is_schema_of(program, result) }
 
+  claim if succeeds { follows_names(program, result) }
+
   var lookups = List.filled(program.types.size, Lookup.pending), problems = List<Problem>()
   var links = List<Link>()
   for id in 0..program.types.size {
-    links.append(follow_aliases(program, id, edit lookups, edit problems))
+    invariant are_found_in(program, lookups) and are_linked(program, lookups, links)
+
+    follow_aliases(program, id, edit lookups, edit links, edit problems)
   }
 
   if not problems.is_empty() { fail Rejected { problems } }
@@ -62,18 +130,60 @@ pub fn resolve(program: Program) -> Schema {
     resolved
   })
 
-  for name, named in program.type_names { schema[named.id].label = name }
+  for name, named in program.type_names {
+    invariant is_schema_of(program, schema) and every id in 0..schema.size {
+      lookups[id] is :found(resolved)
+        and schema[id].origin == resolved.origin
+        and schema[id].limits.is_empty()
+    }
+
+    schema[named.id].label = name
+  }
+
   add_limits(program, links, edit schema)
   schema
 }
 
-// In `links`, an alias comes after any link of its base.
 fn add_limits(program: Program, links: [Link], edit schema: Schema) {
-  claim if is_schema_of(program, old schema) { is_schema_of(program, schema) }
+  // An alias comes after any link of its base.
+  proved require every at in 0..links.size {
+    every later in at..links.size { links[later].alias != links[at].base }
+  }
+
+  proved require is_schema_of(program, schema) and every each in schema { each.limits.is_empty() }
+  claim is_schema_of(program, schema)
+    and every id in 0..schema.size { schema[id].origin == (old schema)[id].origin }
+  claim if succeeds {
+    every id in 0..schema.size { has_own_limits(program.types[id], schema[id]) }
+  }
+
+  claim if succeeds {
+    every link in links {
+      link.alias < schema.size
+        and link.base < schema.size
+        and inherits(schema[link.alias], schema[link.base])
+    }
+  }
 
   var problems = List<Problem>()
   for id, written in program.types {
-    for constraint in written.constraints {
+    invariant every later in id..schema.size { schema[later].limits.is_empty() }
+    invariant if problems.is_empty() {
+      every done in 0..id { has_own_limits(program.types[done], schema[done]) }
+    }
+
+    for at, constraint in written.constraints {
+      invariant every later in id + 1..schema.size { schema[later].limits.is_empty() }
+      invariant if problems.is_empty() {
+        every done in 0..id { has_own_limits(program.types[done], schema[done]) }
+      }
+
+      invariant if problems.is_empty() {
+        schema[id].limits.size == at and every done in 0..at {
+          schema[id].limits[done].measure == written.constraints[done].measure
+        }
+      }
+
       limit = bounds.limit_of(program, schema, schema[id].shape, constraint) catch found {
         problems.push(found)
         continue
@@ -84,7 +194,16 @@ fn add_limits(program: Program, links: [Link], edit schema: Schema) {
   }
 
   if not problems.is_empty() { fail Rejected { problems } }
-  for link in links { schema[link.alias].limits += schema[link.base].limits }
+  for at, link in links {
+    invariant every id in 0..schema.size { has_own_limits(program.types[id], schema[id]) }
+    invariant every done in links[..at] {
+      done.alias < schema.size
+        and done.base < schema.size
+        and inherits(schema[done.alias], schema[done.base])
+    }
+
+    schema[link.alias].limits += schema[link.base].limits
+  }
 }
 
 // Settles `start` and each alias that it leads through. A broken link is reported only once.
@@ -92,12 +211,17 @@ fn follow_aliases(
   program: Program,
   start: TypeId,
   edit lookups: List<Lookup>,
+  edit links: List<Link>,
   edit problems: List<Problem>,
-) -> List<Link> {
-  claim if are_found_in(program, old lookups) { are_found_in(program, lookups) }
+) {
+  proved require are_found_in(program, lookups) and are_linked(program, lookups, links)
+  claim are_found_in(program, lookups) and are_linked(program, lookups, links)
 
   var aliases = List<(TypeId, Text)>(), id = start
   while lookups[id] is :pending {
+    invariant are_found_in(program, lookups) and are_linked(program, lookups, links)
+    invariant is_trail(program, lookups, aliases, id)
+
     written = program.types[id]
     match written.body {
       :builtin(shape) => lookups[id] = :found(Type { label: shape.keyword(), origin: id, shape })
@@ -117,8 +241,10 @@ fn follow_aliases(
     }
   }
 
-  var links = List<Link>()
-  for (alias, name) in reverse aliases {
+  for left, (alias, name) in reverse aliases {
+    invariant are_found_in(program, lookups) and are_linked(program, lookups, links)
+    invariant is_trail(program, lookups, aliases[..left], id)
+
     lookups[alias] = if lookups[id] is :found(base) {
       :found(Type { ..base, label: name })
     } else {
@@ -128,6 +254,23 @@ fn follow_aliases(
     links.push(Link { alias, base: id })
     id = alias
   }
+}
 
-  links
+// These different aliases are being visited. Each names the next, and the last names `end`, unless
+// that's being visited too.
+spec fn is_trail(
+  program: Program,
+  lookups: [Lookup],
+  aliases: [(TypeId, Text)],
+  end: TypeId,
+) -> Bool {
+  every at in 0..aliases.size {
+    lookups.get(aliases[at].0) is some(:visiting)
+      and (every earlier in 0..at { aliases[earlier].0 != aliases[at].0 })
+      and if at + 1 < aliases.size {
+        base_of(program, aliases[at].0) == aliases[at + 1].0
+      } else {
+        base_of(program, aliases[at].0) == end or lookups.get(end) is some(:visiting)
+      }
+  }
 }
