@@ -24,3 +24,11 @@ expect problems_in(`A ::= INTEGER (x) x NumericString ::= "1"`)
 
 expect problems_in(`A ::= IA5String (FROM ("a".."yz"))`)
   == ["1:29: each end of a range has to be one character"]
+
+expect problems_in("A ::= IA5String (FROM (1))")
+  == [`1:24: expected a "..." string, found the number 1`]
+
+test "an enumeration's item is no bound, even if a number has the same name" {
+  expect problems_in(`A ::= INTEGER (x) x ENUMERATED { on } ::= on on INTEGER ::= 1`)
+    == ["1:16: expected a number, found 'on'"]
+}

@@ -21,3 +21,7 @@ expect problems_with(oid, `{ 1 base }`) == ["5: v: 'base' can't be an arc here"]
 expect problems_with(oid, `{ 1 iso }`) == ["5: v: 'iso' isn't defined"]
 expect problems_with(oid, `{ 1 NULL }`) == ["5: v: expected an arc, found NULL"]
 expect problems_with(oid, `{ v 1 }`) == ["3: v: v is defined in terms of itself"]
+
+test "as the first arc, a root's name hides a value" {
+  expect normal_form("{oid} iso INTEGER ::= 2", `{ iso iso }`) == `{ 1 2 }`
+}

@@ -61,6 +61,16 @@ pub fn parse(edit input: Stream) -> Notation {
   // This leaves room for the braces of named bits, inside a value that's nested to the limit.
   max_depth max_nesting + 1
 
+  // What's in quotes is passed on as text, so no digit is lost to a number.
+  claim if succeeds and (old input).peek().text != "\{" {
+    match (old input).peek().kind {
+      :string => result.form == :string((old input).peek().characters())
+      :binary => result.form == :binary((old input).peek().digits())
+      :hex => result.form == :hex((old input).peek().digits())
+      else => true
+    }
+  }
+
   token = input.peek()
   place = token.place
   if input.eat("\{") {

@@ -90,3 +90,14 @@ expect mistakes("M DEFINITIONS ::= BEGIN A ::= NULL") == ["f:1:1: this module ha
 expect mistakes("M DEFINITIONS ::= BEGIN A ::= 1 END") == ["f:1:31: expected a type, found '1'"]
 expect mistakes("A ::= NULL END") == ["f:1:12: expected a definition, found 'END'"]
 expect mistakes("IMPORTS A FROM M\nB ::= NULL") == ["f:2:3: expected ';', found '::='"]
+
+test "a file that isn't UTF-8 is refused, and the others are still parsed" {
+  sources = [Source { name: "a", bytes: concat(["A ::= NULL -- ", [0xE9]]) }, file_of("B ::= 1")]
+  _ = parse(sources) catch Rejected(rejected) {
+    expect source.describe(sources, rejected.problems)
+      == ["a:1:15: the file isn't UTF-8 from here", "f:1:7: expected a type, found '1'"]
+    return
+  }
+
+  expect false
+}

@@ -37,3 +37,9 @@ test "every wrong part is reported, with its path" {
     "32: v[2]: the field 'a' is missing",
   ]
 }
+
+expect problems_with("SET OF NULL", "a : NULL")
+  == ["1: v: expected a list in braces for T, found the choice 'a : ...'"]
+
+expect problems_with("OBJECT IDENTIFIER", "'2A'H")
+  == ["1: v: expected arcs in braces for T, found a '...'H string"]

@@ -32,3 +32,12 @@ expect problems_with(`NumericString x IA5String ::= "a"`, "x")
 
 expect problems_with(`SET OF SET {} x SET OF SET {} ::= { {} }`, "x")
   == ["1: v: a value of SET doesn't fit a different SET"]
+
+test "a reference that crosses to another list still gets its defaults" {
+  declared = `SET OF U U ::= SET { n INTEGER DEFAULT 1 } x SET OF U ::= { {}, { n 1 } }`
+  expect normal_form(declared, "x", :spell) == `{ { n 1 }, { n 1 } }`
+  expect normal_form(declared, "x", :omit) == `{ {}, {} }`
+}
+
+expect problems_with(`BIT STRING { a(0) } U ::= BIT STRING { a(0), b(1) } x U ::= { a }`, "x")
+  == ["1: v: a value of U doesn't fit T"]

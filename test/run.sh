@@ -57,5 +57,11 @@ END
 expect_exit 2 "$PROGRAM" check missing
 expect_text err 'no such file or folder'
 
+# Output that can't be written isn't taken for success.
+if [ -w /dev/full ]; then
+  expect_exit 3 sh -c '"$PROGRAM" normalize -t types.asn profiles.asn > /dev/full'
+  expect_text err 'the output is incomplete'
+fi
+
 expect_exit 0 "$PROGRAM" --help
 expect_text out usage
