@@ -122,5 +122,6 @@ pub proof fn same_bits_are_equal(a: Bits, b: Bits) {
   prove every at in a.ones { b.ones.has(at) }
   prove every at in b.ones { a.ones.has(at) }
 
+  // There's only one way to put the same positions in rising order.
   same_members_sorted(a.ones, b.ones, (x, y) => x < y)
 }

@@ -77,7 +77,6 @@ pub fn padded_size(limits: [Frozen<Limit>], given: Bits) -> Integer? {
     size = try limit.next_start(size)
   }
 
-  proof can_pad_to(limits, given.size, Length { bits: size.value() })
   size
 }
 

@@ -106,6 +106,7 @@ proof fn every_default_is_there(checked: Checked, type_id: TypeId, value: Value)
   require validity.belongs_to(checked.types, type_id, value)
   claim checked.resolved.defaults.can_restore(value) and checked.resolved.defaults.can_omit(value)
 
+  // Its fields only name DEFAULTs that were declared, and each of those was read.
   prove every id: ValueId {
     if has_field_with(value, id) or leaves_out(value, id) {
       checked.resolved.defaults.values.has(id)

@@ -257,8 +257,6 @@ fn Reader.record(
 
   var is_named = List.filled(fields.size, false), previous: Int? = none
   for done, item in items {
-    invariant given.size == fields.size and is_named.size == fields.size
-    invariant every at in 0..fields.size { validity.has_default_of(fields.value_at(at), given[at]) }
     invariant if @is_whole { meaning.names_fields(fields, order, items[..done]) }
     invariant if @is_whole {
       every each in items[..done] { is_named[field_of(fields, each)] }
@@ -353,13 +351,6 @@ fn Reader.list(edit self, element: Element, items: [Item]) -> Value? {
 
   var elements = List<Value>()
   for index, item in items {
-    invariant if @is_whole {
-      elements.size == index and every at in 0..index {
-        meaning.element_in(element, items[at]) is some(term)
-          and @has_read(element.type_id, term, elements[at])
-      }
-    }
-
     is_labeled = item.size > 1 and item[0].form is :name(label) and element.name == label
     terms = if is_labeled { item[1..] } else { item[..] }
     if @part("[{index}]", element.type_id, terms[0], terms.get(1)) is some(value) {

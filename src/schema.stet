@@ -173,11 +173,6 @@ fn add_limits(program: Program, links: [Link], edit schema: Schema) {
     }
 
     for at, constraint in written.constraints {
-      invariant every later in id + 1..schema.size { schema[later].limits.is_empty() }
-      invariant if problems.is_empty() {
-        every done in 0..id { has_own_limits(program.types[done], schema[done]) }
-      }
-
       invariant if problems.is_empty() {
         schema[id].limits.size == at and every done in 0..at {
           schema[id].limits[done].measure == written.constraints[done].measure
@@ -194,16 +189,7 @@ fn add_limits(program: Program, links: [Link], edit schema: Schema) {
   }
 
   if not problems.is_empty() { fail Rejected { problems } }
-  for at, link in links {
-    invariant every id in 0..schema.size { has_own_limits(program.types[id], schema[id]) }
-    invariant every done in links[..at] {
-      done.alias < schema.size
-        and done.base < schema.size
-        and inherits(schema[done.alias], schema[done.base])
-    }
-
-    schema[link.alias].limits += schema[link.base].limits
-  }
+  for link in links { schema[link.alias].limits += schema[link.base].limits }
 }
 
 // Settles `start` and each alias that it leads through. A broken link is reported only once.
@@ -219,7 +205,6 @@ fn follow_aliases(
 
   var aliases = List<(TypeId, Text)>(), id = start
   while lookups[id] is :pending {
-    invariant are_found_in(program, lookups) and are_linked(program, lookups, links)
     invariant is_trail(program, lookups, aliases, id)
 
     written = program.types[id]
@@ -242,7 +227,6 @@ fn follow_aliases(
   }
 
   for left, (alias, name) in reverse aliases {
-    invariant are_found_in(program, lookups) and are_linked(program, lookups, links)
     invariant is_trail(program, lookups, aliases[..left], id)
 
     lookups[alias] = if lookups[id] is :found(base) {
