@@ -37,7 +37,7 @@ Values
   around it. If a letter or a digit touches its last quote, it's taken to lack its closing quote.
 - A string's SIZE counts Unicode code points.
 - An object identifier has at least two arcs. Only its first may be a bare name, such as `iso`,
-  unless the name is a value that's defined.
+  unless the name is a value that's defined. As the first arc, a root's name hides such a value.
 - Types and values nest at most 500 levels, counting what references and defaults bring in.
 
 The normal form

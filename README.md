@@ -41,20 +41,57 @@ NOTES.md has the finer rules.
 
 ## What's proved
 
-These are about values once they've been parsed, and hold for every call that returns.
+The proofs start from the parsed input, and all but the last two points are about calls that return.
+src/meaning.stet says what notation means, and src/validity.stet when a value belongs to a type.
 
-- Omitting defaults and then restoring them gives the same value, at any depth. Restoring fills in
-  every absent default and changes nothing else, and omitting leaves no field that equals its default.
-- Binary digits that are read into a bit string are written back the same. Dropping the trailing
-  zeros of named bits leaves the same bits set.
-- A number or a size passes its limits exactly when it's in a range of each one. Named bits get the
-  least size that holds them and that the limits allow, if there is one. Working out the limits, and
-  measuring a value and applying them to it, are only tested.
+- **The declared type decides what braces hold.** Every accepted value is what its notation means
+  under its type, at any depth: a record has just the fields that were written, a list has its items
+  in order, and named bits have just the bits that were named. Which arcs an object identifier gets
+  is only tested.
+- **Every accepted value belongs to its type,** whether it's written out, is a DEFAULT or is reached
+  by a reference. No required field is missing, a string has only its type's characters, and each
+  part is inside every range, SIZE and FROM. An alias has the shape and all the limits of the type
+  that it names. Working out a limit's bounds from its text is only tested.
+- **The test of limits is exact:** it refuses a value just when that's outside one. Named bits get
+  the least size that holds them and that the limits allow, if there is one.
+- **A reference gives the value that it names.** Only trailing zeros can go, under a type that names
+  its bits. Named bits only cross to a type that gives each of their names the same number.
+- **Digit strings keep their leading zeros.** A quoted string of digits is the same from its token to
+  its value, and from its value to its text. Octets keep every hex or binary digit, and are printed
+  with two hex digits each. A number with a leading zero is never accepted as an INTEGER's value.
+  Taking white space and line breaks out from between digits is only tested.
+- **Bit strings keep their meaning.** Binary digits, hex digits and names set just the bits that they
+  stand for, and the digits or names that are chosen for printing stand for the same bits. The length
+  stays unless the type names its bits. Bit strings with the same length and bits compare equal, as
+  a field and its default are compared. Joining the names in braces is only tested.
+- **Omitting defaults and then restoring them gives the same value,** for every value that
+  `normalize` prints. Every DEFAULT that it needs is there, and is the one that its field declares.
+  Restoring fills in every absent default and changes nothing else, and omitting leaves no field that
+  equals its default. Both always finish, and can't panic unless the stack runs out.
+- **A profile that breaks its type is never printed.** No profile is printed until all the input has
+  passed its check, and the printer only gets values that belong to their types. It can't panic on
+  one, unless the stack runs out or its count of the depth overflows.
+
+## What's checked as it runs
+
+Nesting is held to 500 levels, which is what protects the stack. Only a named value is printed. Ids
+of types and values are in range, and a bit or a number isn't named twice in a type's table. A bug
+that broke one of the last three would stop the program with exit code 101.
 
 ## What's only tested
 
-Parsing, what braces mean under each type, leading zeros, hex digits and bit names, references, which
-DEFAULT a field has, error positions and printing. Both normal forms are compared with a model on
-random types and values, and are read back, which tests the round trip through text. Scripts run
-100,000 profiles and the deepest nesting through the built program. It hasn't been compared with
-another ASN.1 tool.
+- Splitting text into tokens, parsing types, constraints and braces, and which definition a name
+  is given to.
+- That a valid profile is accepted. Apart from the tests of limits and characters, the proofs would
+  allow refusing one.
+- Error messages and their file, line and column, the exit codes, and which values are printed.
+- The layout of what's printed, and that it reads back as the same value.
+
+A model makes up random types of every kind, with limits spread over aliases, defaults, and references
+that cross to other types. Both normal forms are compared with it and read back. It also plants one
+mistake, such as a value just outside a limit, which has to get one error at the right line, column
+and path. Scripts run 100,000 profiles and the deepest nesting through the built program. It hasn't
+been compared with another ASN.1 tool.
+
+Nothing limits how far references expand. If they double at each step, then normalizing them, using
+them as a DEFAULT or crossing them to another list type can run out of memory.
