@@ -41,7 +41,7 @@ NOTES.md has the finer rules.
 
 ## What's proved
 
-The proofs start from the parsed input, and all but the last two points are about calls that return.
+The proofs start from the parsed input, and are about calls that return unless they say otherwise.
 src/meaning.stet says what notation means, and src/validity.stet when a value belongs to a type.
 
 - **The declared type decides what braces hold.** Every accepted value is what its notation means
@@ -55,7 +55,8 @@ src/meaning.stet says what notation means, and src/validity.stet when a value be
 - **The test of limits is exact:** it refuses a value just when that's outside one. Named bits get
   the least size that holds them and that the limits allow, if there is one.
 - **A reference gives the value that it names.** Only trailing zeros can go, under a type that names
-  its bits. Named bits only cross to a type that gives each of their names the same number.
+  its bits. Converting named bits only succeeds if the new type gives each of their names the same
+  number. That every reference to them is converted is only tested.
 - **Digit strings keep their leading zeros.** A quoted string of digits is the same from its token to
   its value, and from its value to its text. Octets keep every hex or binary digit, and are printed
   with two hex digits each. A number with a leading zero is never accepted as an INTEGER's value.
@@ -65,7 +66,7 @@ src/meaning.stet says what notation means, and src/validity.stet when a value be
   stays unless the type names its bits. Bit strings with the same length and bits compare equal, as
   a field and its default are compared. Joining the names in braces is only tested.
 - **Omitting defaults and then restoring them gives the same value,** for every value that
-  `normalize` prints. Every DEFAULT that it needs is there, and is the one that its field declares.
+  `normalize` prints. Every DEFAULT that it needs is there, and belongs to its field's type.
   Restoring fills in every absent default and changes nothing else, and omitting leaves no field that
   equals its default. Both always finish, and can't panic unless the stack runs out.
 - **A profile that breaks its type is never printed.** No profile is printed until all the input has
@@ -81,11 +82,12 @@ that broke one of the last three would stop the program with exit code 101.
 ## What's only tested
 
 - Splitting text into tokens, parsing types, constraints and braces, and which definition a name
-  is given to.
+  or a field's DEFAULT is given to.
 - That a valid profile is accepted. Apart from the tests of limits and characters, the proofs would
   allow refusing one.
 - Error messages and their file, line and column, the exit codes, and which values are printed.
-- The layout of what's printed, and that it reads back as the same value.
+- Putting the parts' texts together with their names and braces, and that the whole reads back as
+  the same value.
 
 A model makes up random types of every kind, with limits spread over aliases, defaults, and references
 that cross to other types. Both normal forms are compared with it and read back. It also plants one
