@@ -1,4 +1,5 @@
-import ./helpers { normal_form, problems_with }
+import tasks
+import ./helpers { normal_form, problems_in, problems_with }
 
 expect normal_form(`INTEGER { top(9) } x INTEGER ::= 9`, "x") == "top"
 expect normal_form(`IA5String x NumericString ::= "001"`, "x") == `"001"`
@@ -41,3 +42,15 @@ test "a reference that crosses to another list still gets its defaults" {
 
 expect problems_with(`BIT STRING { a(0) } U ::= BIT STRING { a(0), b(1) } x U ::= { a }`, "x")
   == ["1: v: a value of U doesn't fit T"]
+
+// Fails the test if checking this text takes more than 4 MB.
+fn problems_in_little_memory(text: Str) -> List<Text> {
+  tasks.isolated(limits: tasks.Limits { memory: 4 << 20 }, () => problems_in(text))
+}
+
+test "profiles that name one applet don't each get a copy of it" {
+  var text =
+    "P ::= SEQUENCE \{ applet OCTET STRING } code OCTET STRING ::= '{"AB".repeat(50_000)}'H"
+  for n in 0..500 { text.add("\np{n} P ::= \{ applet code }") }
+  expect problems_in_little_memory(text) == []
+}
