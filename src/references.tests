@@ -54,3 +54,28 @@ test "profiles that name one applet don't each get a copy of it" {
   for n in 0..500 { text.add("\np{n} P ::= \{ applet code }") }
   expect problems_in_little_memory(text) == []
 }
+
+test "a large value of any kind is stored once, however often it's named" {
+  (declared, written) = each(
+    ("OCTET STRING", "'{"AB".repeat(20_000)}'H"),
+    ("IA5String", "\"{"0".repeat(20_000)}\""),
+    ("INTEGER", "7".repeat(50_000)),
+    ("BIT STRING", "'{"10".repeat(2_500)}'B"),
+    (`BIT STRING { a(0) }`, "'{"10".repeat(2_500)}'B"),
+    ("OBJECT IDENTIFIER", "\{ {"1 ".repeat(1_000)}}"),
+    ("SEQUENCE OF NULL", "\{ {"NULL, ".repeat(1_000)}NULL }"),
+    ("SET OF SET OF Record", "\{ \{ {`{}, `.repeat(1_000)}\{} } }"),
+  )
+
+  // Each # is a number, which makes the names differ.
+  use = each(
+    `v# T ::= large`,
+    `v# SEQUENCE { field T } ::= { field large }`,
+    `v# CHOICE { way T } ::= way : large`,
+    `v# SET OF T ::= list# list# SET OF U ::= { large }`,
+  )
+
+  var text = "T ::= {declared} U ::= {declared} Record ::= SET \{} large U ::= {written}"
+  for n in 0..300 { text.add("\n" + use.replace("#", "{n}")) }
+  expect problems_in_little_memory(text) == []
+}
