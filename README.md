@@ -95,5 +95,5 @@ mistake, such as a value just outside a limit, which has to get one error at the
 and path. Scripts run 100,000 profiles and the deepest nesting through the built program. It hasn't
 been compared with another ASN.1 tool.
 
-Nothing limits how far references expand. If they double at each step, then normalizing them, using
-them as a DEFAULT or crossing them to another list type can run out of memory.
+Nothing limits how far references expand. If they double at each step, then normalizing them or
+using them as a DEFAULT can run out of memory, and crossing them to another list type can take hours.

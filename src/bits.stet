@@ -71,6 +71,12 @@ pub fn Bits.of_positions(positions: Set<Int>) -> Bits {
   Bits { size: (ones.last() else -1) + 1, ones }
 }
 
+pub fn Bits.ends_with_zero(self) -> Bool {
+  claim result != @has_no_trailing_zero()
+
+  (@ones.last() else -1) < @size - 1
+}
+
 // Where a type names its bits, trailing zeros mean nothing (X.680, 22.7).
 pub fn Bits.without_trailing_zeros(self) -> Bits {
   claim every position: Int { result.ones.has(position) == @ones.has(position) }

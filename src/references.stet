@@ -11,7 +11,7 @@ import ./validity { belongs_to, has_shape }
 import ./values { Simple, Value }
 
 // Returns `value`, which was read under the type `from`, as a value of the type `to`. `place` is
-// the reference.
+// the reference. Whatever doesn't change is shared, since every profile may name one large value.
 pub fn convert(types: [Type], value: Value, from: TypeId, to: TypeId, place: Place) -> Value {
   proved require schema.agree_with_origins(types) and belongs_to(types, from, value)
   claim if succeeds { belongs_to(types, to, result) }
@@ -26,9 +26,8 @@ pub fn convert(types: [Type], value: Value, from: TypeId, to: TypeId, place: Pla
   target = types[to]
   converted: Value? = match value {
     _ if given.origin == target.origin => value
-    :simple(simple) =>
-      convert_simple(simple, given, target, place).map(each => Value.simple(Frozen.of(each)))
-    :list(items) => convert_list(types, items.value, given, target, place)
+    :simple(simple) => convert_simple(simple, given, target, place).map(each => Value.simple(each))
+    :list(items) => convert_list(types, items, given, target, place)
     :record(_) | :choice(_, _) => none
   }
 
@@ -43,10 +42,16 @@ fn other_label(given: Type, target: Type) -> Text {
   if given.label == target.label { "a different {target.label}" } else { target.label }
 }
 
-fn convert_list(types: [Type], items: [Value], given: Type, target: Type, place: Place) -> Value? {
+fn convert_list(
+  types: [Type],
+  items: Frozen<List<Value>>,
+  given: Type,
+  target: Type,
+  place: Place,
+) -> Value? {
   proved require schema.agree_with_origins(types)
   proved require if given.shape is :list(element, _) {
-    every item in items { belongs_to(types, element.type_id, item) }
+    every item in items.value { belongs_to(types, element.type_id, item) }
   }
 
   claim if succeeds and result is some(list) { has_shape(types, target.shape, list) }
@@ -60,7 +65,7 @@ fn convert_list(types: [Type], items: [Value], given: Type, target: Type, place:
   claim if succeeds and result is some(list) {
     every id: ValueId {
       if leaves_out(list, id) {
-        any item in items { leaves_out(item, id) }
+        any item in items.value { leaves_out(item, id) }
       }
     }
   }
@@ -70,14 +75,19 @@ fn convert_list(types: [Type], items: [Value], given: Type, target: Type, place:
   if order != wanted_order { return none }
 
   var converted = List<Value>()
-  for item in items {
+  for item in items.value {
     converted.push(convert(types, item, element.type_id, wanted.type_id, place))
   }
 
-  :list(Frozen.of(converted))
+  :list(if converted == items.value { items } else { Frozen.of(converted) })
 }
 
-fn convert_simple(simple: Simple, given: Type, target: Type, place: Place) -> Simple? {
+fn convert_simple(
+  simple: Frozen<Simple>,
+  given: Type,
+  target: Type,
+  place: Place,
+) -> Frozen<Simple>? {
   claim if succeeds and result is some(converted) { validity.is_simple_of(target.shape, converted) }
 
   // Bits that have names only cross to a type that gives each name the same number.
@@ -93,13 +103,17 @@ fn convert_simple(simple: Simple, given: Type, target: Type, place: Place) -> Si
     :integer(_) if shape is :integer(_) => simple
     :octets(_) if shape is :octets => simple
     :identifier(_) if shape is :identifier => simple
-    :string(text) if shape is :string(alphabet) =>
-      :string(simple_reader.string_of(alphabet, text, place))
+    :string(text) if shape is :string(alphabet) => {
+      simple_reader.check_characters(alphabet, text, place)
+      simple
+    }
     :bits(bits) if shape is :bits(wanted) and given.shape is :bits(names) => {
       // Under other names the same bits would mean something else, and under none they'd need a
       // length.
       if not names.numbers.is_empty() and names.numbers != wanted.numbers { return none }
-      :bits(simple_reader.bits_under(wanted, bits))
+
+      if wanted.numbers.is_empty() or not bits.ends_with_zero() { return simple }
+      Frozen.of(:bits(bits.without_trailing_zeros()))
     }
     else => none
   }

@@ -32,7 +32,10 @@ pub fn parse(declared: Type, written: Notation) -> Simple {
     :bits(names) if written.form is :hex(digits) => :bits(bits_under(names, Bits.of_hex(digits)))
     :octets if written.form is :hex(digits) => :octets(octets_of_hex(digits, place))
     :octets if written.form is :binary(digits) => :octets(octets_of_binary(digits, place))
-    :string(alphabet) if written.form is :string(text) => :string(string_of(alphabet, text, place))
+    :string(alphabet) if written.form is :string(text) => {
+      check_characters(alphabet, text, place)
+      :string(text)
+    }
     else => fail mismatch(declared, written)
   }
 }
@@ -71,7 +74,7 @@ pub fn one_of(names: [Text]) -> Text {
 }
 
 // What a bit string means under a type that has these names for its bits.
-pub fn bits_under(names: Names, take given: Bits) -> Bits {
+fn bits_under(names: Names, take given: Bits) -> Bits {
   claim result.ones == old given.ones and meaning.has_length(names, result, old given.size)
 
   if names.numbers.is_empty() { given } else { given.without_trailing_zeros() }
@@ -140,9 +143,8 @@ fn octets_of_binary(digits: Str, place: Place) -> List<u8> {
   Bits.of_binary(digits).octets()
 }
 
-pub fn string_of(alphabet: Alphabet, text: Str, place: Place) -> Text {
+pub fn check_characters(alphabet: Alphabet, text: Str, place: Place) {
   claim succeeds == validity.is_string_of(alphabet, text)
-  claim if succeeds { result == text }
 
   for char in text.chars {
     invariant validity.is_string_of(alphabet, text) == validity.is_string_of(alphabet, _rest)
@@ -151,8 +153,6 @@ pub fn string_of(alphabet: Alphabet, text: Str, place: Place) -> Text {
       fail problem(place, "{notation.show_char(char)} isn't allowed in {alphabet.keyword}")
     }
   }
-
-  text
 }
 
 fn allows(alphabet: Alphabet, char: Char) -> Bool {
