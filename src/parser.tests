@@ -65,6 +65,16 @@ test "a missing quote is located at its own string" {
     == ["f:1:13: this string is never closed"]
 }
 
+test "a missing quote isn't blamed on a phone number that follows" {
+  expect mistakes("a A ::= \{ x \"001 }\nb A ::= \{ x \"+4917\" }")
+    == ["f:1:13: this string is never closed"]
+}
+
+test "a key that isn't closed isn't blamed on the next definition" {
+  expect mistakes("key K ::= '0011\n\nalice A ::= \{ k '22'H }")
+    == ["f:1:11: this string is never closed"]
+}
+
 test "deep nesting is a located mistake" {
   expect mistakes("A ::= " + "SET OF ".repeat(100_000))
     == ["f:1:3507: this is nested more than 500 levels deep"]
