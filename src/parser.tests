@@ -75,6 +75,35 @@ test "a key that isn't closed isn't blamed on the next definition" {
     == ["f:1:11: this string is never closed"]
 }
 
+// A next string that begins as a gap or a separator does would pass for the rest of the definition.
+test "a missing quote is located on its own line, whatever follows" {
+  open = each(`"001`, `{ x "001 }`, `'0011`, `'`, `{ x '0011 }`, `{ x '01, y '10'B }`)
+  gap = each("\n", "\r\n\r\n", " -- it's a key\n")
+  first = each(u8('!')..=u8('~'))
+  if first is ',' | '}' | ')' | '|' | '^' | '"' { return }
+
+  next = each("abe A ::= \"{Char(first)}1\"", "Bad ::= A (FROM (\"{Char(first)}\"))")
+  found = mistakes("a A ::= {open}{gap}{next}\nc A ::= 'B0'H")
+  expect found.size == 1 and found[0].starts_with("f:1:")
+}
+
+test "a string that runs over lines is closed, whatever may follow it" {
+  after = each("", " ", "\t", "\n", "\u{a0}", "-- a comment\n", "/* a comment */")
+  written = each(
+    `a A ::= "@"#`,
+    `a A ::= { "@"#, "@"#}`,
+    `A ::= B (FROM ("@"#.."@"#|"@"#)) (FROM ("@"#^"@"#))`,
+    `a A ::= { '@'H#, '@'B#}`,
+  )
+
+  expect mistakes(written.replace("@", "0\n  1").replace("#", after)) == []
+}
+
+test "a wrong digit on a string's later line is located there" {
+  expect mistakes("a A ::= '00\n  1O\n  11'{each("H", "B")}")
+    == ["f:2:4: expected a hex digit or the closing '"]
+}
+
 test "deep nesting is a located mistake" {
   expect mistakes("A ::= " + "SET OF ".repeat(100_000))
     == ["f:1:3507: this is nested more than 500 levels deep"]
