@@ -33,8 +33,9 @@ Values
 - An INTEGER may have any size, but no leading zeros. A digit string has to be in quotes.
 - Where a type names its bits, trailing zeros mean nothing, and a value meets a SIZE if adding zeros
   would make it. In any other bit string, the length is part of the value.
-- Hex digits may be in lower case. A string that runs over lines loses each break and the blanks
-  around it. If a letter or a digit touches its last quote, it's taken to lack its closing quote.
+- Hex digits may be in lower case.
+- A string that runs over lines loses each break and the blanks around it. If anything touches its
+  last `"` but a comment or one of `,` `}` `)` `|` `^` `..`, it's taken to lack its closing quote.
 - A string's SIZE counts Unicode code points.
 - An object identifier has at least two arcs. Only its first may be a bare name, such as `iso`,
   unless the name is a value that's defined. As the first arc, a root's name hides such a value.

@@ -59,8 +59,7 @@ pub fn split(text: Str, file: Size) -> List<Token> {
   loop {
     gap_start = input.offset()
     skip_gap(edit input)
-    starts_line =
-      gap_start == 0 or input.text_since(gap_start).bytes.find_in(line_breaks) is not none
+    starts_line = gap_start == 0 or has_line_break(input.text_since(gap_start))
 
     start = input.offset()
     (kind, offset) = if input.peek_byte() == '\'' {
@@ -79,6 +78,8 @@ pub fn split(text: Str, file: Size) -> List<Token> {
     if kind is :end { return tokens }
   }
 }
+
+fn has_line_break(text: [u8]) -> Bool { text.find_in(line_breaks) is not none }
 
 // Skips white space and comments, but stops at a comment that's never closed.
 fn skip_gap(edit input: scan.Scanner) {
@@ -166,12 +167,11 @@ fn skip_name(edit input: scan.Scanner) {
 }
 
 // Strings may run over lines, so one that lacks its closing quote would end at the next string's
-// opening quote, and the error would show up far away. That's recognized by the word that follows.
+// opening quote, and the error would show up far away. That's recognized by what follows.
 fn scan_string(edit input: scan.Scanner) -> Kind {
   var ahead = input
   if skip_quoted(edit ahead) {
-    has_break = ahead.text_since(input.offset()).bytes.find_in(line_breaks) is not none
-    if not (has_break and letters_and_digits.has(ahead.peek_byte() else ' ')) {
+    if not has_line_break(ahead.text_since(input.offset())) or can_follow_string(ahead.rest) {
       input = ahead
       return :string
     }
@@ -179,6 +179,12 @@ fn scan_string(edit input: scan.Scanner) -> Kind {
 
   _ = input.eat_until_one_of(line_breaks)
   :invalid(:open_string)
+}
+
+// Whether the text starts with a gap, or with what can end a value or a bound.
+fn can_follow_string(rest: Str) -> Bool {
+  white_space.has(rest.get(0) else ' ')
+    or ["\u{a0}", "--", "/*", ",", "}", ")", "|", "^", ".."].any(start => rest.starts_with(start))
 }
 
 // Returns whether the string is closed. A doubled quote reads as two strings that touch.
@@ -195,6 +201,11 @@ fn skip_quoted(edit input: scan.Scanner) -> Bool {
 fn scan_digit_string(edit input: scan.Scanner) -> (Kind, Size) {
   start = input.offset()
   _ = input.eat("'")
+  if is_left_open(input) {
+    _ = input.eat_until_one_of(line_breaks)
+    return (:invalid(:open_string), start)
+  }
+
   body = input.eat_while(hex_or_space)
   body_end = input.offset()
   if not input.eat("'") { return (:invalid(:not_hex), body_end) }
@@ -209,6 +220,16 @@ fn scan_digit_string(edit input: scan.Scanner) -> (Kind, Size) {
     }
     else => (:invalid(:no_radix), body_end + 1)
   }
+}
+
+// Digits that lack their closing quote run on into the next line, where a name may start with hex
+// digits too. A string that just has a wrong digit there still ends with 'B or 'H.
+fn is_left_open(body: scan.Scanner) -> Bool {
+  var ahead = body
+  if not has_line_break(ahead.eat_while(hex_or_space)) or ahead.eat("'") { return false }
+
+  _ = ahead.eat_until('\'')
+  not (ahead.eat("'") and ahead.eat_while(letters_and_digits) is "B" | "H")
 }
 
 // The digits of a `:binary` or `:hex` token, in upper case and without white space.
