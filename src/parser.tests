@@ -130,6 +130,11 @@ expect mistakes("M DEFINITIONS ::= BEGIN A ::= 1 END") == ["f:1:31: expected a t
 expect mistakes("A ::= NULL END") == ["f:1:12: expected a definition, found 'END'"]
 expect mistakes("IMPORTS A FROM M\nB ::= NULL") == ["f:2:3: expected ';', found '::='"]
 
+test "a module that's cut short is noticed when another follows it" {
+  expect mistakes("M DEFINITIONS ::= BEGIN\nA ::= NULL\nN DEFINITIONS ::= BEGIN\nB ::= NULL\nEND")
+    == ["f:1:1: this module has no END"]
+}
+
 test "a file that isn't UTF-8 is refused, and the others are still parsed" {
   sources = [Source { name: "a", bytes: concat(["A ::= NULL -- ", [0xE9]]) }, file_of("B ::= 1")]
   _ = parse(sources) catch Rejected(rejected) {
