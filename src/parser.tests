@@ -135,6 +135,16 @@ test "a module that's cut short is noticed when another follows it" {
     == ["f:1:1: this module has no END"]
 }
 
+test "just the modules that lack an END are reported" (have_end: List<Bool>) {
+  var text = "", expected = List<Text>()
+  for n, has_end in have_end {
+    text.add("M{n} DEFINITIONS ::= BEGIN T{n} ::= NULL {if has_end { "END" } else { "" }}\n")
+    if not has_end { expected.push("f:{n + 1}:1: this module has no END") }
+  }
+
+  expect mistakes(text) == expected
+}
+
 test "a file that isn't UTF-8 is refused, and the others are still parsed" {
   sources = [Source { name: "a", bytes: concat(["A ::= NULL -- ", [0xE9]]) }, file_of("B ::= 1")]
   _ = parse(sources) catch Rejected(rejected) {
