@@ -23,34 +23,38 @@ pub fn parse(sources: [Source]) -> Program {
   program
 }
 
+// Where the parser is among a file's modules. Skipping past a mistake may skip a header or an END.
+type Position = outside | inside(header: Place) | unknown
+
 fn parse_file(take input: Stream, edit program: Program, edit problems: List<Problem>) {
   claim program.extends(old program)
 
-  var open_module: Place? = none, is_clean = true
+  var position = Position.outside
   while not input.is_at_end() {
     start = input.position
-    parse_statement(edit input, edit program, edit problems, edit open_module) catch failure {
+    parse_statement(edit input, edit program, edit problems, edit position) catch failure {
       problems.push(match failure {
         Problem(found) => found
         TooDeep(_) => problem(input.place(), notation.too_deep())
       })
 
-      is_clean = false
+      position = :unknown
       input.skip_to_definition_after(start)
     }
   }
 
-  // Skipping past a mistake may have skipped the END too.
-  if is_clean and open_module is some(place) {
-    problems.push(problem(place, "this module has no END"))
-  }
+  report_open_module(position, edit problems)
+}
+
+fn report_open_module(position: Position, edit problems: List<Problem>) {
+  if position is :inside(header) { problems.push(problem(header, "this module has no END")) }
 }
 
 fn parse_statement(
   edit input: Stream,
   edit program: Program,
   edit problems: List<Problem>,
-  edit open_module: Place?,
+  edit position: Position,
 ) {
   claim program.extends(old program)
 
@@ -62,15 +66,16 @@ fn parse_statement(
   }
 
   name = input.need_kind(:upper_name, "a definition")
-  if name == "END" and open_module is not none {
-    open_module = none
+  if name == "END" and position is not :outside {
+    position = :outside
   } else if name is "IMPORTS" | "EXPORTS" {
     skip_name_list(edit input)
   } else if type_parser.is_reserved(name) {
     fail problem(place, "expected a definition, found '{name}'")
   } else if input.is_at("DEFINITIONS") or input.is_at("\{") {
-    open_module = place
     skip_module_header(edit input)
+    report_open_module(position, edit problems)
+    position = :inside(place)
   } else {
     input.need("::=")
     id = type_parser.parse(edit input, edit program)

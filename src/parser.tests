@@ -135,6 +135,11 @@ test "a module that's cut short is noticed when another follows it" {
     == ["f:1:1: this module has no END"]
 }
 
+test "after a mistake, only a later module's END is missed" {
+  expect mistakes("M DEFINITIONS ::= BEGIN\nA ::= 1\nEND\nN DEFINITIONS ::= BEGIN")
+    == ["f:2:7: expected a type, found '1'", "f:4:1: this module has no END"]
+}
+
 test "just the modules that lack an END are reported" (have_end: List<Bool>) {
   var text = "", expected = List<Text>()
   for n, has_end in have_end {
