@@ -60,6 +60,19 @@ test "parsing carries on with the next definition" {
   ]
 }
 
+test "a mistake doesn't hide those in definitions that are laid out differently" {
+  expect mistakes("A ::= 1\nB\n  ::= 2\nc SET \{ x NULL } ::= ;") == [
+    "f:1:7: expected a type, found '1'",
+    "f:3:7: expected a type, found '2'",
+    "f:4:22: expected a value, found ';'",
+  ]
+}
+
+test "a mistake doesn't bring errors for text that's right" {
+  expect mistakes("a\n  A ::= \{ x ; }\nM DEFINITIONS\nAUTOMATIC TAGS ::= BEGIN END")
+    == ["f:2:13: expected a value, found ';'"]
+}
+
 test "a missing quote is located at its own string" {
   expect mistakes("a A ::= \{ x \"001 }\nb A ::= \{ x \"002\" }\nc A ::= \{ x \"003\" }")
     == ["f:1:13: this string is never closed"]
