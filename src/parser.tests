@@ -73,6 +73,36 @@ test "a mistake doesn't bring errors for text that's right" {
     == ["f:2:13: expected a value, found ';'"]
 }
 
+// A # is where a number makes the name differ, and an @ is where a mistake may go.
+table Layout    | text: Str {
+  plain_type    | "T# ::= SET \{ a NULL,\n  b NULL @}"
+  hanging_type  | "T#\n  ::= @INTEGER"
+  plain_value   | "v# T ::= \{\n  a \{ b 1 },\n  c 2 @}"
+  hanging_value | "v# T\n  ::= \{ a 1 @}"
+  inline_type   | "v# SET \{ a NULL, b NULL } ::= @\{}"
+  extensible    | "v# INTEGER (1..2, ...) ::= @1"
+  module        | "M# \{ iso 2 } DEFINITIONS ::= BEGIN T# ::= @NULL\nEND"
+  tall_module   | "M# \{\n  iso 2 }\nDEFINITIONS\nIMPLICIT TAGS\n::=\nBEGIN\nT# ::= @NULL\nEND"
+}
+
+test "each definition gets an error just if it has a mistake" (drawn: List<(Layout, Bool)>) {
+  var text = ""
+  for n, (layout, is_wrong) in drawn {
+    text.add(layout.text.replace("#", "{n}").replace("@", if is_wrong { "?" } else { "" }) + "\n")
+  }
+
+  var expected = List<Text>()
+  for index, line in text.lines() {
+    if line.find('?') is some(at) {
+      expected.push(
+        "f:{index + 1}:{at + 1}: this character isn't allowed outside a string or a comment"
+      )
+    }
+  }
+
+  expect mistakes(text) == expected
+}
+
 test "a missing quote is located at its own string" {
   expect mistakes("a A ::= \{ x \"001 }\nb A ::= \{ x \"002\" }\nc A ::= \{ x \"003\" }")
     == ["f:1:13: this string is never closed"]
