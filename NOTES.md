@@ -55,4 +55,7 @@ Errors
   stops those after it.
 - Each definition reports its first syntax error, and each field or item its first other error. A
   value that uses a wrong one gets no error for that.
+- After a syntax error, checking goes on at the next line that holds all that's before a `::=`. So a
+  definition that starts in the middle of a line, or has more than one line before its `::=`, may
+  get no error, or a false one, until the earlier mistake is mended.
 - Files are UTF-8. Lines and columns count from 1, columns in characters. List items count from 0.

@@ -87,11 +87,7 @@ fn parse_statement(
 fn skip_module_header(edit input: Stream) {
   if input.is_at("\{") { _ = notation.parse(edit input) }
   input.need("DEFINITIONS")
-  while input.peek().text is "AUTOMATIC" | "EXPLICIT" | "IMPLICIT" | "TAGS" | "EXTENSIBILITY"
-      | "IMPLIED" {
-    input.advance()
-  }
-
+  while input.is_at_module_option() { input.advance() }
   input.need("::=")
   input.need("BEGIN")
 }

@@ -69,22 +69,33 @@ pub fn Stream.unexpected(self, wanted: Str) -> Problem {
   problem(token.place, "expected {wanted}, found {found}")
 }
 
-// Whether a line such as `bob Profile ::=` starts here. ASN.1 has nothing that ends a definition,
-// so this is how a missing brace is noticed, and where parsing starts again after a mistake.
+// Whether this is one of the words that may follow DEFINITIONS in a module's header.
+pub fn Stream.is_at_module_option(self) -> Bool {
+  @peek().text is "AUTOMATIC" | "EXPLICIT" | "IMPLICIT" | "TAGS" | "EXTENSIBILITY" | "IMPLIED"
+}
+
+// Whether a line such as `bob Profile ::=` starts here, though its `::=` may start the next line.
+// ASN.1 has nothing that ends a definition, so this is how a missing brace is noticed, and where
+// parsing starts again after a mistake.
 pub fn Stream.is_at_definition(self) -> Bool {
   if not @peek().starts_line or @peek().kind is not :lower_name | :upper_name { return false }
+  if @is_at("DEFINITIONS") or @is_at_module_option() { return false }
+
+  var depth = 0
   for token in @tokens[@position + 1..] {
-    if token.starts_line or token.text is "\{" | "}" | "," { return false }
-    if token.text == "::=" { return true }
+    if token.text == "::=" { return depth == 0 }
+    if token.text is "\{" | "(" { depth += 1 }
+    if token.text is "}" | ")" { depth -= 1 }
+    if token.starts_line or depth < 0 or (depth == 0 and token.text == ",") { return false }
   }
 
   false
 }
 
 // Moves to the first definition after the one at `start`. A parser that missed the end of that one
-// may already have gone into the next.
+// may already have gone into the next, so this goes back, but not to before that one's `::=`.
 pub fn Stream.skip_to_definition_after(edit self, start: Size) {
-  @position = start
+  @position = start + (@tokens[start..@position].find_where(token => token.text == "::=") else 0)
   @advance()
   while not @is_at_end() and not @is_at_definition() { @advance() }
 }
