@@ -9,6 +9,12 @@
 - **May a value of one record type stand for another that looks the same?** X.680 allows it. Here a
   record, a choice or an enumeration only fits the definition that it was written for, under any
   alias.
+- **Should there be a limit on how large a value may grow through references?** Forty lines that each
+  name the line before twice make a value of 2^40 parts. Printing it or using it as a DEFAULT runs
+  out of memory, and crossing it to another list type takes hours. The spec gives no limit, so
+  there's none. One would give a located error, and matters if files come from strangers.
+- **Should a value that's named like a root arc be an error?** After `iso OBJECT IDENTIFIER ::=
+  { 2 5 }`, `{ iso 3 }` is still `{ 1 3 }`, without a word. It could be refused as ambiguous.
 
 ## Rules that must always hold
 1. The declared type alone decides whether my braces hold a record, a list or named bits.
@@ -34,6 +40,7 @@ Values
 - Where a type names its bits, trailing zeros mean nothing, and a value meets a SIZE if adding zeros
   would make it. In any other bit string, the length is part of the value.
 - Hex digits may be in lower case.
+- As in X.680, a `--` comment ends at the next `--`. So `-- sms, -- data` still sets `data`.
 - A string that runs over lines loses each break and the blanks around it. If anything touches its
   last `"` but a comment or one of `,` `}` `)` `|` `^` `..`, it's taken to lack its closing quote.
 - A string's SIZE counts Unicode code points.
@@ -42,7 +49,8 @@ Values
 - Types and values nest at most 500 levels, counting what references and defaults bring in.
 
 The normal form
-- Values are printed in the order of the input, a field or an item to a line, without comments.
+- Values are printed in the order of the input, or once for each `--value` in its order. A field or
+  an item has a line to itself, and comments are dropped.
 - A SET's fields are printed in declared order. A SET OF keeps its written order, and equals its
   default only in the same order.
 - A number that has a name is printed by name. Named bits are printed by name, in bit order.

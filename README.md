@@ -13,7 +13,7 @@ Build it with `stet build -o subcheck`.
 - `check` prints only errors. `normalize` also prints the values in its operands, with references
   resolved. Defaults are spelled out, or left out with `--defaults omit`.
 - `-t FILE` adds a file whose values can be used but aren't printed. Any file may hold both types
-  and values, but types are never printed. `-` is standard input.
+  and values, but types are never printed. An operand of `-` is standard input.
 - `--value NAME` prints just that value. It and `-t` can be repeated.
 
 Errors go to standard error, and then no profile is printed:
@@ -52,8 +52,8 @@ src/meaning.stet says what notation means, and src/validity.stet when a value be
   by a reference. No required field is missing, a string has only its type's characters, and each
   part is inside every range, SIZE and FROM. An alias has the shape and all the limits of the type
   that it names. Working out a limit's bounds from its text is only tested.
-- **The test of limits is exact:** it refuses a value just when that's outside one. Named bits get
-  the least size that holds them and that the limits allow, if there is one.
+- **The test of limits is exact:** it refuses a value just when that's outside one. Named bits pass
+  just when adding zeros would make them fit.
 - **A reference gives the value that it names.** Only trailing zeros can go, under a type that names
   its bits. Converting named bits only succeeds if the new type gives each of their names the same
   number. That every reference to them is converted is only tested.
@@ -64,14 +64,16 @@ src/meaning.stet says what notation means, and src/validity.stet when a value be
 - **Bit strings keep their meaning.** Binary digits, hex digits and names set just the bits that they
   stand for, and the digits or names that are chosen for printing stand for the same bits. The length
   stays unless the type names its bits. Bit strings with the same length and bits compare equal, as
-  a field and its default are compared. Joining the names in braces is only tested.
+  a field and its default are compared. Joining the names in braces, and how many zeros are added
+  to named bits that are printed as digits, are only tested.
 - **Omitting defaults and then restoring them gives the same value,** for every value that
   `normalize` prints. Every DEFAULT that it needs is there, and belongs to its field's type.
   Restoring fills in every absent default and changes nothing else, and omitting leaves no field that
   equals its default. Both always finish, and can't panic unless the stack runs out.
-- **A profile that breaks its type is never printed.** No profile is printed until all the input has
-  passed its check, and the printer only gets values that belong to their types. It can't panic on
-  one, unless the stack runs out or its count of the depth overflows.
+- **A profile that breaks its type is never printed.** No profile is printed until the check has
+  passed, and the printer only gets values that belong to their types. It can't panic on one, unless
+  the stack runs out or its count of the depth overflows. That the check gets every file, and fails
+  on every syntax error, is only tested.
 
 ## What's checked as it runs
 
@@ -86,8 +88,11 @@ that broke one of the last three would stop the program with exit code 101.
 - That a valid profile is accepted. Apart from the tests of limits and characters, the proofs would
   allow refusing one.
 - Error messages and their file, line and column, the exit codes, and which values are printed.
+- The text that's printed for a number, a boolean, an enumeration's item, an object identifier or a
+  string that isn't all digits.
 - Putting the parts' texts together with their names and braces, and that the whole reads back as
   the same value.
+- That a large value is stored once, however many profiles name it.
 
 A model makes up random types of every kind, with limits spread over aliases, defaults, and references
 that cross to other types. Both normal forms are compared with it and read back. It also plants one
@@ -96,4 +101,5 @@ and path. Scripts run 100,000 profiles and the deepest nesting through the built
 been compared with another ASN.1 tool.
 
 Nothing limits how far references expand. If they double at each step, then normalizing them or
-using them as a DEFAULT can run out of memory, and crossing them to another list type can take hours.
+using them as a DEFAULT can run out of memory, and crossing them to another list type can take
+hours.
