@@ -1,20 +1,7 @@
 # Notes
 
 ## Open questions about the spec
-- **Should `'123'H` be accepted as an OCTET STRING?** X.680 pads it with a zero, which would turn a
-  15-digit IMSI into another number without a word. It's refused, and so is a `'…'B` that isn't
-  whole octets.
-- **Should a limit with `...`, such as `(1..8, ...)`, let any value through?** A later version of the
-  type may allow more, but a typing mistake is likelier. Only the values that are listed pass.
-- **May a value of one record type stand for another that looks the same?** X.680 allows it. Here a
-  record, a choice or an enumeration only fits the definition that it was written for, under any
-  alias.
-- **Should there be a limit on how large a value may grow through references?** Forty lines that each
-  name the line before twice make a value of 2^40 parts. Printing it or using it as a DEFAULT runs
-  out of memory, and crossing it to another list type takes hours. The spec gives no limit, so
-  there's none. One would give a located error, and matters if files come from strangers.
-- **Should a value that's named like a root arc be an error?** After `iso OBJECT IDENTIFIER ::=
-  { 2 5 }`, `{ iso 3 }` is still `{ 1 3 }`, without a word. It could be refused as ambiguous.
+None.
 
 ## Rules that must always hold
 1. The declared type alone decides whether my braces hold a record, a list or named bits.
@@ -24,8 +11,20 @@
 5. A reference gives me the value that I named, and it has to fit the place where I use it.
 6. A profile that breaks its type is never printed, and I'm told the file, line and column.
 7. What's printed reads back under the same types, and normalizing it again changes nothing.
+8. A change alters only what its path names. The base and the rest of my profile stay as they were.
+9. What `diff` prints gives me the same profiles, when read under the same types with the base in
+   normal form.
+10. Thousands of variants of one profile don't each store a copy of a large field that they leave
+    unchanged.
 
 ## Other rules
+Decided by the owner
+- Partial octets are refused: `'123'H` isn't an OCTET STRING, nor is a `'…'B` that isn't whole octets.
+- A limit with `...`, such as `(1..8, ...)`, passes only the values that it lists.
+- A record, a choice or an enumeration fits only its own definition, under any alias.
+- As a first arc, a root's name hides a value: `{ iso 3 }` is `{ 1 3 }` even if `iso` is defined.
+- A value's growth through references has no limit. README.md warns of it.
+
 Names and references
 - All files share one set of names, whatever their modules import, and order doesn't matter. A name
   that's defined twice is an error, as is a type, a value or a DEFAULT that's defined as itself.
@@ -45,8 +44,21 @@ Values
   last `"` but a comment or one of `,` `}` `)` `|` `^` `..`, it's taken to lack its closing quote.
 - A string's SIZE counts Unicode code points.
 - An object identifier has at least two arcs. Only its first may be a bare name, such as `iso`,
-  unless the name is a value that's defined. As the first arc, a root's name hides such a value.
+  unless the name is a value that's defined.
 - Types and values nest at most 500 levels, counting what references and defaults bring in.
+
+Changes
+- `WITH { … }` follows the name of a record, a list or a choice, once. That base has to fit the place
+  before it's changed, even if the changes would mend it. Limits then apply to the result.
+- A path may end at an absent OPTIONAL field, but not go through one. It goes through an omitted
+  DEFAULT as if that were spelled out, and names only the alternative that the base has.
+- `ABSENT` removes an OPTIONAL field, if present, or an existing item, and returns a DEFAULT field to
+  its default. Anywhere else it's an error.
+- Positions are the base's, and have no sign or leading zeros. Those past its end add whole items,
+  without the name that a type may give its items. A gap is an error at the first position after it.
+- Changes come in any order. The same path twice, or one inside another, is an error at the later.
+- A wrong path or `ABSENT` is located at the path's start, and a list that ends up outside its SIZE
+  at the base's name. If the base is wrong, its changes are still checked against the type.
 
 The normal form
 - Values are printed in the order of the input, or once for each `--value` in its order. A field or
@@ -57,6 +69,15 @@ The normal form
 - If a bit without a name is set, they're printed as `'…'B`, padded to the least SIZE that fits,
   unless that's above 4,096 bits.
 - Octets, and plain bit strings of whole octets, are printed in upper-case hex.
+
+The diff command
+- It prints the values that `normalize` would. A record, a list or a choice that the base would fit
+  as a reference is printed as changes, unless it's the base or a choice of another alternative.
+- Values are compared with defaults spelled out: records by field, lists by position, and choices of
+  the same alternative. Whatever else differs is printed whole, and `--defaults` affects only that.
+- `ABSENT` is printed only for an OPTIONAL field or an item that just the base has.
+- Changes are in declared order and by rising position. The exit code is 0 whether or not there are
+  any, and 2 for a missing or unknown base. Errors in the input come before an unknown base.
 
 Errors
 - Syntax is checked first, then type names, then constraints, then values. An error in one stage
