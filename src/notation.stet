@@ -1,5 +1,6 @@
 // Values as they're written. Nothing here knows about types, so braces have no meaning yet.
 import big { Integer }
+import ./changes { Changes }
 import ./meaning
 import ./source { Place, problem }
 import ./stream { Stream }
@@ -17,6 +18,7 @@ pub type Form =
   | hex(Text)
   | chosen(Text, Box<Notation>)  // name : value
   | braces(List<Item>)
+  | changed(Text, Box<Changes>)  // name WITH { changes }
 
 // What stands between two commas, such as a field's name and its value. It's never empty.
 pub type Item = List<Notation>
@@ -54,6 +56,7 @@ pub fn Form.description(self) -> Text {
     :hex(_) => "a '...'H string"
     :chosen(name, _) => "the choice '{name} : ...'"
     :braces(_) => "braces"
+    :changed(name, _) => "'{name} WITH ...'"
   }
 }
 
@@ -99,6 +102,16 @@ pub fn parse(edit input: Stream) -> Notation {
     return Notation { place, form: :numbered(name, digits) }
   }
 
+  if form is :name(name) and input.is_at_changes() {
+    input.advance()
+    written = changes.parse(edit input)
+    if input.is_at_changes() {
+      fail problem(input.place(), "changes can only follow a name")
+    }
+
+    return Notation { place, form: :changed(name, Box.of(written)) }
+  }
+
   Notation { place, form }
 }
 
@@ -107,16 +120,20 @@ fn parse_items(edit input: Stream, opening: Place) -> List<Item> {
   if input.eat("}") { return items }
 
   loop {
-    if input.is_at_end() or input.is_at_definition() {
-      fail problem(opening, "this '\{' is never closed")
-    }
-
+    need_more(input, opening)
     item.push(parse(edit input))
     if input.is_at(",") or input.is_at("}") {
       items.push(replace(edit item, []))
       if input.eat("}") { return items }
       input.advance()
     }
+  }
+}
+
+// Fails if the definition has ended inside the braces that start at `opening`.
+pub fn need_more(input: Stream, opening: Place) {
+  if input.is_at_end() or input.is_at_definition() {
+    fail problem(opening, "this '\{' is never closed")
   }
 }
 

@@ -52,6 +52,8 @@ expect mistakes(`a A ::= header { }`) == [`f:1:16: expected ':', found '{'`]
 expect mistakes("a A ::= 1\na A ::= 2")
   == ["f:1:1: 'a' is first defined here", "f:2:1: 'a' is defined again"]
 
+expect mistakes("a A ::= b\nWITH ::= NULL\nc A ::= b\nWITH DEFINITIONS ::= BEGIN END") == []
+
 test "parsing carries on with the next definition" {
   expect mistakes("a A ::= \{ x 1\nb A ::= 'G'H\nc A ::= 1\nD ::= SET\n") == [
     `f:1:9: this '{' is never closed`,

@@ -48,9 +48,9 @@ pub fn Stream.has_more_items(edit self) -> Bool {
 pub fn Stream.text_since(self, start: Size) -> Text {
   var text = "", is_joined = true
   for token in @tokens[start..@position] {
-    if not is_joined and token.text is not ")" | "]" | "," | ".." { text.push(' ') }
+    if not is_joined and token.text is not ")" | "]" | "," | "." | ".." { text.push(' ') }
     text.add(token.text)
-    is_joined = token.text is "(" | "[" | ".."
+    is_joined = token.text is "(" | "[" | "." | ".."
   }
 
   text
@@ -72,6 +72,11 @@ pub fn Stream.unexpected(self, wanted: Str) -> Problem {
 // Whether this is one of the words that may follow DEFINITIONS in a module's header.
 pub fn Stream.is_at_module_option(self) -> Bool {
   @peek().text is "AUTOMATIC" | "EXPLICIT" | "IMPLICIT" | "TAGS" | "EXTENSIBILITY" | "IMPLIED"
+}
+
+// WITH isn't reserved, so it may also start the definition of a type or a module.
+pub fn Stream.is_at_changes(self) -> Bool {
+  @is_at("WITH") and @tokens[@position + 1].text is not "::=" | "DEFINITIONS"
 }
 
 // Whether a line such as `bob Profile ::=` starts here, though its `::=` may start the next line.
