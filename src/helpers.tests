@@ -31,7 +31,7 @@ pub fn normal_form(declared: Str, written: Str, style: DefaultStyle = :spell) ->
   printed.trim_prefix("v T ::= ").lines().map(line => line.trim()).join(" ")
 }
 
-fn first_value(text: Str, style: DefaultStyle) -> Text {
+pub fn first_value(text: Str, style: DefaultStyle) -> Text {
   expect problems_in(text) == []
   checked = profiles.check([file_of(text)])
   checked.normalized(checked.values_from(0)[0], style)

@@ -1,4 +1,7 @@
 // Reads notation under its type. This is where braces get their meaning.
+part change_reader
+
+import ./changes { Change, Changes, Step }
 import ./defaults { leaves_out }
 import ./fit
 import ./identifiers
@@ -12,6 +15,7 @@ import ./source { Place, Problem, problem }
 import ./syntax { Program, ValueId }
 import ./validity { belongs_to, has_shape }
 import ./values { Field, Value }
+import ./variants { WrongStep, wrong_step }
 
 // How far each definition has got. One that's `started` is waiting for the one that's being read.
 pub type Progress = pending | started | broken | known(Known)
@@ -164,6 +168,10 @@ fn Reader.value_or_reference(
   @reach(@path.size, written.place)
   if written.form is :name(name) and not declared.shape.has_item(name) {
     return @reference(type_id, name, written)
+  }
+
+  if written.form is :changed(name, changes) {
+    return @variant(type_id, name, changes, written.place)
   }
 
   value = try @value(declared, written)
