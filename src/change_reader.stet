@@ -21,6 +21,7 @@ fn Reader.variant(
     none
   }
 
+  @has_changes = true
   @changed(type_id, base, changes, place)
 }
 
@@ -90,7 +91,7 @@ fn Reader.changed_part(
     :absent => {
       if member.presence is :required { fail wrong_step("this is required, so it can't be ABSENT") }
       if member.presence is :default(id) and @depend_on(id, start) is some(known) {
-        @reach(@path.size - 1 + known.height, start)
+        @reach_through(@path.size - 1, known, start)
       }
 
       none

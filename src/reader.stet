@@ -20,8 +20,9 @@ import ./variants { WrongStep, wrong_step }
 // How far each definition has got. One that's `started` is waiting for the one that's being read.
 pub type Progress = pending | started | broken | known(Known)
 
-// `height` is how many levels the value has.
-pub data Known { value: Value, height: Int }
+// `height` is how many levels the value has. If changes went into it, it may have fewer, since the
+// base's levels are counted even if they were removed.
+pub data Known { value: Value, height: Int, has_changes: Bool }
 
 pub spec fn known_values(progress: [Progress]) -> [Value?] {
   claim result.size == progress.size
@@ -83,7 +84,11 @@ pub fn read_definition(
   var reader = Reader { program, types, progress }
   value = reader.part(definition.label(), definition.type_id, definition.notation)
   known = if reader.is_whole {
-    value.map(whole => Known { value: whole, height: reader.height })
+    value.map(whole => Known {
+      value: whole,
+      height: reader.height,
+      has_changes: reader.has_changes,
+    })
   } else {
     none
   }
@@ -97,6 +102,7 @@ type Reader {
   progress: [Progress],
   path: List<Text> = [],  // the steps to the part that's being read, as in alice, .apns, [2]
   height: Int = 0,
+  has_changes: Bool = false,
   is_whole: Bool = true,
   problems: List<Problem> = [],
   needs: List<ValueId> = [],
@@ -185,6 +191,28 @@ fn Reader.reach(edit self, depth: Int, place: Place) {
   @height = max(@height, depth)
 }
 
+// Counts the levels of a value that's used `above` levels down. Measuring one expands what it
+// shares, so that's only done if it might otherwise be refused by mistake.
+fn Reader.reach_through(edit self, above: Int, known: Known, place: Place) {
+  is_in_doubt = known.has_changes and above + known.height > notation.max_nesting
+  @reach(above + if is_in_doubt { @height_of(known.value) } else { known.height }, place)
+  if known.has_changes { @has_changes = true }
+}
+
+fn Reader.height_of(self, value: Value) -> Int {
+  parts: List<Value> = match value {
+    :simple(_) => []
+    :choice(_, inner) => [inner.value]
+    :list(items) => items.value
+    :record(fields) => fields.filter_map(field => field.value else field.default.map(id => {
+      :known(known) = @progress[id] else panic("a known value has its defaults")
+      known.value
+    }))
+  }
+
+  1 + (parts.map(part => @height_of(part)).max() else 0)
+}
+
 fn Reader.reference(edit self, type_id: TypeId, name: Text, written: Notation) -> Value? {
   named = @program.value_names.get(name) else fail problem(
     written.place,
@@ -192,7 +220,7 @@ fn Reader.reference(edit self, type_id: TypeId, name: Text, written: Notation) -
   )
 
   known = try @depend_on(named.id, written.place)
-  @reach(@path.size - 1 + known.height, written.place)
+  @reach_through(@path.size - 1, known, written.place)
   references.convert(@types, known.value, @program.values[named.id].type_id, type_id, written.place)
 }
 
@@ -335,7 +363,7 @@ fn Reader.absent_field(edit self, name: Str, presence: Presence, place: Place) {
     :required => @report(place, "the field '{name}' is missing")
     :optional => {}
     :default(id) => if @depend_on(id, place) is some(known) {
-      @reach(@path.size + known.height, place)
+      @reach_through(@path.size, known, place)
     }
   }
 }
