@@ -27,7 +27,15 @@ type ModelType {
 }
 
 type Slot { name: Text, held: ModelType, is_optional: Bool, default: Sample? }
-type Sample { written: Text, spelled: Text, omitted: Text }
+
+// `parts` is a record's fields with its defaults filled in, a list's items, or what a choice holds.
+type Sample {
+  written: Text,
+  spelled: Text,
+  omitted: Text,
+  parts: List<Sample?> = [],
+  chosen: Text = "",
+}
 
 // `definitions` collects the types and the named values that have been made up.
 type Maker { rng: random.Rng, definitions: List<Text> = [] }
@@ -186,8 +194,15 @@ fn Maker.make_value(edit self, model: ModelType) -> Sample {
     else => @pick(model.allowed)
   }
 
-  sample = @make_measured(model, measure)
-  if not @one_in(3) { return sample }
+  var sample = @make_measured(model, measure)
+  while has_parts(model) and @one_in(5) { sample = @make_variant(model, @named(model, sample)) }
+  if @one_in(3) { @named(model, sample) } else { sample }
+}
+
+fn has_parts(model: ModelType) -> Bool { model.kind is :record(_, _) | :list(_) | :choice(_) }
+
+// Defines the value, and writes it as a reference.
+fn Maker.named(edit self, model: ModelType, sample: Sample) -> Sample {
   Sample {
     ..sample,
     written: @define("v", "{@pick([model.name, model.wide])} ::= {sample.written}"),
@@ -214,23 +229,8 @@ fn Maker.make_measured(edit self, model: ModelType, measure: Int) -> Sample {
       spellings = @pick(values)
       @simple(spellings[0], spellings)
     }
-    :choice(held) => {
-      name = @pick<Text>(["a", "b"])
-      inner = @make_value(held)
-      Sample {
-        written: "{name}:{inner.written}",
-        spelled: "{name} : {inner.spelled}",
-        omitted: "{name} : {inner.omitted}",
-      }
-    }
-    :list(held) => {
-      items = List.filled_by(measure, _ => @make_value(held))
-      Sample {
-        written: braces(items.map(item => item.written)),
-        spelled: braces(items.map(item => item.spelled)),
-        omitted: braces(items.map(item => item.omitted)),
-      }
-    }
+    :choice(held) => choice_of(@pick<Text>(["a", "b"]), @make_value(held))
+    :list(held) => list_of(List.filled_by(measure, _ => @make_value(held)))
     :record(slots, is_set) => @make_record(slots, is_set)
   }
 }
@@ -254,10 +254,10 @@ fn Maker.make_flags(edit self, model: ModelType, size: Int) -> Sample {
 }
 
 fn Maker.make_record(edit self, slots: [Slot], is_set: Bool) -> Sample {
-  var written = List<Text>(), spelled = List<Text>(), omitted = List<Text>()
+  var written = List<Text>(), parts = List<Sample?>()
   for slot in slots {
     if (slot.is_optional or slot.default is not none) and @one_in(3) {
-      if slot.default is some(default) { spelled.push("{slot.name} {default.spelled}") }
+      parts.push(slot.default)
       continue
     }
 
@@ -268,12 +268,116 @@ fn Maker.make_record(edit self, slots: [Slot], is_set: Bool) -> Sample {
     }
 
     written.push("{slot.name} {given.written}")
+    parts.push(given)
+  }
+
+  if is_set { @rng.shuffle(edit written) }
+  Sample { ..record_of(slots, parts), written: braces(written) }
+}
+
+fn record_of(slots: [Slot], parts: List<Sample?>) -> Sample {
+  var spelled = List<Text>(), omitted = List<Text>()
+  for at, slot in slots {
+    given = parts[at] else continue
     spelled.push("{slot.name} {given.spelled}")
     if slot.default?.spelled != given.spelled { omitted.push("{slot.name} {given.omitted}") }
   }
 
-  if is_set { @rng.shuffle(edit written) }
-  Sample { written: braces(written), spelled: braces(spelled), omitted: braces(omitted) }
+  Sample { written: braces(spelled), spelled: braces(spelled), omitted: braces(omitted), parts }
+}
+
+fn list_of(items: [Sample]) -> Sample {
+  Sample {
+    written: braces(items.map(item => item.written)),
+    spelled: braces(items.map(item => item.spelled)),
+    omitted: braces(items.map(item => item.omitted)),
+    parts: items.map(item => some(item)),
+  }
+}
+
+fn choice_of(name: Str, inner: Sample) -> Sample {
+  Sample {
+    written: "{name}:{inner.written}",
+    spelled: "{name} : {inner.spelled}",
+    omitted: "{name} : {inner.omitted}",
+    parts: [inner],
+    chosen: name,
+  }
+}
+
+fn Sample.part(self, at: Int) -> Sample { @parts[at] else panic("only a field can be absent") }
+
+// `base` is written as a reference.
+fn Maker.make_variant(edit self, model: ModelType, base: Sample) -> Sample {
+  var changes = List<Text>()
+  changed = @change_parts(model, base, "", edit changes)
+  @rng.shuffle(edit changes)
+  Sample { ..changed, written: with_changes(base.written, changes) }
+}
+
+fn with_changes(base: Str, changes: [Text]) -> Text {
+  "{base} WITH {braces(changes.map(change => copy change.trim_prefix(".")))}"
+}
+
+// Makes up changes to some of the parts of the value at `path`, and returns what it becomes.
+fn Maker.change_parts(
+  edit self,
+  model: ModelType,
+  base: Sample,
+  path: Str,
+  edit changes: List<Text>,
+) -> Sample {
+  match model.kind {
+    :choice(held) =>
+      choice_of(base.chosen, @change(held, base.part(0), "{path}.{base.chosen}", edit changes))
+    :record(slots, _) => {
+      var parts = base.parts
+      for at, slot in slots {
+        if (slot.is_optional or slot.default is not none) and @one_in(4) {
+          changes.push("{path}.{slot.name} ABSENT")
+          parts[at] = slot.default
+        } else if parts[at] is not none or @one_in(2) {
+          parts[at] = @change(slot.held, parts[at], "{path}.{slot.name}", edit changes)
+        }
+      }
+
+      record_of(slots, parts)
+    }
+    :list(held) => {
+      size = @pick(model.allowed)
+      var items = List<Sample>(), at = 0
+      while at < base.parts.size or items.size < size {
+        if at < base.parts.size and (items.size == size or @one_in(4)) {
+          changes.push("{path}[{at}] ABSENT")
+        } else {
+          before = if at < base.parts.size { base.parts[at] } else { none }
+          items.push(@change(held, before, "{path}[{at}]", edit changes))
+        }
+
+        at += 1
+      }
+
+      list_of(items)
+    }
+    else => base
+  }
+}
+
+// Keeps the value at `path`, changes its parts or replaces it.
+fn Maker.change(
+  edit self,
+  model: ModelType,
+  before: Sample?,
+  path: Str,
+  edit changes: List<Text>,
+) -> Sample {
+  if before is some(base) and not @one_in(3) {
+    return if @one_in(3) { base } else { @change_parts(model, base, path, edit changes) }
+  }
+
+  sample = @make_value(model)
+  changes.push("{path} {sample.written}")
+  sample
 }
 
 // Returns a type's name followed by all the definitions, and a value of that type.
@@ -288,6 +392,19 @@ test "both normal forms match the model, and read back" (seed: u32) {
   (declared, sample) = made_up(seed)
   expect normal_form(declared, sample.written, :spell) == sample.spelled
   expect normal_form(declared, sample.written, :omit) == sample.omitted
+}
+
+test "a variant matches the model, and its base stays as it was" (seed: u32) {
+  var maker = Maker { rng: random.new(seed) }
+  var model = maker.make_type(3)
+  while not has_parts(model) { model = maker.make_type(3) }
+
+  base = maker.named(model, maker.make_value(model))
+  variant = maker.make_variant(model, base)
+  declared = "SEQUENCE OF {model.name}{maker.definitions.join("")}"
+  all = list_of([base, variant, base])
+  expect normal_form(declared, all.written, :spell) == all.spelled
+  expect normal_form(declared, all.written, :omit) == all.omitted
 }
 
 test "with a word replaced, a profile is refused or else reads back" (
@@ -356,6 +473,8 @@ fn Maker.wrong_part(edit self, model: ModelType) -> Wrong? {
 
       at = @rng.below(items.size)
       wrong = @make_wrong(held)
+      if @one_in(3) { return @wrong_change(model, braces(items), "[{at}]", wrong) }
+
       items[at] = wrong.written
       wrong.inside("[{at}]", braces(items), is_list: true)
     }
@@ -363,11 +482,21 @@ fn Maker.wrong_part(edit self, model: ModelType) -> Wrong? {
       var fields = @every_field(slots)
       at = @rng.below(slots.size)
       wrong = @make_wrong(slots[at].held)
+      if @one_in(3) {
+        return @wrong_change(model, braces(fields), ".{slots[at].name}", wrong)
+      }
+
       fields[at] = "{slots[at].name} {wrong.written}"
       wrong.inside(".{slots[at].name}", braces(fields), is_list: false)
     }
     else => none
   }
+}
+
+// The mistake is in a change to a value that's right.
+fn Maker.wrong_change(edit self, model: ModelType, right: Str, step: Str, wrong: Wrong) -> Wrong {
+  base = @define("v", "{model.name} ::= {right}")
+  wrong.inside(step, with_changes(base, ["{step} {wrong.written}"]), is_list: false)
 }
 
 fn Maker.every_field(edit self, slots: [Slot]) -> List<Text> {

@@ -79,3 +79,30 @@ test "a large value of any kind is stored once, however often it's named" {
   for n in 0..300 { text.add("\n" + use.replace("#", "{n}")) }
   expect problems_in_little_memory(text) == []
 }
+
+test "variants share the large parts that they leave unchanged" {
+  (declared, written) = each(
+    ("OCTET STRING", "'{"AB".repeat(20_000)}'H"),
+    ("SEQUENCE OF NULL", "\{ {"NULL, ".repeat(1_000)}NULL }"),
+    ("SET OF SET \{ n INTEGER DEFAULT 1 }", "\{ {`{}, `.repeat(1_000)}\{} }"),
+  )
+
+  use = each(
+    `v# P ::= base WITH { id # }`,
+    `v# P ::= base WITH { sim.pin # }`,
+    `v# P ::= base WITH { spare.pin # }`,
+    `v# SET OF T ::= list WITH { [0] ABSENT }`,
+    `v# SET OF P ::= bases WITH { [0].id #, [1] base }`,
+  )
+
+  var text = "T ::= {declared} large T ::= {written}\n" + `
+    Sim ::= SET { pin INTEGER, applet T }
+    P ::= SET { id INTEGER, sim Sim, spare Sim DEFAULT { pin 0, applet large } }
+    base P ::= { id 0, sim { pin 0, applet large } }
+    bases SET OF P ::= { base }
+    list SET OF T ::= { large, large }
+    `
+
+  for n in 0..300 { text.add("\n" + use.replace("#", "{n}")) }
+  expect problems_in_little_memory(text) == []
+}
