@@ -28,7 +28,28 @@ pub fn normal_form(declared: Str, written: Str, style: DefaultStyle = :spell) ->
     expect first_value("{printed}T ::= {declared}", again) == first_value(original, again)
   }
 
-  printed.trim_prefix("v T ::= ").lines().map(line => line.trim()).join(" ")
+  on_one_line(printed)
+}
+
+// What follows a printed definition's `::=`.
+fn on_one_line(printed: Str) -> Text {
+  (printed.cut_text("::= ").1 else "").lines().map(line => line.trim()).join(" ")
+}
+
+// What diff prints for each of `values`, one of which is named base, on one line. It also has to
+// read back under `types` as the same values.
+pub fn diff_of(types: Str, values: Str, style: DefaultStyle = :spell) -> List<Text> {
+  checked = profiles.check([file_of(types), file_of(values)])
+  base = checked.value_named("base") else panic("no value is named base")
+  ids = checked.values_from(1)
+  printed = ids.map(id => checked.compared(id, base, style))
+
+  expect problems_in("{types}\n{printed.join("")}") == []
+  again = profiles.check([file_of(types), file_of(printed.join(""))])
+  expect again.values_from(1).map(id => again.normalized(id, :spell))
+    == ids.map(id => checked.normalized(id, :spell))
+
+  printed.map(text => on_one_line(text))
 }
 
 pub fn first_value(text: Str, style: DefaultStyle) -> Text {

@@ -8,8 +8,9 @@ import ./syntax { ValueId }
 
 // Checks and normalizes subscriber profiles that are written in ASN.1 value notation.
 type Command =
-  | check(files: Files, Check)          // report the errors in these files
-  | normalize(files: Files, Normalize)  // check them, and print their values in normal form
+  | check(files: Files, Check)           // report the errors in these files
+  | normalize(files: Files, Normalize)   // check them, and print their values in normal form
+  | diff(files: Files, Normalize, Diff)  // check them, and print their values as changes to a base
 
 type Files = List<cli.FileOrDash> where it.size > 0
 
@@ -23,7 +24,12 @@ data Normalize {
   value: List<Text>,                // print only this value
 }
 
+data Diff {
+  base: Text,  // the value that the others are compared with
+}
+
 Command is cli.Cli
+Diff is cli.Cli { base as "--base NAME" }
 Check is cli.Cli { types as "-t --types FILE" }
 
 Normalize is cli.Cli {
@@ -64,23 +70,33 @@ fn check(types: [cli.File], files: [cli.FileOrDash]) -> Checked {
 fn selected_values(checked: Checked, options: Normalize) -> List<ValueId> {
   if options.value.is_empty() { return checked.values_from(options.types.size) }
 
-  options.value.map(
-    name => checked.value_named(name) else fail Failure.unusable("no value is named '{name}'")
-  )
+  options.value.map(name => value_named(checked, name))
 }
 
-fn normalize(files: [cli.FileOrDash], options: Normalize) {
+fn value_named(checked: Checked, name: Text) -> ValueId {
+  checked.value_named(name) else fail Failure.unusable("no value is named '{name}'")
+}
+
+// With a base, values are printed as changes to it where they can be.
+fn normalize(files: [cli.FileOrDash], options: Normalize, base_name: Text?) {
   checked = check(options.types, files)
-  print(checked, selected_values(checked, options), options.defaults)
+  base = base_name.map(name => value_named(checked, name))
+  print(checked, selected_values(checked, options), base, options.defaults)
 }
 
-fn print(checked: Checked, ids: [ValueId], style: DefaultStyle) {
+fn print(checked: Checked, ids: [ValueId], base: ValueId?, style: DefaultStyle) {
   claim before Checked.normalized(_, id, used) { ids.has(id) and used == style }
 
   io.with_stdout(
     add => for index, id in ids {
       if index > 0 { add("\n") }
-      add(checked.normalized(id, style))
+      add(
+        if base is some(from) {
+          checked.compared(id, from, style)
+        } else {
+          checked.normalized(id, style)
+        }
+      )
     }
   ) catch e {
     fail Failure.output_lost("the output is incomplete: {e.text()}")
@@ -90,7 +106,8 @@ fn print(checked: Checked, ids: [ValueId], style: DefaultStyle) {
 fn run(command: Command) {
   match command {
     :check(files, options) => _ = check(options.types, files)
-    :normalize(files, options) => normalize(files, options)
+    :normalize(files, options) => normalize(files, options, none)
+    :diff(files, options, diff) => normalize(files, options, diff.base)
   }
 }
 

@@ -42,9 +42,20 @@ test "defaults are spelled out unless they're to be omitted" with scenarios {
   })
 }
 
+test "diff prints the same values as changes to a base, which may be in any file" with scenarios {
+  with_tool(() => {
+    changed = "amy Profile ::= bob WITH \{\n  imsi \"002\",\n  apns ABSENT\n}\n"
+    expect run_command("diff --base bob -t types two")
+      == CommandResult { stdout: "{bob}\n{changed}" }
+    expect run_command("diff --base bob -t two types --value amy --value limit")
+      == CommandResult { stdout: "{changed}\nlimit INTEGER ::= 5\n" }
+    expect run_command("diff --base limit -t types two") == CommandResult { stdout: "{bob}\n{amy}" }
+  })
+}
+
 test "after an error in any file, nothing is printed" with scenarios {
   with_tool(() => {
-    command = each("check", "normalize")
+    command = each("check", "normalize", "diff --base bob", "diff --base nobody")
     expect run_command("{command} -t types two -", input: "\neve Profile ::= \{}")
       == CommandResult { exit_code: 1, stderr: "<stdin>:2:17: eve: the field 'imsi' is missing\n" }
   })
@@ -56,6 +67,9 @@ test "a command line that can't be used ends with 2" with scenarios {
       == CommandResult { exit_code: 2, stderr: "subcheck: \"x\": no such file or folder\n" }
     expect run_command("normalize types --value eve")
       == CommandResult { exit_code: 2, stderr: "subcheck: no value is named 'eve'\n" }
+    expect run_command("diff --base eve types")
+      == CommandResult { exit_code: 2, stderr: "subcheck: no value is named 'eve'\n" }
+    expect run_command("diff types").exit_code == 2
     expect run_command("check - -")
       == CommandResult { exit_code: 2, stderr: "subcheck: standard input can be read only once\n" }
     expect run_command("check").exit_code == 2

@@ -2,6 +2,7 @@
 import big { Integer }
 import codec
 import ./bits { Bits }
+import ./differences { Difference }
 import ./limits
 import ./meaning
 import ./schema { Type }
@@ -20,11 +21,29 @@ pub fn definition_text(types: [Type], definition: Definition, value: Value) -> T
   // Printer.item counts the depth, which the reader limits.
   claim never panics except ["deep recursion", Printer.item]
 
-  :named(type_text) = definition.role else panic("only named values are printed")
-  var printer = Printer { types, out: "{definition.name} {type_text} ::= " }
+  var printer = Printer { types, out: heading(definition) }
   printer.value(definition.type_id, value)
   printer.out.push('\n')
   printer.out
+}
+
+// The definition as changes to the value that's named `base`.
+pub fn changes_text(
+  types: [Type],
+  definition: Definition,
+  base: Str,
+  changes: [Difference],
+) -> Text {
+  var printer = Printer { types, out: "{heading(definition)}{base} WITH " }
+  for at, change in changes { printer.item(at, change.path, change.type_id, change.value) }
+  printer.close(changes.size)
+  printer.out.push('\n')
+  printer.out
+}
+
+fn heading(definition: Definition) -> Text {
+  :named(type_text) = definition.role else panic("only named values are printed")
+  "{definition.name} {type_text} ::= "
 }
 
 type Printer { types: [Type], out: Text, depth: Size = 0 }
@@ -61,14 +80,14 @@ fn Printer.value(edit self, type_id: TypeId, value: Value) {
 }
 
 // Each item of a record or a list has its own line, so that profiles compare well line by line.
-fn Printer.item(edit self, index: Int, label: Str?, type_id: TypeId, value: Value) {
-  proved require validity.belongs_to(@types, type_id, value)
+fn Printer.item(edit self, index: Int, label: Str?, type_id: TypeId, value: Value?) {
+  proved require if value is some(given) { validity.belongs_to(@types, type_id, given) }
 
   @out.add(if index == 0 { "\{" } else { "," })
   @depth += 1
   @new_line()
   if label is some(name) { @out.add("{name} ") }
-  @value(type_id, value)
+  if value is some(given) { @value(type_id, given) } else { @out.add("ABSENT") }
   @depth -= 1
 }
 

@@ -1,12 +1,14 @@
 // The whole job, from the files' bytes to checked values. It uses no ports.
 import ./defaults { has_field_with, is_spelled_out, keeps_no_default, leaves_out, restores_to }
+import ./differences { Difference }
 import ./parser
 import ./printer
+import ./references
 import ./resolver { Resolved }
 import ./restoring
 import ./schema { Schema }
 import ./shapes { TypeId }
-import ./source { Rejected, Source }
+import ./source { Problem, Rejected, Source }
 import ./syntax { Program, ValueId }
 import ./validity
 import ./values { Value }
@@ -44,59 +46,92 @@ pub fn Checked.normalized(self, id: ValueId, style: DefaultStyle) -> Text {
   claim never panics except ["deep recursion", "deep values", printer.Printer.item]
 
   // This ties the text to the claims of `in_style`.
-  claim result == printer.definition_text(@types, @program.values[id], @in_style(id, style))
+  claim result == printer.definition_text(
+    @types,
+    @program.values[id],
+    @in_style(@program.values[id].type_id, @resolved.values[id], style),
+  )
 
-  printer.definition_text(@types, @program.values[id], @in_style(id, style))
+  definition = @program.values[id]
+  printer.definition_text(
+    @types,
+    definition,
+    @in_style(definition.type_id, @resolved.values[id], style),
+  )
 }
 
-// The value that's printed.
-fn Checked.in_style(self, id: ValueId, style: DefaultStyle) -> Value {
-  require id < @program.values.size
+// The value as changes to `base` if it can be written that way, and otherwise in normal form.
+pub fn Checked.compared(self, id: ValueId, base: ValueId, style: DefaultStyle) -> Text {
+  changes = @changes_from(base, id, style) else return @normalized(id, style)
+  printer.changes_text(@types, @program.values[id], @program.values[base].name, changes)
+}
+
+fn Checked.changes_from(
+  self,
+  base: ValueId,
+  id: ValueId,
+  style: DefaultStyle,
+) -> List<Difference>? {
+  if id == base { return none }
+
+  definition = @program.values[id]
+  fitted = references.convert(
+    @types,
+    @resolved.values[base],
+    @program.values[base].type_id,
+    definition.type_id,
+    definition.notation.place,
+  ) catch Problem(_) {
+    return none
+  }
+
+  value = @resolved.values[id]
+  if not differences.are_comparable(fitted, value) { return none }
+
+  var changes = differences.between(@types, @resolved.defaults, definition.type_id, fitted, value)
+  for edit change in changes {
+    if change.value is some(whole) { change.value = @in_style(change.type_id, whole, style) }
+  }
+
+  changes
+}
+
+// What's printed for a value, or for a part of one.
+fn Checked.in_style(self, type_id: TypeId, written: Value, style: DefaultStyle) -> Value {
+  proved require validity.belongs_to(@types, type_id, written)
   claim never panics except ["deep recursion", "deep values"]
   claim terminates
-  claim validity.belongs_to(@types, @program.values[id].type_id, result)
+  claim validity.belongs_to(@types, type_id, result)
 
   // Spelling out adds every default to what was written, and changes nothing else.
   claim if style is :spell {
-    is_spelled_out(result) and restores_to(@resolved.defaults.values, @resolved.values[id], result)
+    is_spelled_out(result) and restores_to(@resolved.defaults.values, written, result)
   }
 
   // Omitting leaves no default, and restoring gives back the value that's spelled out.
   claim if style is :omit {
-    keeps_no_default(@resolved.defaults.values, @spelled_out(id), result)
+    keeps_no_default(@resolved.defaults.values, @spelled_out(type_id, written), result)
       and @resolved.defaults.can_restore(result)
-      and @resolved.defaults.restore(result) == @spelled_out(id)
+      and @resolved.defaults.restore(result) == @spelled_out(type_id, written)
   }
 
-  full = @spelled_out(id)
+  full = @spelled_out(type_id, written)
   if style is :spell { return full }
 
-  proof every_default_is_there(self, @program.values[id].type_id, full)
+  proof every_default_is_there(self, type_id, full)
   short = @resolved.defaults.omit(full)
-  proof restoring.omitting_keeps_type(
-    @types,
-    @resolved.defaults.values,
-    @program.values[id].type_id,
-    short,
-    full,
-  )
+  proof restoring.omitting_keeps_type(@types, @resolved.defaults.values, type_id, short, full)
   short
 }
 
-fn Checked.spelled_out(self, id: ValueId) -> Value {
-  require id < @program.values.size
-  claim validity.belongs_to(@types, @program.values[id].type_id, result)
+fn Checked.spelled_out(self, type_id: TypeId, written: Value) -> Value {
+  proved require validity.belongs_to(@types, type_id, written)
+  claim validity.belongs_to(@types, type_id, result)
 
-  spec type_id = @program.values[id].type_id
-  proof every_default_is_there(self, type_id, @resolved.values[id])
-  full = @resolved.defaults.restore(@resolved.values[id])
+  proof every_default_is_there(self, type_id, written)
+  full = @resolved.defaults.restore(written)
   proof restoring.restoring_keeps_type(
-    @program.values,
-    @types,
-    @resolved.defaults.values,
-    type_id,
-    @resolved.values[id],
-    full,
+    @program.values, @types, @resolved.defaults.values, type_id, written, full,
   )
   full
 }

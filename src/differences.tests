@@ -1,0 +1,89 @@
+import ./helpers { diff_of }
+
+const types = `
+  Apn ::= SEQUENCE { name IA5String, qci INTEGER { signalling(5) } (1..255) DEFAULT 9 }
+  Apns ::= SEQUENCE SIZE (1..3) OF Apn
+  Auth ::= CHOICE {
+    milenage SEQUENCE { k OCTET STRING (SIZE (2)), amf OCTET STRING DEFAULT '8000'H },
+    none NULL
+  }
+  Profile ::= SEQUENCE {
+    imsi NumericString (SIZE (6..15)),
+    services BIT STRING { voice(0), sms(1), data(2) } DEFAULT { voice },
+    ambr SEQUENCE { up INTEGER, down INTEGER DEFAULT 50 } DEFAULT { up 10, down 100 },
+    auth Auth DEFAULT none : NULL,
+    apns Apns OPTIONAL,
+    template OBJECT IDENTIFIER OPTIONAL
+  }
+  ims Apn ::= { name "ims", qci 5 }
+  `
+
+test "profiles are compared by meaning, and the base and other types are printed in full" {
+  values = `
+    base Profile ::= {
+      imsi "001010000000001", services { sms, voice }, auth milenage : { k '00AA'H },
+      apns { ims, { name "internet" } }, template { 2 23 143 }
+    }
+    same Profile ::= {
+      imsi "001010000000001", services 'C0'H, ambr { up 10, down 100 },
+      auth milenage : { k '00aa'H, amf '8000'H },
+      apns { { name "ims", qci signalling }, { name "internet", qci 9 } },
+      template { joint-iso-itu-t 23 143 }
+    }
+    bob Profile ::= {
+      imsi "001010000000002", ambr { up 10 }, auth milenage : { k '00BB'H },
+      apns { ims, { name "internet", qci 5 }, { name "mms" } }
+    }
+    sos Apn ::= { name "sos" }
+    `
+
+  expect diff_of(types, values) == [
+    `{ imsi "001010000000001", services { voice, sms }, ambr { up 10, down 100 }, `
+      + `auth milenage : { k '00AA'H, amf '8000'H }, `
+      + `apns { { name "ims", qci signalling }, { name "internet", qci 9 } }, `
+      + `template { 2 23 143 } }`,
+    `base WITH {}`,
+    `base WITH { imsi "001010000000002", services { voice }, ambr.down 50, `
+      + `auth.milenage.k '00BB'H, apns[1].qci signalling, apns[2] { name "mms", qci 9 }, `
+      + `template ABSENT }`,
+    `{ name "sos", qci 9 }`,
+  ]
+}
+
+test "omitting defaults affects only what's printed whole" {
+  values = `
+    base Profile ::= { imsi "001010", apns { ims, { name "a" }, { name "b" } } }
+    erin Profile ::= base WITH { template { 1 3 }, apns ABSENT, imsi "0001010", ambr.up 10 }
+    dave Profile ::= {
+      imsi "001010", auth milenage : { k '0001'H, amf '8000'H }, apns { { name "ims" } }
+    }
+    `
+
+  expect diff_of(types, values, :omit)[1..] == [
+    `base WITH { imsi "0001010", apns ABSENT, template { 1 3 } }`,
+    `base WITH { auth milenage : { k '0001'H }, apns[0].qci 9, apns[1] ABSENT, apns[2] ABSENT }`,
+  ]
+}
+
+test "a choice has changes only if it has the base's alternative" {
+  values = `base C ::= a : 1  twin C ::= base  near C ::= a : 2  far C ::= b : 1`
+  expect diff_of(`C ::= CHOICE { a INTEGER, b INTEGER }`, values)
+    == ["a : 1", `base WITH {}`, `base WITH { a 2 }`, "b : 1"]
+}
+
+test "a list has changes just if the base would fit its type" {
+  values = `
+    base SET OF BIT STRING ::= { '100'B, '1'B }
+    named SET OF flags BIT STRING { a(0) } ::= { { a }, {}, { a } }
+    short SET SIZE (1) OF BIT STRING ::= { '100'B }
+    narrow SET OF BIT STRING (SIZE (3)) ::= { '100'B }
+    ordered SEQUENCE OF BIT STRING ::= { '100'B }
+    `
+
+  expect diff_of("", values)[1..]
+    == [`base WITH { [1] {}, [2] { a } }`, `{ '100'B }`, `{ '100'B }`, `{ '100'B }`]
+}
+
+expect diff_of("", "base INTEGER ::= 1  same INTEGER ::= 1") == ["1", "1"]
+
+expect diff_of(`R ::= SET {}`, `base R ::= {}  alike SET {} ::= {}`) == [`{}`, `{}`]
