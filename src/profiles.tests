@@ -2,7 +2,7 @@
 // makes up a value together with one way to write it and the two normal forms that it should have.
 // Each simple type has few values, so that a field often equals its default.
 import random
-import ./helpers { normal_form, problems_in, problems_with }
+import ./helpers { diff_of, normal_form, problems_in, problems_with }
 
 type Kind =
   | number
@@ -201,6 +201,13 @@ fn Maker.make_value(edit self, model: ModelType) -> Sample {
 
 fn has_parts(model: ModelType) -> Bool { model.kind is :record(_, _) | :list(_) | :choice(_) }
 
+fn Maker.make_type_with_parts(edit self) -> ModelType {
+  loop {
+    model = @make_type(3)
+    if has_parts(model) { return model }
+  }
+}
+
 // Defines the value, and writes it as a reference.
 fn Maker.named(edit self, model: ModelType, sample: Sample) -> Sample {
   Sample {
@@ -396,15 +403,78 @@ test "both normal forms match the model, and read back" (seed: u32) {
 
 test "a variant matches the model, and its base stays as it was" (seed: u32) {
   var maker = Maker { rng: random.new(seed) }
-  var model = maker.make_type(3)
-  while not has_parts(model) { model = maker.make_type(3) }
-
+  model = maker.make_type_with_parts()
   base = maker.named(model, maker.make_value(model))
   variant = maker.make_variant(model, base)
   declared = "SEQUENCE OF {model.name}{maker.definitions.join("")}"
   all = list_of([base, variant, base])
   expect normal_form(declared, all.written, :spell) == all.spelled
   expect normal_form(declared, all.written, :omit) == all.omitted
+}
+
+fn Sample.text(self, style: DefaultStyle) -> Text {
+  if style is :spell { @spelled } else { @omitted }
+}
+
+fn Sample.part_or_none(self, at: Int) -> Sample? {
+  if at < @parts.size { @parts[at] } else { none }
+}
+
+// The changes that diff should print for the value at `path`.
+fn changes_between(
+  model: ModelType,
+  base: Sample?,
+  value: Sample?,
+  path: Str,
+  style: DefaultStyle,
+) -> List<Text> {
+  if base?.spelled == value?.spelled { return [] }
+  after = value else return ["{path} ABSENT"]
+  before = base else return ["{path} {after.text(style)}"]
+  if not has_parts(model) or before.chosen != after.chosen { return ["{path} {after.text(style)}"] }
+
+  var changes = List<Text>()
+  for at in 0..max(before.parts.size, after.parts.size) {
+    (held, step) = match model.kind {
+      :record(slots, _) => (slots[at].held, ".{slots[at].name}")
+      :list(held) => (held.value, "[{at}]")
+      :choice(held) => (held.value, ".{after.chosen}")
+      else => panic("it has parts")
+    }
+
+    changes += changes_between(
+      held,
+      before.part_or_none(at),
+      after.part_or_none(at),
+      "{path}{step}",
+      style,
+    )
+  }
+
+  changes
+}
+
+test "what diff prints matches the model, and reads back" (seed: u32, style: DefaultStyle) {
+  var maker = Maker { rng: random.new(seed) }
+  model = maker.make_type_with_parts()
+  base = maker.make_value(model)
+  near = maker.make_variant(model, Sample { ..base, written: "base" })
+  others = [near, Sample { ..near, written: near.omitted }, maker.make_value(model)]
+
+  var values = "base {model.name} ::= {base.written}"
+  var expected: List<Text> = [base.text(style)]
+  for n, other in others {
+    values.add("\nother{n} {model.name} ::= {other.written}")
+    expected.push(
+      if other.chosen == base.chosen {
+        with_changes("base", changes_between(model, base, other, "", style))
+      } else {
+        other.text(style)
+      }
+    )
+  }
+
+  expect diff_of(maker.definitions.join(""), values, style) == expected
 }
 
 test "with a word replaced, a profile is refused or else reads back" (

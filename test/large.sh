@@ -23,6 +23,26 @@ code=0
 test "$code" = 1
 test "$(grep -c '^wrong:1:.*found 16 characters$' errors)" = 100000
 
+# So does their diff.
+"$PROGRAM" diff --base s0 -t "$types" many > changes
+"$PROGRAM" normalize -t "$types" changes | cmp - spelled
+test "$(grep -c ' ::= s0 WITH {$' changes)" = 99999
+
+# 20,000 variants share a list of 100,000 items, and one more changes every item.
+awk 'BEGIN {
+  print "P ::= SET { id INTEGER, log SEQUENCE OF SET { n INTEGER DEFAULT 0 } }"
+  printf "base P ::= { id 0, log { {}"
+  for (n = 1; n < 100000; n++) printf ", {}"
+  print "} }"
+}' > base
+awk 'BEGIN {
+  for (n = 1; n <= 20000; n++) printf "v%d P ::= base WITH {\n  id %d\n}\n\n", n, n
+  print "all P ::= base WITH {"
+  for (n = 0; n < 99999; n++) printf "  log[%d].n 1,\n", n
+  print "  log[99999] ABSENT\n}"
+}' > variants
+"$PROGRAM" diff --base base -t base variants | cmp - variants
+
 nested() {
   awk -v depth="$1" 'BEGIN {
     printf "Tree ::= SEQUENCE OF Tree tree Tree ::= "
@@ -40,3 +60,17 @@ for depth in 501 1000000; do
   test "$code" = 1
   grep -q 'nested more than 500 levels deep' errors
 done
+
+# So do the longest path, and changes inside changes to the same depth.
+nested 500 > tree
+awk 'BEGIN {
+  printf "wide Tree ::= tree WITH { "
+  for (n = 0; n < 498; n++) printf "[0]"
+  printf "[1] {} }\nleaf Tree ::= {}\nsame Tree ::= "
+  for (n = 0; n < 499; n++) printf "leaf WITH { [0] "
+  printf "{}"
+  for (n = 0; n < 499; n++) printf "}"
+}' > deep
+"$PROGRAM" diff --base tree -t tree deep > out
+grep -qx 'same Tree ::= tree WITH {}' out
+grep -qx '  \(\[0\]\)\{498\}\[1\] {}' out
