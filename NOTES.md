@@ -1,7 +1,11 @@
 # Notes
 
 ## Open questions about the spec
-None.
+- **May a DEFAULT be made from a value that then leaves that DEFAULT out?** With changes, a type that
+  recurses allows it: under `T ::= SET { kids SET OF T DEFAULT { leaf } }`, `diff --defaults omit`
+  would print `base T ::= {}` and `leaf T ::= base WITH { … }`, which are defined in terms of each
+  other. Rules 7 and 9 come first, so `diff` and `normalize` print just the values on such a loop in
+  full, with their defaults spelled out. The other way would be to refuse them.
 
 ## Rules that must always hold
 1. The declared type alone decides whether my braces hold a record, a list or named bits.

@@ -85,18 +85,21 @@ fn normalize(files: [cli.FileOrDash], options: Normalize, base_name: Text?) {
 }
 
 fn print(checked: Checked, ids: [ValueId], base: ValueId?, style: DefaultStyle) {
-  claim before Checked.normalized(_, id, used) { ids.has(id) and used == style }
+  claim before Checked.normalized(_, id, used) {
+    ids.has(id) and (used == style or (last Checked.on_loops returned looped and looped.has(id)))
+  }
 
+  on_loops = if style is :omit { checked.on_loops(ids, base) } else { Set<ValueId>() }
   io.with_stdout(
     add => for index, id in ids {
       if index > 0 { add("\n") }
-      add(
-        if base is some(from) {
-          checked.compared(id, from, style)
-        } else {
-          checked.normalized(id, style)
-        }
-      )
+      if on_loops.has(id) {
+        add(checked.normalized(id, :spell))
+      } else if base is some(from) {
+        add(checked.compared(id, from, style))
+      } else {
+        add(checked.normalized(id, style))
+      }
     }
   ) catch e {
     fail Failure.output_lost("the output is incomplete: {e.text()}")

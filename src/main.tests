@@ -1,5 +1,5 @@
 // These tests run the real main on a simulated machine.
-import server/scenarios { CommandResult, run_command, start_command }
+import server/scenarios { CommandResult, run_command, start_command, write_file }
 
 const types = `
   Profile ::= SEQUENCE { imsi NumericString, apns SEQUENCE OF IA5String OPTIONAL }
@@ -50,6 +50,35 @@ test "diff prints the same values as changes to a base, which may be in any file
     expect run_command("diff --base bob -t two types --value amy --value limit")
       == CommandResult { stdout: "{changed}\nlimit INTEGER ::= 5\n" }
     expect run_command("diff --base limit -t types two") == CommandResult { stdout: "{bob}\n{amy}" }
+  })
+}
+
+// Prints `values` with defaults omitted, and checks that they read back as the same.
+fn omitted(command: Str, declared: Str, values: Str) -> Text {
+  write_file("t", declared)
+  printed = run_command("{command} --defaults omit -t t -", input: values).stdout
+  again = run_command("normalize -t t -", input: printed)
+  expect again.exit_code == 0 and again == run_command("normalize -t t -", input: values)
+  printed.words().list().join(" ")
+}
+
+test "a value is spelled out in full just if its text would otherwise depend on itself"
+    with scenarios {
+  with_tool(() => {
+    tree = `T ::= SET { n INTEGER DEFAULT 0, kids SET OF T DEFAULT { twig } } twig T ::= leaf`
+    values = `base T ::= {} leaf T ::= { kids {} } other T ::= { kids { leaf } , n 1 }`
+    expect omitted("normalize", tree, values)
+      == `base T ::= {} leaf T ::= { kids {} } other T ::= { n 1 }`
+    expect omitted("diff --base leaf", tree, values)
+      == `base T ::= leaf WITH { kids[0] { kids {} } } leaf T ::= { kids {} } `
+        + `other T ::= leaf WITH { n 1, kids[0] { kids {} } }`
+    expect omitted("diff --base base", tree, values)
+      == `base T ::= { n 0, kids { { n 0, kids {} } } } leaf T ::= { n 0, kids {} } `
+        + `other T ::= base WITH { n 1 }`
+
+    cut = `Q ::= SET { t T OPTIONAL } T ::= SET { q Q DEFAULT x WITH { t ABSENT } }`
+    expect omitted("normalize", cut, `x Q ::= { t { q {} } } y Q ::= x`)
+      == `x Q ::= { t { q {} } } y Q ::= { t {} }`
   })
 }
 

@@ -1,8 +1,12 @@
 // The whole job, from the files' bytes to checked values. It uses no ports.
+part loops
+
+import graph
 import ./defaults { has_field_with, is_spelled_out, keeps_no_default, leaves_out, restores_to }
 import ./differences { Difference }
 import ./parser
 import ./printer
+import ./reader { Progress }
 import ./references
 import ./resolver { Resolved }
 import ./restoring
