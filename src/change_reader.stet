@@ -1,6 +1,44 @@
 // Reads `base WITH { changes }`.
 part of reader
 
+// `value` is `base` with just these changes, and belongs to the type.
+spec fn Reader.has_changed(
+  self,
+  type_id: TypeId,
+  base: Value,
+  changes: Changes,
+  value: Value,
+) -> Bool {
+  @can_use(type_id, value)
+    and meaning.follows_changes(@program, @types, known_values(@progress), type_id, changes, value)
+    and meaning.alters_only(@types, known_values(@progress), type_id, base, changes, value)
+}
+
+// `part` is what the change makes of what `base` has at `step`.
+spec fn Reader.has_made(
+  self,
+  shape: Shape,
+  base: Value,
+  step: Step,
+  change: Change,
+  part: Value?,
+) -> Bool {
+  meaning.can_name(base, step, change)
+    and meaning.member_at(shape, step) is some(member)
+    and match change.action {
+      :put(written) => part is some(value) and @has_read(member.type_id, written, value)
+      :absent => part is none and @may_be_absent(member.presence)
+      :inside(inner) => part is some(value)
+        and meaning.or_default(known_values(@progress), member, meaning.part_of(shape, base, step))
+          is some(before)
+        and @has_changed(member.type_id, before, inner, value)
+    }
+}
+
+spec fn Reader.can_use(self, type_id: TypeId, value: Value) -> Bool {
+  belongs_to(@types, type_id, value) and has_its_defaults(@progress, value)
+}
+
 fn Reader.variant(
   edit self,
   type_id: TypeId,
@@ -8,6 +46,17 @@ fn Reader.variant(
   changes: Changes,
   place: Place,
 ) -> Value? {
+  claim if succeeds and @is_whole {
+    result is some(value)
+      and @program.value_names.get(name) is some(named)
+      and named.id < @progress.size
+      and @progress[named.id] is :known(original)
+      and any base: Value {
+        meaning.is_same_value(@types, type_id, original.value, base)
+          and @has_changed(type_id, base, changes, value)
+      }
+  }
+
   declared = @types[type_id]
   if declared.shape is not :record(_, _) | :list(_, _) | :choice(_) {
     fail problem(
@@ -34,14 +83,29 @@ fn Reader.changed(
   changes: Changes,
   place: Place,
 ) -> Value? {
+  proved require if @is_whole { base is some(whole) and @can_use(type_id, whole) }
+  claim if succeeds and @is_whole and base is some(whole) {
+    result is some(value) and @has_changed(type_id, whole, changes, value)
+  }
+
   declared = @types[type_id]
   var parts = Map<Step, Value>(), are_all_made = true
   for step, change in changes {
+    invariant if @is_whole { old @is_whole and are_all_made }
+    invariant every each, _ in parts { not _rest.has(each) }
+    invariant if @is_whole and base is some(whole) {
+      every each, done in changes {
+        _rest.has(each)
+          or (done.overlaps.is_empty()
+            and @has_made(declared.shape, whole, each, done, parts.get(each)))
+      }
+    }
+
     @path.push(step.text())
-    for start in change.overlaps { @report(start, "this overlaps an earlier change") }
+    @report_each(change.overlaps, "this overlaps an earlier change")
     part = @changed_part(declared, base, step, change, place) catch failure {
       match failure {
-        WrongStep(wrong) => for start in change.starts { @report(start, wrong.message) }
+        WrongStep(wrong) => @report_each(change.starts, wrong.message)
         Problem(found) => @report(found.place, found.message)
       }
 
@@ -64,9 +128,15 @@ fn Reader.changed(
 
   if not are_all_made { return none }
 
-  value = variants.with_parts(declared.shape, whole, changes, parts)
+  value = variants.with_parts(@types, declared.shape, whole, changes, parts)
   fit.check(declared, value, place)
   value
+}
+
+fn Reader.report_each(edit self, places: [Place], message: Str) {
+  claim if @is_whole { places.is_empty() }
+
+  for place in places { @report(place, message) }
 }
 
 // The new value at this step, or none if it's to be absent or couldn't be read.
@@ -78,6 +148,17 @@ fn Reader.changed_part(
   change: Change,
   place: Place,
 ) -> Value? {
+  proved require if @is_whole {
+    base is some(whole)
+      and has_shape(@types, declared.shape, whole)
+      and has_its_defaults(@progress, whole)
+  }
+
+  proved require syntax.has_defaults_for(@program.values, declared.shape)
+  claim if succeeds and @is_whole and base is some(whole) {
+    @has_made(declared.shape, whole, step, change, result)
+  }
+
   member = variants.declared_at(declared, step)
   before = if base is some(whole) { variants.part_at(declared.shape, whole, step) } else { none }
   is_missing = base is not none and before is none

@@ -13,7 +13,7 @@ pub data Change {
   action: Action,
   starts: List<Place>,         // of each path that ends at this part, or goes through it
   overlaps: List<Place> = [],  // of each later path that clashes with those, and is left out
-}
+} where not starts.is_empty()
 
 pub type Action = put(Notation) | absent | inside(Changes)
 
@@ -76,16 +76,24 @@ fn parse_position(edit input: Stream) -> Size {
 }
 
 fn add(edit changes: Changes, path: [Step], start: Place, take action: Action) {
-  if path.size == 1 and not changes.has(path[0]) {
-    changes[path[0]] = Change { action, starts: [start] }
+  edit change = changes.get(path[0]) else {
+    changes[path[0]] = first_change(path[1..], start, action)
     return
   }
 
-  edit change = changes.get_or_insert(path[0], Change { action: :inside(Map()), starts: [] })
   if path.size > 1 and edit change.action is :inside(inner) {
     add(edit inner, path[1..], start, action)
     change.starts.push(start)
   } else {
     change.overlaps.push(start)
   }
+}
+
+// The change to a part that no earlier path names. `rest` is what's left of the path.
+fn first_change(rest: [Step], start: Place, take action: Action) -> Change {
+  if rest.is_empty() { return Change { action, starts: [start] } }
+
+  var inner = Map<Step, Change>()
+  add(edit inner, rest, start, action)
+  Change { action: :inside(inner), starts: [start] }
 }

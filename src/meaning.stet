@@ -1,10 +1,13 @@
 // What notation means under a type. This is for claims, and is written apart from the readers so
 // that a slip in them can't change it.
+part change_meaning
+
 import big { Integer }
 import ./bits { Bits }
+import ./changes { Action, Change, Changes, Step }
 import ./notation { Form, Item, Notation }
 import ./schema { Type }
-import ./shapes { Element, Members, Names, Order, Shape, TypeId }
+import ./shapes { Element, Member, Members, Names, Order, Shape, TypeId }
 import ./syntax { Program }
 import ./values { Simple, Value }
 
@@ -24,6 +27,15 @@ pub spec fn means(
         and named.id < known.size
         and known[named.id] is some(original)
         and is_same_value(types, id, original, value)
+    } else if written.form is :changed(name, changes) {
+      program.value_names.get(name) is some(named)
+        and named.id < known.size
+        and known[named.id] is some(original)
+        and follows_changes(program, types, known, id, changes, value)
+        and any base: Value {
+          is_same_value(types, id, original, base)
+            and alters_only(types, known, id, base, changes, value)
+        }
     } else {
       means_literal(program, types, known, types[id].shape, written.form, value)
     }
@@ -65,8 +77,15 @@ pub spec fn means_literal(
       and value is :list(elements)
       and elements.size == items.size
       and every at in 0..items.size {
-        element_in(element, items[at]) is some(term)
-          and means(program, types, known, element.type_id, term, elements[at])
+        element_in(element, items[at]) is not none
+          and means(
+            program,
+            types,
+            known,
+            element.type_id,
+            items[at][items[at].size - 1],
+            elements[at],
+          )
       }
     :choice(alternatives) => form is :chosen(name, term)
       and value is :choice(chosen, inner)
@@ -241,5 +260,16 @@ pub proof fn meaning_lasts(
   require knows_all_of(known, before)
   claim if means(program, types, before, id, written, value) {
     means(program, types, known, id, written, value)
+  }
+
+  if written.form is :changed(_, changes) {
+    changes_last(program, types, before, known, id, changes, value)
+    prove every base: Value {
+      if alters_only(types, before, id, base, changes, value) {
+        alters_only(types, known, id, base, changes, value)
+      }
+    } by {
+      alterations_last(types, before, known, id, base, changes, value)
+    }
   }
 }

@@ -34,6 +34,10 @@ pub fn changes_text(
   base: Str,
   changes: [Difference],
 ) -> Text {
+  proved require differences.have_their_types(types, changes)
+  require definition.role is :named(_)
+  claim never panics except ["deep recursion", Printer.item]
+
   var printer = Printer { types, out: "{heading(definition)}{base} WITH " }
   for at, change in changes { printer.item(at, change.path, change.type_id, change.value) }
   printer.close(changes.size)

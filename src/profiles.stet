@@ -76,6 +76,8 @@ fn Checked.changes_from(
   id: ValueId,
   style: DefaultStyle,
 ) -> List<Difference>? {
+  claim if result is some(changes) { differences.have_their_types(@types, changes) }
+
   if id == base { return none }
 
   definition = @program.values[id]
@@ -92,9 +94,10 @@ fn Checked.changes_from(
   value = @resolved.values[id]
   if not differences.are_comparable(fitted, value) { return none }
 
-  var changes = differences.between(@types, @resolved.defaults, definition.type_id, fitted, value)
-  for edit change in changes {
-    if change.value is some(whole) { change.value = @in_style(change.type_id, whole, style) }
+  var changes = List<Difference>()
+  for found in differences.between(@types, @resolved.defaults, definition.type_id, fitted, value) {
+    whole = found.value.map(written => @in_style(found.type_id, written, style))
+    changes.push(Difference { ..found, value: whole })
   }
 
   changes

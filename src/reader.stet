@@ -8,6 +8,7 @@ import ./identifiers
 import ./meaning { field_of, means, means_literal }
 import ./notation { Form, Item, Notation }
 import ./references
+import ./restoring
 import ./schema { Type }
 import ./shapes { Element, Members, Order, Presence, Shape, TypeId }
 import ./simple_reader { mismatch, one_of }
@@ -63,6 +64,7 @@ pub fn read_definition(
   id: ValueId,
 ) -> Reading {
   proved require schema.agree_with_origins(types) and is_sound(program, types, progress)
+  proved require restoring.are_linked(program.values, types)
   claim if result.known is some(known) {
     belongs_to(types, program.values[id].type_id, known.value)
   }
@@ -108,6 +110,7 @@ type Reader {
   needs: List<ValueId> = [],
 }
   claim schema.agree_with_origins(@types) and is_sound(@program, @types, @progress)
+  claim restoring.are_linked(@program.values, @types)
   // Once a part has gone wrong, the definition is never taken to be whole.
   claim every method {
     if @is_whole { old @is_whole }
