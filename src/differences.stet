@@ -1,6 +1,6 @@
 // Works out the changes that turn one value into another.
 import ./changes { Step }
-import ./defaults { Defaults }
+import ./defaults { Defaults, restores_to }
 import ./schema { Type }
 import ./shapes { TypeId }
 import ./validity { belongs_to }
@@ -28,6 +28,17 @@ pub spec fn has_defaults_for(types: [Type], defaults: Defaults) -> Bool {
   }
 }
 
+// With their defaults spelled out, they're the same value.
+pub spec fn mean_the_same(defaults: Defaults, base: Value?, value: Value?) -> Bool {
+  if base is some(before) and value is some(after) {
+    every full: Value {
+      restores_to(defaults.values, before, full) == restores_to(defaults.values, after, full)
+    }
+  } else {
+    base is none and value is none
+  }
+}
+
 // Whether `value` can be written as changes to `base`, which has the same type.
 pub fn are_comparable(base: Value, value: Value) -> Bool {
   match (base, value) {
@@ -47,8 +58,12 @@ pub fn between(
   value: Value,
 ) -> List<Difference> {
   require are_comparable(base, value)
-  proved require has_defaults_for(types, defaults) and belongs_to(types, type_id, value)
+  proved require has_defaults_for(types, defaults)
+  proved require belongs_to(types, type_id, base) and belongs_to(types, type_id, value)
   claim have_their_types(types, result)
+
+  // A profile that differs from the base never passes for the same.
+  claim if result.is_empty() { mean_the_same(defaults, base, value) }
 
   var finder = Finder { types, defaults }
   finder.compare_parts(type_id, base, value)
@@ -64,14 +79,43 @@ type Finder {
   claim has_defaults_for(@types, @defaults) and have_their_types(@types, @found)
 
 fn Finder.compare_parts(edit self, type_id: TypeId, base: Value, value: Value) {
-  proved require belongs_to(@types, type_id, value) and are_comparable(base, value)
+  proved require belongs_to(@types, type_id, base) and belongs_to(@types, type_id, value)
+  proved require are_comparable(base, value)
+  claim @found.size >= (old @found).size
+  claim if @found.size == (old @found).size { mean_the_same(@defaults, base, value) }
 
   match (@types[type_id].shape.value, base, value) {
-    (:record(fields, _), :record(before), :record(after)) => for at in 0..fields.size {
-      step = Step.member(fields.key_at(at))
-      @compare(step, fields.value_at(at).type_id, @value_of(before[at]), @value_of(after[at]))
+    (:record(fields, _), :record(before), :record(after)) => {
+      for at in 0..fields.size {
+        invariant @found.size >= (old @found).size
+        invariant if @found.size == (old @found).size {
+          every done in 0..at {
+            mean_the_same(
+              @defaults,
+              value_of(@defaults, before[done]),
+              value_of(@defaults, after[done]),
+            )
+          }
+        }
+
+        step = Step.member(fields.key_at(at))
+        @compare(
+          step,
+          fields.value_at(at).type_id,
+          value_of(@defaults, before[at]),
+          value_of(@defaults, after[at]),
+        )
+      }
+
+      proof spelled_out_stays(@defaults.values)
     }
     (:list(element, _), :list(before), :list(after)) => for at in 0..max(before.size, after.size) {
+      invariant @found.size >= (old @found).size
+      invariant if @found.size == (old @found).size {
+        at <= min(before.size, after.size)
+          and every done in 0..at { mean_the_same(@defaults, before[done], after[done]) }
+      }
+
       @compare(:item(at), element.type_id, before.get(at), after.get(at))
     }
     (:choice(alternatives), :choice(name, before), :choice(_, after)) =>
@@ -80,12 +124,15 @@ fn Finder.compare_parts(edit self, type_id: TypeId, base: Value, value: Value) {
   }
 }
 
-fn Finder.value_of(self, field: Field) -> Value? {
-  field.value else field.default.map(id => @defaults.values[id])
+fn value_of(defaults: Defaults, field: Field) -> Value? {
+  field.value else field.default.map(id => defaults.values[id])
 }
 
 fn Finder.compare(edit self, take step: Step, type_id: TypeId, base: Value?, value: Value?) {
   proved require if value is some(after) { belongs_to(@types, type_id, after) }
+  proved require if base is some(before) { belongs_to(@types, type_id, before) }
+  claim @found.size >= (old @found).size
+  claim if @found.size == (old @found).size { mean_the_same(@defaults, base, value) }
 
   if base == value { return }
 
@@ -98,4 +145,18 @@ fn Finder.compare(edit self, take step: Step, type_id: TypeId, base: Value?, val
   }
 
   _ = @path.pop()
+}
+
+proof fn spelled_out_stays(filled: Map<Size, Value>) {
+  claim every value: Value {
+    every full: Value {
+      if defaults.is_spelled_out(value) { restores_to(filled, value, full) == (full == value) }
+    }
+  } by {
+    one_stays(filled, value, full)
+  }
+}
+
+proof fn one_stays(filled: Map<Size, Value>, value: Value, full: Value) {
+  claim if defaults.is_spelled_out(value) { restores_to(filled, value, full) == (full == value) }
 }
