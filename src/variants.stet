@@ -164,8 +164,10 @@ fn changed_items(items: [Value], changes: Changes, parts: Map<Step, Value>) -> L
     is_changed_up_to(items, changes, parts, end_of(items.size, changes), result)
   }
 
+  end = end_of(items.size, changes)
   var changed = List<Value>()
-  for at in 0..end_of(items.size, changes) {
+  changed.reserve(end)  // Each variant keeps its list, so spare room would add up.
+  for at in 0..end {
     invariant if is_right { is_changed_up_to(items, changes, parts, at, changed) }
 
     if not changes.has(:item(at)) {
