@@ -49,7 +49,7 @@ Values
 - A string's SIZE counts Unicode code points.
 - An object identifier has at least two arcs. Only its first may be a bare name, such as `iso`,
   unless the name is a value that's defined.
-- Types and values nest at most 500 levels, counting what references and defaults bring in.
+- Types and values nest at most 500 levels, counting what references, defaults and paths bring in.
 
 Changes
 - `WITH { … }` follows the name of a record, a list or a choice, once. That base has to fit the place

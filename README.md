@@ -27,6 +27,46 @@ Errors go to standard error, and then no profile is printed:
 The exit code is 0 if all is well, 1 for errors in the input, 2 for a wrong command line or a file
 that can't be read, and 3 if output was lost.
 
+## Changes
+
+Wherever the name of a record, a list or a choice may stand, changes may follow it. `WITH` is our
+extension of ASN.1, so other tools won't read it. `normalize` prints such a profile in full.
+
+    dave Profile ::= alice WITH { imsi "001010000000004", apns[1].qci 5 }
+
+    erin Profile ::= dave WITH {
+      services { data },
+      apns[0] ABSENT,  -- positions are dave's, so the next is still [2]
+      apns[2] ims WITH { name "sos" }
+    }
+
+- A change is a path and a value. A path is fields and alternatives joined by dots, and `[n]` for an
+  item, from 0. Changes come in any order, and can't overlap.
+- `ABSENT` removes an OPTIONAL field or an item, and returns a DEFAULT field to its default.
+- Positions are those of the base, whatever is removed. Those past its end add whole items.
+
+`diff --base NAME` takes the files and options of `normalize`, and prints the same values as changes
+to that one. It compares them by meaning, and lists position by position:
+
+    $ ./subcheck diff --base alice -t examples/types.asn -t examples/profiles.asn \
+        --defaults omit examples/variants.asn
+    dave Profile ::= alice WITH {
+      imsi "001010000000004",
+      apns[1].qci signalling
+    }
+
+    erin Profile ::= alice WITH {
+      imsi "001010000000004",
+      services { data },
+      apns[0].name "internet",
+      apns[1].name "sos",
+      apns[1].qci signalling
+    }
+
+The base itself, and any value that it wouldn't fit, is printed in full. `--defaults` affects only
+what's printed whole. The exit code is 0 whether or not profiles differ, and 2 for a missing or
+unknown base.
+
 ## The subset
 
 - **Types:** BOOLEAN, NULL, INTEGER with named numbers, ENUMERATED, BIT STRING with named bits, OCTET
@@ -42,21 +82,29 @@ NOTES.md has the finer rules.
 ## What's proved
 
 The proofs start from the parsed input, and are about calls that return unless they say otherwise.
-src/meaning.stet says what notation means, and src/validity.stet when a value belongs to a type.
+src/meaning.stet and src/change_meaning.stet say what notation means, and src/validity.stet when a
+value belongs to a type.
 
 - **The declared type decides what braces hold.** Every accepted value is what its notation means
   under its type, at any depth: a record has just the fields that were written, a list has its items
   in order, and named bits have just the bits that were named. Which arcs an object identifier gets
   is only tested.
-- **Every accepted value belongs to its type,** whether it's written out, is a DEFAULT or is reached
-  by a reference. No required field is missing, a string has only its type's characters, and each
-  part is inside every range, SIZE and FROM. An alias has the shape and all the limits of the type
-  that it names. Working out a limit's bounds from its text is only tested.
+- **Every accepted value belongs to its type,** whether it's written out, is a DEFAULT, has changes
+  or is reached by a reference. No required field is missing, a string has only its type's
+  characters, and each part is inside every range, SIZE and FROM. An alias has the shape and all the
+  limits of the type that it names. Working out a limit's bounds from its text is only tested.
 - **The test of limits is exact:** it refuses a value just when that's outside one. Named bits pass
   just when adding zeros would make them fit.
 - **A reference gives the value that it names.** Only trailing zeros can go, under a type that names
   its bits. Converting named bits only succeeds if the new type gives each of their names the same
   number. That every reference to them is converted is only tested.
+- **A change alters only what its path names.** In an accepted variant, each path has its new value or
+  is absent, and every other part is the base's, with items in their order and added ones after them.
+  The base still has the value that it was written with. Parsing paths, and noticing that two of them
+  overlap, are only tested.
+- **`diff`'s comparison finds no changes only if the two values are the same,** with their defaults
+  spelled out. Which changes it lists when they differ, and that those read back as the same
+  profile, are only tested.
 - **Digit strings keep their leading zeros.** A quoted string of digits is the same from its token to
   its value, and from its value to its text. Octets keep every hex or binary digit, and are printed
   with two hex digits each. A number with a leading zero is never accepted as an INTEGER's value.
@@ -83,22 +131,24 @@ that broke one of the last three would stop the program with exit code 101.
 
 ## What's only tested
 
-- Splitting text into tokens, parsing types, constraints and braces, and which definition a name
-  or a field's DEFAULT is given to.
+- Splitting text into tokens, parsing types, constraints, braces and changes, and which definition
+  a name or a field's DEFAULT is given to.
 - That a valid profile is accepted. Apart from the tests of limits and characters, the proofs would
   allow refusing one.
-- Error messages and their file, line and column, the exit codes, and which values are printed.
+- Error messages and their file, line and column, the exit codes, which values are printed, and
+  which of them as changes.
 - The text that's printed for a number, a boolean, an enumeration's item, an object identifier or a
   string that isn't all digits.
 - Putting the parts' texts together with their names and braces, and that the whole reads back as
   the same value.
-- That a large value is stored once, however many profiles name it.
+- That a large value is stored once, however many profiles name it or leave it unchanged. A variant
+  that changes an item of a list has its own list of pointers to the items, about 32 bytes each.
 
-A model makes up random types of every kind, with limits spread over aliases, defaults, and references
-that cross to other types. Both normal forms are compared with it and read back. It also plants one
-mistake, such as a value just outside a limit, which has to get one error at the right line, column
-and path. Scripts run 100,000 profiles and the deepest nesting through the built program. It hasn't
-been compared with another ASN.1 tool.
+A model makes up random types of every kind, with limits spread over aliases, defaults, changes, and
+references that cross to other types. Both normal forms and what `diff` prints are compared with it
+and read back. It also plants one mistake, such as a value just outside a limit, which has to get one
+error at the right line, column and path. Scripts run 100,000 profiles, 20,000 variants of a large one
+and the deepest nesting through the built program. It hasn't been compared with another ASN.1 tool.
 
 Nothing limits how far references expand. If they double at each step, then normalizing them or
 using them as a DEFAULT can run out of memory, and crossing them to another list type can take

@@ -45,6 +45,22 @@ expect_exit 0 "$PROGRAM" normalize -t types.asn - < omitted
 diff spelled out
 expect_text out 'pdnType ipv4v6'
 
+expect_exit 0 "$PROGRAM" diff --base alice -t types.asn -t profiles.asn --defaults omit variants.asn
+diff - out <<'END'
+dave Profile ::= alice WITH {
+  imsi "001010000000004",
+  apns[1].qci signalling
+}
+
+erin Profile ::= alice WITH {
+  imsi "001010000000004",
+  services { data },
+  apns[0].name "internet",
+  apns[1].name "sos",
+  apns[1].qci signalling
+}
+END
+
 expect_exit 1 "$PROGRAM" normalize -t types.asn mistakes.asn
 test ! -s out
 diff - err <<'END'
