@@ -117,7 +117,9 @@ value belongs to a type.
 - **Omitting defaults and then restoring them gives the same value,** for every value that
   `normalize` prints. Every DEFAULT that it needs is there, and belongs to its field's type.
   Restoring fills in every absent default and changes nothing else, and omitting leaves no field that
-  equals its default. Both always finish, and can't panic unless the stack runs out.
+  equals its default. Both always finish, and can't panic unless the stack runs out. In the one case
+  that's at the top of NOTES.md, a value is spelled out although `omit` was asked for. Finding those
+  values is only tested.
 - **A profile that breaks its type is never printed.** No profile is printed until the check has
   passed, and the printer only gets values that belong to their types. It can't panic on one, unless
   the stack runs out or its count of the depth overflows. That the check gets every file, and fails

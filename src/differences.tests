@@ -1,4 +1,5 @@
-import ./helpers { diff_of }
+import ./helpers { diff_of, file_of }
+import ./profiles
 
 const types = `
   Apn ::= SEQUENCE { name IA5String, qci INTEGER { signalling(5) } (1..255) DEFAULT 9 }
@@ -62,6 +63,21 @@ test "omitting defaults affects only what's printed whole" {
   expect diff_of(types, values, :omit)[1..] == [
     `base WITH { imsi "0001010", apns ABSENT, template { 1 3 } }`,
     `base WITH { auth milenage : { k '0001'H }, apns[0].qci 9, apns[1] ABSENT, apns[2] ABSENT }`,
+  ]
+}
+
+test "changes are laid out as a record's fields are" {
+  values = `base Apns ::= { ims }  more Apns ::= { { name "a", qci 5 }, { name "b" } }`
+  checked = profiles.check([file_of(types), file_of(values)])
+  ids = checked.values_from(1)
+  expect checked.compared(ids[1], ids[0], :spell).lines() == [
+    `more Apns ::= base WITH {`,
+    `  [0].name "a",`,
+    `  [1] {`,
+    `    name "b",`,
+    `    qci 9`,
+    `  }`,
+    `}`,
   ]
 }
 
