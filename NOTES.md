@@ -1,17 +1,18 @@
 # Notes
 
 ## Open questions about the spec
-- **May a DEFAULT be made from a value that then leaves that DEFAULT out?** With changes, a type that
-  recurses allows it: under `T ::= SET { kids SET OF T DEFAULT { leaf } }`, `diff --defaults omit`
-  would print `base T ::= {}` and `leaf T ::= base WITH { … }`, which are defined in terms of each
-  other. Rules 7 and 9 come first, so `diff` and `normalize` print just the values on such a loop in
-  full, with their defaults spelled out. The other way would be to refuse them.
+- **May a DEFAULT count the items of a set that's printed?** In `DEFAULT x WITH { [0] ABSENT }`,
+  sorting `x` would change the DEFAULT, so what's printed would read back as other profiles, or not at
+  all. Rules 4, 7 and 9 come first. So the printed values that such a DEFAULT is made from are printed
+  in full, keep their sets in written order, and equal a default only in that order. If one is `diff`'s
+  base, every value is printed in full. Adding items doesn't count, and nothing is kept back if those
+  values, the base and the DEFAULTs are written in sorted order. The other way would be to refuse them.
 
 ## Rules that must always hold
 1. The declared type alone decides whether my braces hold a record, a list or named bits.
 2. My digit strings keep every digit, leading zeros included.
 3. My bit strings keep their meaning: the same bits are set, and where the length counts, it stays.
-4. Omitting defaults and then restoring them gives me the same value.
+4. Omitting defaults and then restoring them gives me the same value. A set's order is no part of it.
 5. A reference gives me the value that I named, and it has to fit the place where I use it.
 6. A profile that breaks its type is never printed, and I'm told the file, line and column.
 7. What's printed reads back under the same types, and normalizing it again changes nothing.
@@ -20,6 +21,10 @@
    normal form.
 10. Thousands of variants of one profile don't each store a copy of a large field that they leave
     unchanged.
+11. Profiles that differ only in the order of a set's items have the same normal form.
+12. Sorting loses no item, adds none and alters none.
+13. `--defaults omit` is obeyed for every value whose text wouldn't then depend on itself, including
+    an ordinary one that a DEFAULT names.
 
 ## Other rules
 Decided by the owner
@@ -28,6 +33,9 @@ Decided by the owner
 - A record, a choice or an enumeration fits only its own definition, under any alias.
 - As a first arc, a root's name hides a value: `{ iso 3 }` is `{ 1 3 }` even if `iso` is defined.
 - A value's growth through references has no limit. README.md warns of it.
+- A value whose text would depend on itself under `--defaults omit` is printed in full, with its
+  defaults spelled out. Under `T ::= SET { kids SET OF T DEFAULT { leaf } }`, those would be
+  `base T ::= {}` and `leaf T ::= base WITH { … }`.
 
 Names and references
 - All files share one set of names, whatever their modules import, and order doesn't matter. A name
@@ -67,8 +75,10 @@ Changes
 The normal form
 - Values are printed in the order of the input, or once for each `--value` in its order. A field or
   an item has a line to itself, and comments are dropped.
-- A SET's fields are printed in declared order. A SET OF keeps its written order, and equals its
-  default only in the same order.
+- A SET's fields are printed in declared order. A SET OF equals its default in any order, if it has
+  each item as many times.
+- An item's text is compared as it's laid out in lines, so `{}` comes after braces that hold
+  something. Only an item that's itself an INTEGER goes by value, and not one inside a choice.
 - A number that has a name is printed by name. Named bits are printed by name, in bit order.
 - If a bit without a name is set, they're printed as `'…'B`, padded to the least SIZE that fits,
   unless that's above 4,096 bits.
@@ -77,8 +87,13 @@ The normal form
 The diff command
 - It prints the values that `normalize` would. A record, a list or a choice that the base would fit
   as a reference is printed as changes, unless it's the base or a choice of another alternative.
-- Values are compared with defaults spelled out: records by field, lists by position, and choices of
-  the same alternative. Whatever else differs is printed whole, and `--defaults` affects only that.
+- Values are compared with defaults spelled out and sets sorted: records by field, lists by position,
+  and choices of the same alternative. Whatever else differs is printed whole, in the `--defaults` style.
+- A set's positions are those of the base's normal form, sorted under the base's own type.
+- A set of two or more items that differs is printed whole if the base may leave it to a DEFAULT whose
+  order is in doubt, since positions would count in that order. The base may do so unless it's printed
+  with its defaults spelled out. A DEFAULT is in doubt if it has a set out of order. All are, if one
+  names a printed value while that value, the base or any DEFAULT has a set out of order.
 - `ABSENT` is printed only for an OPTIONAL field or an item that just the base has.
 - Changes are in declared order and by rising position. The exit code is 0 whether or not there are
   any, and 2 for a missing or unknown base. Errors in the input come before an unknown base.
