@@ -27,6 +27,16 @@ pub fn definition_text(types: [Type], definition: Definition, value: Value) -> T
   printer.out
 }
 
+// Just the value, as it would follow a definition's `::=`.
+pub fn value_text(types: [Type], type_id: TypeId, value: Value) -> Text {
+  proved require validity.belongs_to(types, type_id, value)
+  claim never panics except ["deep recursion", Printer.item]
+
+  var printer = Printer { types, out: "" }
+  printer.value(type_id, value)
+  printer.out
+}
+
 // The definition as changes to the value that's named `base`.
 pub fn changes_text(
   types: [Type],

@@ -1,0 +1,50 @@
+// Puts the items of each SET OF in the order that they're printed in.
+import big { Integer }
+import ./defaults { Defaults }
+import ./printer
+import ./schema { Type }
+import ./shapes { TypeId }
+import ./values { Field, Value }
+
+// Sorts the sets at every depth, and leaves absent fields absent. The sets in `defaults` have to be
+// sorted already.
+pub fn sorted(types: [Type], defaults: Defaults, type_id: TypeId, value: Value) -> Value {
+  match (types[type_id].shape.value, value) {
+    (_, :simple(_)) => value
+    (:choice(alternatives), :choice(name, inner)) =>
+      :choice(name, Frozen.of(sorted(types, defaults, alternatives[name].type_id, inner)))
+    (:record(members, _), :record(fields)) => {
+      var done = List<Field>()
+      for at, field in fields.value {
+        inner: Value? = match field.value {
+          some(given) => sorted(types, defaults, members.value_at(at).type_id, given)
+          none => none
+        }
+
+        done.push(Field { default: field.default, value: inner })
+      }
+
+      :record(Frozen.of(done))
+    }
+    (:list(element, order), :list(items)) => {
+      var done = List<Value>()
+      for item in items.value { done.push(sorted(types, defaults, element.type_id, item)) }
+      if order is :set and done.size > 1 { sort_items(types, defaults, element.type_id, edit done) }
+      :list(Frozen.of(done))
+    }
+    else => panic("the value was read under this type")
+  }
+}
+
+fn sort_items(types: [Type], defaults: Defaults, type_id: TypeId, edit items: List<Value>) {
+  if types[type_id].shape is :integer(_) {
+    items.sort_with((a, b) => number_in(a).compare(number_in(b)) < 0)
+  } else {
+    items.sort_by(item => printer.value_text(types, type_id, defaults.restore(item)))
+  }
+}
+
+fn number_in(item: Value) -> read Integer {
+  :simple(:integer(number)) = item else panic("a number was read under this type")
+  number
+}
