@@ -92,7 +92,7 @@ The diff command
 - A set's positions are those of the base's normal form, sorted under the base's own type.
 - A set of two or more items that differs is printed whole if the base may leave it to a DEFAULT whose
   order is in doubt, since positions would count in that order. The base may do so unless it's printed
-  with its defaults spelled out. A DEFAULT is in doubt if it has a set out of order. All are, if one
+  under `--defaults spell`. A DEFAULT is in doubt if it has a set out of order. All are, if one
   names a printed value while that value, the base or any DEFAULT has a set out of order.
 - `ABSENT` is printed only for an OPTIONAL field or an item that just the base has.
 - Changes are in declared order and by rising position. The exit code is 0 whether or not there are

@@ -3,6 +3,8 @@ import ./changes { Step }
 import ./defaults { Defaults, restores_to }
 import ./schema { Type }
 import ./shapes { TypeId }
+import ./sorting
+import ./syntax { ValueId }
 import ./validity { belongs_to }
 import ./values { Field, Value }
 
@@ -49,10 +51,13 @@ pub fn are_comparable(base: Value, value: Value) -> Bool {
 }
 
 // The result is in declared order. Defaults are only filled in as they're reached, so that what a
-// variant shares with its base is never gone through.
+// variant shares with its base is never gone through. A set that differs is given whole if the base
+// may leave it to a DEFAULT that's `in_doubt`, since positions would then count in that one's
+// order.
 pub fn between(
   types: [Type],
   defaults: Defaults,
+  in_doubt: Set<ValueId>,
   type_id: TypeId,
   base: Value,
   value: Value,
@@ -65,20 +70,22 @@ pub fn between(
   // A profile that differs from the base never passes for the same.
   claim if result.is_empty() { mean_the_same(defaults, base, value) }
 
-  var finder = Finder { types, defaults }
-  finder.compare_parts(type_id, base, value)
+  var finder = Finder { types, defaults, in_doubt }
+  finder.compare_parts(type_id, base, value, can_count: true)
   finder.found
 }
 
 type Finder {
   types: [Type],
   defaults: read Defaults,
+  in_doubt: read Set<ValueId>,
   path: List<Step> = [],
   found: List<Difference> = [],
 }
   claim has_defaults_for(@types, @defaults) and have_their_types(@types, @found)
 
-fn Finder.compare_parts(edit self, type_id: TypeId, base: Value, value: Value) {
+// `can_count` is whether positions can name the items of the sets in `base`.
+fn Finder.compare_parts(edit self, type_id: TypeId, base: Value, value: Value, can_count: Bool) {
   proved require belongs_to(@types, type_id, base) and belongs_to(@types, type_id, value)
   proved require are_comparable(base, value)
   claim @found.size >= (old @found).size
@@ -99,11 +106,14 @@ fn Finder.compare_parts(edit self, type_id: TypeId, base: Value, value: Value) {
         }
 
         step = Step.member(fields.key_at(at))
+        field_type = fields.value_at(at).type_id
+        is_in_doubt = before[at] != after[at] and @has_doubtful_default(field_type, before[at])
         @compare(
           step,
-          fields.value_at(at).type_id,
+          field_type,
           value_of(@defaults, before[at]),
           value_of(@defaults, after[at]),
+          can_count and not is_in_doubt,
         )
       }
 
@@ -116,19 +126,35 @@ fn Finder.compare_parts(edit self, type_id: TypeId, base: Value, value: Value) {
           and every done in 0..at { mean_the_same(@defaults, before[done], after[done]) }
       }
 
-      @compare(:item(at), element.type_id, before.get(at), after.get(at))
+      @compare(:item(at), element.type_id, before.get(at), after.get(at), can_count)
     }
     (:choice(alternatives), :choice(name, before), :choice(_, after)) =>
-      @compare(:member(name), alternatives[name].type_id, before.value, after.value)
+      @compare(:member(name), alternatives[name].type_id, before.value, after.value, can_count)
     else => panic("both values were read under this type")
   }
+}
+
+// Whether the field equals a DEFAULT that's in doubt.
+fn Finder.has_doubtful_default(self, type_id: TypeId, field: Field) -> Bool {
+  id = field.default else return false
+  if not @in_doubt.has(id) { return false }
+
+  given = field.value else return true
+  @defaults.restore(sorting.sorted(@types, @defaults, type_id, given)) == @defaults.values[id]
 }
 
 fn value_of(defaults: Defaults, field: Field) -> Value? {
   field.value else field.default.map(id => defaults.values[id])
 }
 
-fn Finder.compare(edit self, take step: Step, type_id: TypeId, base: Value?, value: Value?) {
+fn Finder.compare(
+  edit self,
+  take step: Step,
+  type_id: TypeId,
+  base: Value?,
+  value: Value?,
+  can_count: Bool,
+) {
   proved require if value is some(after) { belongs_to(@types, type_id, after) }
   proved require if base is some(before) { belongs_to(@types, type_id, before) }
   claim @found.size >= (old @found).size
@@ -138,13 +164,29 @@ fn Finder.compare(edit self, take step: Step, type_id: TypeId, base: Value?, val
 
   @path.push(step)
   if base is some(before) and value is some(after) and are_comparable(before, after) {
-    @compare_parts(type_id, before, after)
+    start = @found.size
+    @compare_parts(type_id, before, after, can_count)
+    if not can_count and @found.size > start and has_an_order(@types[type_id], before) {
+      @found.truncate(start)
+      @add_whole(type_id, value)
+    }
   } else {
-    path = @path.map(each => each.text()).join("")
-    @found.push(Difference { path: path.trim_prefix("."), type_id, value })
+    @add_whole(type_id, value)
   }
 
   _ = @path.pop()
+}
+
+// Whether it's a set that could be written in another order.
+fn has_an_order(declared: Type, value: Value) -> Bool {
+  declared.shape is :list(_, :set) and value is :list(items) and items.size > 1
+}
+
+fn Finder.add_whole(edit self, type_id: TypeId, value: Value?) {
+  proved require if value is some(after) { belongs_to(@types, type_id, after) }
+
+  path = @path.map(each => each.text()).join("")
+  @found.push(Difference { path: path.trim_prefix("."), type_id, value })
 }
 
 proof fn spelled_out_stays(filled: Map<Size, Value>) {

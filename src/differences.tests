@@ -70,7 +70,7 @@ test "changes are laid out as a record's fields are" {
   values = `base Apns ::= { ims }  more Apns ::= { { name "a", qci 5 }, { name "b" } }`
   checked = profiles.check([file_of(types), file_of(values)])
   ids = checked.values_from(1)
-  expect checked.compared(ids[1], ids[0], :spell).lines() == [
+  expect checked.printout(ids, ids[0], :spell).text(ids[1], :spell).lines() == [
     `more Apns ::= base WITH {`,
     `  [0].name "a",`,
     `  [1] {`,
@@ -97,7 +97,7 @@ test "a list has changes just if the base would fit its type" {
     `
 
   expect diff_of("", values)[1..]
-    == [`base WITH { [1] {}, [2] { a } }`, `{ '100'B }`, `{ '100'B }`, `{ '100'B }`]
+    == [`base WITH { [2] {} }`, `{ '100'B }`, `{ '100'B }`, `{ '100'B }`]
 }
 
 expect diff_of("", "base INTEGER ::= 1  same INTEGER ::= 1") == ["1", "1"]

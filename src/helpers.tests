@@ -1,5 +1,6 @@
-import ./profiles { DefaultStyle }
+import ./profiles { Checked, DefaultStyle }
 import ./source { Rejected, Source }
+import ./syntax { ValueId }
 
 pub fn file_of(text: Str) -> Source { Source { name: "f", bytes: copy text.bytes } }
 
@@ -42,12 +43,12 @@ pub fn diff_of(types: Str, values: Str, style: DefaultStyle = :spell) -> List<Te
   checked = profiles.check([file_of(types), file_of(values)])
   base = checked.value_named("base") else panic("no value is named base")
   ids = checked.values_from(1)
-  printed = ids.map(id => checked.compared(id, base, style))
+  printout = checked.printout(ids, base, style)
+  printed = ids.map(id => printout.text(id, style))
 
   expect problems_in("{types}\n{printed.join("")}") == []
   again = profiles.check([file_of(types), file_of(printed.join(""))])
-  expect again.values_from(1).map(id => again.normalized(id, :spell))
-    == ids.map(id => checked.normalized(id, :spell))
+  expect normal_forms(again, again.values_from(1), :spell) == normal_forms(checked, ids, :spell)
 
   printed.map(text => on_one_line(text))
 }
@@ -55,5 +56,10 @@ pub fn diff_of(types: Str, values: Str, style: DefaultStyle = :spell) -> List<Te
 pub fn first_value(text: Str, style: DefaultStyle) -> Text {
   expect problems_in(text) == []
   checked = profiles.check([file_of(text)])
-  checked.normalized(checked.values_from(0)[0], style)
+  normal_forms(checked, checked.values_from(0)[..1], style)[0]
+}
+
+fn normal_forms(checked: Checked, ids: [ValueId], style: DefaultStyle) -> List<Text> {
+  printout = checked.printout(ids, none, style)
+  ids.map(id => printout.text(id, style))
 }

@@ -6,49 +6,48 @@
 //     leaf T ::= base WITH { kids[0] ABSENT }
 part of profiles
 
-// Returns those of `ids` that have to be printed in full with their defaults spelled out, which
-// depends on nothing.
-pub fn Checked.on_loops(self, ids: [ValueId], base: ValueId?) -> Set<ValueId> {
-  printed = Set.of(ids)
-  unread = List.filled(@program.values.size, Progress.pending)
-
+// Returns the values that have to be printed in full with their defaults spelled out, which depends
+// on nothing.
+pub fn Printout.on_loops(self) -> Set<ValueId> {
   // Every such loop has a DEFAULT on it.
-  var stack = List<ValueId>(), seen = Set<ValueId>(), edges = List<(ValueId, ValueId)>()
-  for id, definition in @program.values {
-    if definition.role is :default { stack.push(id) }
-  }
-
+  var stack = @checked.default_ids(), seen = Set<ValueId>(), edges = List<(ValueId, ValueId)>()
   while stack.pop() is some(id) {
     if seen.has(id) { continue }
 
     seen.add(id)
-    needs = if printed.has(id) or base == id {
-      @printed_needs(id, base)
-    } else {
-      reader.read_definition(@program, @types, unread, id).needs
-    }
-
+    needs = if @is_rewritten(id) { @printed_needs(id) } else { @written_needs(id) }
     for need in needs { edges.push((id, need)) }
     stack.extend(needs)
   }
 
   groups = graph.strongly_connected_components(seen.keys(), edges)
-  Set.of(groups.filter(group => group.size > 1).flat_map(group => group)).intersection(printed)
+  Set.of(groups.filter(group => group.size > 1).flat_map(group => group)).intersection(@ids)
+}
+
+// The definitions that one depends on, as it's written in the input.
+fn Printout.written_needs(self, id: ValueId) -> List<ValueId> {
+  reader.read_definition(@checked.program, @checked.types, @unread, id).needs
 }
 
 // The definitions that a value's text depends on, when its defaults are omitted.
-fn Checked.printed_needs(self, id: ValueId, base: ValueId?) -> List<ValueId> {
-  var needs = Set<ValueId>()
-  if base is some(from) and @changes_from(from, id, :omit) is some(changes) {
-    needs.add(from)
+fn Printout.printed_needs(self, id: ValueId) -> List<ValueId> {
+  if @base is some(from) and @changes_from(from, id, :omit) is some(changes) {
+    var needs = Set.of([from])
     for change in changes {
       if change.value is some(whole) { add_left_out(whole, edit needs) }
     }
-  } else {
-    add_left_out(@in_style(@program.values[id].type_id, @resolved.values[id], :omit), edit needs)
+
+    return needs.keys()
   }
 
-  needs.keys()
+  left_out(@shown(@checked.program.values[id].type_id, @checked.resolved.values[id], :omit)).keys()
+}
+
+// The DEFAULTs that the value leaves out, at any depth.
+fn left_out(value: Value) -> Set<ValueId> {
+  var ids = Set<ValueId>()
+  add_left_out(value, edit ids)
+  ids
 }
 
 fn add_left_out(value: Value, edit ids: Set<ValueId>) {

@@ -2,7 +2,7 @@
 import cli
 import io
 import system
-import ./profiles { Checked, DefaultStyle }
+import ./profiles { Checked, DefaultStyle, Printout }
 import ./source { Rejected, Source }
 import ./syntax { ValueId }
 
@@ -85,21 +85,16 @@ fn normalize(files: [cli.FileOrDash], options: Normalize, base_name: Text?) {
 }
 
 fn print(checked: Checked, ids: [ValueId], base: ValueId?, style: DefaultStyle) {
-  claim before Checked.normalized(_, id, used) {
-    ids.has(id) and (used == style or (last Checked.on_loops returned looped and looped.has(id)))
+  claim before Printout.normalized(_, id, used) {
+    ids.has(id) and (used == style or (last Printout.on_loops returned looped and looped.has(id)))
   }
 
-  on_loops = if style is :omit { checked.on_loops(ids, base) } else { Set<ValueId>() }
+  printout = checked.printout(ids, base, style)
+  on_loops = if style is :omit { printout.on_loops() } else { Set<ValueId>() }
   io.with_stdout(
     add => for index, id in ids {
       if index > 0 { add("\n") }
-      if on_loops.has(id) {
-        add(checked.normalized(id, :spell))
-      } else if base is some(from) {
-        add(checked.compared(id, from, style))
-      } else {
-        add(checked.normalized(id, style))
-      }
+      add(if on_loops.has(id) { printout.normalized(id, :spell) } else { printout.text(id, style) })
     }
   ) catch e {
     fail Failure.output_lost("the output is incomplete: {e.text()}")

@@ -13,7 +13,7 @@ expect normal_form("OCTET STRING", "''B") == "''H"
 expect normal_form("UTF8String", `"é ""x"" -- y"`) == `"é ""x"" -- y"`
 expect normal_form(`SET { a NULL, b BOOLEAN }`, `{b TRUE,a NULL}`) == `{ a NULL, b TRUE }`
 expect normal_form(`SEQUENCE { a NULL OPTIONAL }`, `{ }`) == `{}`
-expect normal_form("SET OF INTEGER", `{2,1,2}`) == `{ 2, 1, 2 }`
+expect normal_form("SET OF INTEGER", `{2,1,2}`) == `{ 1, 2, 2 }`
 expect normal_form("SEQUENCE OF n INTEGER", `{1, n 2}`) == `{ n 1, n 2 }`
 expect normal_form(`CHOICE { a T, b NULL }`, "a:a:b:NULL") == "a : a : b : NULL"
 

@@ -1,8 +1,10 @@
 // The whole job, from the files' bytes to checked values. It uses no ports.
-part loops
+part printout, loops
 
 import graph
-import ./defaults { has_field_with, is_spelled_out, keeps_no_default, leaves_out, restores_to }
+import ./defaults {
+  Defaults, has_field_with, is_spelled_out, keeps_no_default, leaves_out, restores_to,
+}
 import ./differences { Difference }
 import ./parser
 import ./printer
@@ -12,8 +14,9 @@ import ./resolver { Resolved }
 import ./restoring
 import ./schema { Schema }
 import ./shapes { TypeId }
+import ./sorting
 import ./source { Problem, Rejected, Source }
-import ./syntax { Program, ValueId }
+import ./syntax { Definition, Program, ValueId }
 import ./validity
 import ./values { Value }
 
@@ -45,114 +48,68 @@ pub fn Checked.values_from(self, first_file: Size) -> List<ValueId> {
 
 pub fn Checked.value_named(self, name: Text) -> ValueId? { @program.value_names.get(name)?.id }
 
-pub fn Checked.normalized(self, id: ValueId, style: DefaultStyle) -> Text {
-  require id < @program.values.size and @program.values[id].role is :named(_)
-  claim never panics except ["deep recursion", "deep values", printer.Printer.item]
-
-  // This ties the text to the claims of `in_style`.
-  claim result == printer.definition_text(
-    @types,
-    @program.values[id],
-    @in_style(@program.values[id].type_id, @resolved.values[id], style),
-  )
-
-  definition = @program.values[id]
-  printer.definition_text(
-    @types,
-    definition,
-    @in_style(definition.type_id, @resolved.values[id], style),
-  )
+// Every DEFAULT is there, and belongs to its field's type.
+spec fn Checked.has_all(self, filled: Defaults) -> Bool {
+  restoring.have_their_types(@program.values, @types, filled.values)
+    and every id, definition in @program.values {
+      if definition.role is :default { filled.values.has(id) }
+    }
 }
 
-// The value as changes to `base` if it can be written that way, and otherwise in normal form.
-pub fn Checked.compared(self, id: ValueId, base: ValueId, style: DefaultStyle) -> Text {
-  changes = @changes_from(base, id, style) else return @normalized(id, style)
-  printer.changes_text(@types, @program.values[id], @program.values[base].name, changes)
-}
-
-fn Checked.changes_from(
+// The value with its defaults spelled out or omitted.
+fn Checked.in_style(
   self,
-  base: ValueId,
-  id: ValueId,
+  filled: Defaults,
+  type_id: TypeId,
+  written: Value,
   style: DefaultStyle,
-) -> List<Difference>? {
-  claim if result is some(changes) { differences.have_their_types(@types, changes) }
-
-  if id == base { return none }
-
-  definition = @program.values[id]
-  fitted = references.convert(
-    @types,
-    @resolved.values[base],
-    @program.values[base].type_id,
-    definition.type_id,
-    definition.notation.place,
-  ) catch Problem(_) {
-    return none
-  }
-
-  value = @resolved.values[id]
-  if not differences.are_comparable(fitted, value) { return none }
-
-  var changes = List<Difference>()
-  for found in differences.between(@types, @resolved.defaults, definition.type_id, fitted, value) {
-    whole = found.value.map(written => @in_style(found.type_id, written, style))
-    changes.push(Difference { ..found, value: whole })
-  }
-
-  changes
-}
-
-// What's printed for a value, or for a part of one.
-fn Checked.in_style(self, type_id: TypeId, written: Value, style: DefaultStyle) -> Value {
-  proved require validity.belongs_to(@types, type_id, written)
+) -> Value {
+  proved require @has_all(filled) and validity.belongs_to(@types, type_id, written)
   claim never panics except ["deep recursion", "deep values"]
   claim terminates
   claim validity.belongs_to(@types, type_id, result)
 
   // Spelling out adds every default to what was written, and changes nothing else.
   claim if style is :spell {
-    is_spelled_out(result) and restores_to(@resolved.defaults.values, written, result)
+    is_spelled_out(result) and restores_to(filled.values, written, result)
   }
 
   // Omitting leaves no default, and restoring gives back the value that's spelled out.
   claim if style is :omit {
-    keeps_no_default(@resolved.defaults.values, @spelled_out(type_id, written), result)
-      and @resolved.defaults.can_restore(result)
-      and @resolved.defaults.restore(result) == @spelled_out(type_id, written)
+    keeps_no_default(filled.values, @spelled_out(filled, type_id, written), result)
+      and filled.can_restore(result)
+      and filled.restore(result) == @spelled_out(filled, type_id, written)
   }
 
-  full = @spelled_out(type_id, written)
+  full = @spelled_out(filled, type_id, written)
   if style is :spell { return full }
 
-  proof every_default_is_there(self, type_id, full)
-  short = @resolved.defaults.omit(full)
-  proof restoring.omitting_keeps_type(@types, @resolved.defaults.values, type_id, short, full)
+  proof every_default_is_there(self, filled, type_id, full)
+  short = filled.omit(full)
+  proof restoring.omitting_keeps_type(@types, filled.values, type_id, short, full)
   short
 }
 
-fn Checked.spelled_out(self, type_id: TypeId, written: Value) -> Value {
-  proved require validity.belongs_to(@types, type_id, written)
+fn Checked.spelled_out(self, filled: Defaults, type_id: TypeId, written: Value) -> Value {
+  proved require @has_all(filled) and validity.belongs_to(@types, type_id, written)
   claim validity.belongs_to(@types, type_id, result)
 
-  proof every_default_is_there(self, type_id, written)
-  full = @resolved.defaults.restore(written)
+  proof every_default_is_there(self, filled, type_id, written)
+  full = filled.restore(written)
   proof restoring.restoring_keeps_type(
-    @program.values, @types, @resolved.defaults.values, type_id, written, full,
+    @program.values, @types, filled.values, type_id, written, full,
   )
   full
 }
 
 // No value of a declared type needs a DEFAULT that's missing.
-proof fn every_default_is_there(checked: Checked, type_id: TypeId, value: Value) {
-  require validity.belongs_to(checked.types, type_id, value)
-  claim checked.resolved.defaults.can_restore(value) and checked.resolved.defaults.can_omit(value)
+proof fn every_default_is_there(checked: Checked, filled: Defaults, type_id: TypeId, value: Value) {
+  require checked.has_all(filled) and validity.belongs_to(checked.types, type_id, value)
+  claim filled.can_restore(value) and filled.can_omit(value)
 
   // Its fields only name DEFAULTs that were declared, and each of those was read.
   prove every id: ValueId {
-    if has_field_with(value, id) or leaves_out(value, id) {
-      checked.resolved.defaults.values.has(id)
-    }
+    if has_field_with(value, id) or leaves_out(value, id) { filled.values.has(id) }
   } by {
     restoring.defaults_are_declared(checked.program.values, checked.types, type_id, value, id)
   }

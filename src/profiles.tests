@@ -13,7 +13,7 @@ type Kind =
   | plain_bits
   | fixed(List<List<Text>>)  // for each value, its normal form and then other ways to write it
   | record(List<Slot>, is_set: Bool)
-  | list(Box<ModelType>)
+  | list(Box<ModelType>, is_set: Bool)
   | choice(Box<ModelType>)
 
 // `allowed` is numbers or sizes that pass its limits, in rising order. A value of the type
@@ -29,6 +29,7 @@ type ModelType {
 type Slot { name: Text, held: ModelType, is_optional: Bool, default: Sample? }
 
 // `parts` is a record's fields with its defaults filled in, a list's items, or what a choice holds.
+// Items are in written order, which is how changes count them.
 type Sample {
   written: Text,
   spelled: Text,
@@ -79,7 +80,8 @@ fn Maker.make_type(edit self, depth: Int) -> ModelType {
     10..=14 => {
       held = @make_type(depth - 1)
       word = @pick<Text>(["SEQUENCE", "SET"])
-      @limited(:list(Box.of(held)), "{word} @ OF {held.name}", "{word} OF {held.wide}", 0)
+      kind = Kind.list(Box.of(held), word == "SET")
+      @limited(kind, "{word} @ OF {held.name}", "{word} OF {held.wide}", 0)
     }
     15..=17 => {
       held = @make_type(depth - 1)
@@ -199,7 +201,7 @@ fn Maker.make_value(edit self, model: ModelType) -> Sample {
   if @one_in(3) { @named(model, sample) } else { sample }
 }
 
-fn has_parts(model: ModelType) -> Bool { model.kind is :record(_, _) | :list(_) | :choice(_) }
+fn has_parts(model: ModelType) -> Bool { model.kind is :record(_, _) | :list(_, _) | :choice(_) }
 
 fn Maker.make_type_with_parts(edit self) -> ModelType {
   loop {
@@ -237,7 +239,7 @@ fn Maker.make_measured(edit self, model: ModelType, measure: Int) -> Sample {
       @simple(spellings[0], spellings)
     }
     :choice(held) => choice_of(@pick<Text>(["a", "b"]), @make_value(held))
-    :list(held) => list_of(List.filled_by(measure, _ => @make_value(held)))
+    :list(held, is_set) => list_of(held, is_set, List.filled_by(measure, _ => @make_value(held)))
     :record(slots, is_set) => @make_record(slots, is_set)
   }
 }
@@ -269,7 +271,12 @@ fn Maker.make_record(edit self, slots: [Slot], is_set: Bool) -> Sample {
     }
 
     given = if slot.default is some(default) and @one_in(3) {
-      Sample { ..default, written: @pick([default.written, default.spelled, default.omitted]) }
+      printed = as_printed(slot.held, default)
+      @pick([
+        default,
+        Sample { ..printed, written: default.spelled },
+        Sample { ..as_read_back(slot.held, printed), written: default.omitted },
+      ])
     } else {
       @make_value(slot.held)
     }
@@ -293,11 +300,19 @@ fn record_of(slots: [Slot], parts: List<Sample?>) -> Sample {
   Sample { written: braces(spelled), spelled: braces(spelled), omitted: braces(omitted), parts }
 }
 
-fn list_of(items: [Sample]) -> Sample {
+// The items as they're printed. The only number with a name is 1.
+fn in_order(held: ModelType, is_set: Bool, items: [Sample]) -> List<Sample> {
+  if not is_set { return copy items }
+  if held.kind is :number { return items.sorted_by(item => item.spelled.to_int() else 1) }
+  items.sorted_by(item => copy item.spelled.bytes)
+}
+
+fn list_of(held: ModelType, is_set: Bool, items: [Sample]) -> Sample {
+  printed = in_order(held, is_set, items)
   Sample {
     written: braces(items.map(item => item.written)),
-    spelled: braces(items.map(item => item.spelled)),
-    omitted: braces(items.map(item => item.omitted)),
+    spelled: braces(printed.map(item => item.spelled)),
+    omitted: braces(printed.map(item => item.omitted)),
     parts: items.map(item => some(item)),
   }
 }
@@ -310,6 +325,45 @@ fn choice_of(name: Str, inner: Sample) -> Sample {
     parts: [inner],
     chosen: name,
   }
+}
+
+fn held_at(model: ModelType, at: Int) -> ModelType {
+  match model.kind {
+    :record(slots, _) => slots[at].held
+    :list(held, _) | :choice(held) => held.value
+    else => panic("it has parts")
+  }
+}
+
+// The same value, with the parts that its text in `spelled` has.
+fn as_printed(model: ModelType, sample: Sample) -> Sample {
+  var parts = sample.parts
+  for at, edit part in parts {
+    part = part.map(given => as_printed(held_at(model, at), given))
+  }
+
+  if model.kind is :list(held, is_set) {
+    parts = in_order(held, is_set, parts.filter_map(part => part)).map(item => some(item))
+  }
+
+  Sample { ..sample, parts }
+}
+
+// The same for its text in `omitted`, where a default comes back in the order that it's written in.
+fn as_read_back(model: ModelType, printed: Sample) -> Sample {
+  var parts = printed.parts
+  for at, edit part in parts {
+    part =
+      default_in(model, at, part) else part.map(given => as_read_back(held_at(model, at), given))
+  }
+
+  Sample { ..printed, parts }
+}
+
+// The DEFAULT of this field, if `part` equals it.
+fn default_in(model: ModelType, at: Int, part: Sample?) -> Sample? {
+  :record(slots, _) = model.kind else return none
+  if slots[at].default?.spelled == part?.spelled { slots[at].default } else { none }
 }
 
 fn Sample.part(self, at: Int) -> Sample { @parts[at] else panic("only a field can be absent") }
@@ -350,7 +404,7 @@ fn Maker.change_parts(
 
       record_of(slots, parts)
     }
-    :list(held) => {
+    :list(held, is_set) => {
       size = @pick(model.allowed)
       var items = List<Sample>(), at = 0
       while at < base.parts.size or items.size < size {
@@ -364,7 +418,7 @@ fn Maker.change_parts(
         at += 1
       }
 
-      list_of(items)
+      list_of(held, is_set, items)
     }
     else => base
   }
@@ -407,7 +461,7 @@ test "a variant matches the model, and its base stays as it was" (seed: u32) {
   base = maker.named(model, maker.make_value(model))
   variant = maker.make_variant(model, base)
   declared = "SEQUENCE OF {model.name}{maker.definitions.join("")}"
-  all = list_of([base, variant, base])
+  all = list_of(model, false, [base, variant, base])
   expect normal_form(declared, all.written, :spell) == all.spelled
   expect normal_form(declared, all.written, :omit) == all.omitted
 }
@@ -420,34 +474,44 @@ fn Sample.part_or_none(self, at: Int) -> Sample? {
   if at < @parts.size { @parts[at] } else { none }
 }
 
-// The changes that diff should print for the value at `path`.
+// Whether every set in it is written in sorted order.
+fn is_in_order(model: ModelType, sample: Sample) -> Bool { as_printed(model, sample) == sample }
+
+// The changes that diff should print for the value at `path`. Both values are `as_printed`.
+// `in_default` is whether the base's text leaves this to a DEFAULT that's out of order.
 fn changes_between(
   model: ModelType,
   base: Sample?,
   value: Sample?,
   path: Str,
   style: DefaultStyle,
+  in_default: Bool = false,
 ) -> List<Text> {
   if base?.spelled == value?.spelled { return [] }
   after = value else return ["{path} ABSENT"]
   before = base else return ["{path} {after.text(style)}"]
   if not has_parts(model) or before.chosen != after.chosen { return ["{path} {after.text(style)}"] }
+  if in_default and model.kind is :list(_, true) and before.parts.size > 1 {
+    return ["{path} {after.text(style)}"]
+  }
 
   var changes = List<Text>()
   for at in 0..max(before.parts.size, after.parts.size) {
-    (held, step) = match model.kind {
-      :record(slots, _) => (slots[at].held, ".{slots[at].name}")
-      :list(held) => (held.value, "[{at}]")
-      :choice(held) => (held.value, ".{after.chosen}")
-      else => panic("it has parts")
+    step = match model.kind {
+      :record(slots, _) => ".{slots[at].name}"
+      :list(_, _) => "[{at}]"
+      else => ".{after.chosen}"
     }
 
+    held = held_at(model, at)
+    left_to = if style is :omit { default_in(model, at, before.part_or_none(at)) } else { none }
     changes += changes_between(
       held,
       before.part_or_none(at),
       after.part_or_none(at),
       "{path}{step}",
       style,
+      in_default or (left_to is some(default) and not is_in_order(held, default)),
     )
   }
 
@@ -467,7 +531,10 @@ test "what diff prints matches the model, and reads back" (seed: u32, style: Def
     values.add("\nother{n} {model.name} ::= {other.written}")
     expected.push(
       if other.chosen == base.chosen {
-        with_changes("base", changes_between(model, base, other, "", style))
+        with_changes(
+          "base",
+          changes_between(model, as_printed(model, base), as_printed(model, other), "", style),
+        )
       } else {
         other.text(style)
       }
@@ -537,7 +604,7 @@ fn Maker.wrong_part(edit self, model: ModelType) -> Wrong? {
       wrong = @make_wrong(held)
       wrong.inside(".b", "b : {wrong.written}", is_list: false)
     }
-    :list(held) => {
+    :list(held, _) => {
       var items = List.filled_by(@pick(model.allowed), _ => @make_value(held).written)
       if items.is_empty() { return none }
 
@@ -617,7 +684,7 @@ fn with_unit(kind: Kind, n: Int) -> Text {
     :digits | :words => n.with_noun("character", "characters")
     :octets => n.with_noun("octet", "octets")
     :flags | :plain_bits => n.with_noun("bit", "bits")
-    :list(_) => n.with_noun("item", "items")
+    :list(_, _) => n.with_noun("item", "items")
     else => "{n}"
   }
 }
