@@ -166,6 +166,8 @@ fn Reader.changed_part(
     fail wrong_step("the base has no such item, so it can only be added whole")
   }
 
+  if before is not none and declared.shape is :list(_, :set) { @counts_set_items = true }
+
   start = change.starts[0]
   match change.action {
     :put(written) => @value_or_reference(member.type_id, written, none)

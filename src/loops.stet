@@ -40,7 +40,7 @@ fn Printout.printed_needs(self, id: ValueId) -> List<ValueId> {
     return needs.keys()
   }
 
-  left_out(@shown(@checked.program.values[id].type_id, @checked.resolved.values[id], :omit)).keys()
+  left_out(@in_full(id, :omit)).keys()
 }
 
 // The DEFAULTs that the value leaves out, at any depth.

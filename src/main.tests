@@ -82,6 +82,32 @@ test "a value is spelled out in full just if its text would otherwise depend on 
   })
 }
 
+test "a value keeps its written order just if a DEFAULT counts its items" with scenarios {
+  with_tool(() => {
+    values = `x S ::= { 3, 1, 2 } y S ::= x v T ::= {} w T ::= { s { 3, 2 } }`
+    counts = `S ::= SET OF INTEGER T ::= SET { s S DEFAULT cut } cut S ::= x WITH { [0] ABSENT }`
+    expect omitted("normalize", counts, values)
+      == `x S ::= { 3, 1, 2 } y S ::= { 1, 2, 3 } v T ::= {} w T ::= { s { 2, 3 } }`
+    expect omitted("diff --base x", counts, values) == omitted("normalize", counts, values)
+    expect omitted("diff --base y", counts, values) == omitted("normalize", counts, values)
+    expect omitted("diff --base v", counts, values).ends_with(`w T ::= v WITH { s { 2, 3 } }`)
+
+    adds = counts.replace("[0] ABSENT", "[3] 0")
+    expect omitted("normalize", adds, values).starts_with(`x S ::= { 1, 2, 3 }`)
+
+    // Left out, x's set would come back in another order.
+    inner =
+      `U ::= SET { s SET OF INTEGER DEFAULT { 2, 1 } } T ::= SET { u U DEFAULT x WITH { s[0] 7 } }`
+    expect omitted("normalize", inner, `x U ::= { s { 1, 2 } } y U ::= x v T ::= {}`)
+      == `x U ::= { s { 1, 2 } } y U ::= {} v T ::= {}`
+
+    // If z were sorted, normalizing again would leave x's set out.
+    named = inner.replace(`{ 2, 1 }`, "z")
+    expect omitted("normalize", named, `x U ::= { s { 1, 2 } } z SET OF INTEGER ::= { 2, 1 }`)
+      == `x U ::= { s { 1, 2 } } z SET OF INTEGER ::= { 2, 1 }`
+  })
+}
+
 test "after an error in any file, nothing is printed" with scenarios {
   with_tool(() => {
     command = each("check", "normalize", "diff --base bob", "diff --base nobody")

@@ -10,6 +10,7 @@ pub type Printout {
   unread: List<Progress>,          // a reading from here finds all that a definition needs
   defaults: Defaults,              // with their sets sorted
   in_doubt: Set<ValueId> = Set(),  // the DEFAULTs whose order positions can't rely on
+  held: Set<ValueId> = Set(),      // the values that keep their written order
 }
   claim @checked.has_all(@defaults)
 
@@ -19,13 +20,13 @@ pub fn Checked.printout(self, ids: [ValueId], base: ValueId?, style: DefaultStyl
   unread = List.filled(@program.values.size, Progress.pending)
   var printout = Printout { checked: self, ids: Set.of(ids), base, unread, defaults }
 
+  used = printout.used_by_defaults()
+  may_reorder = printout.may_reorder(used, unsorted)
+  if may_reorder { printout.held = printout.counted_by(used) }
+
   // A base that isn't printed may be put in either normal form.
   if base is some(from) and (style is :omit or not ids.has(from)) {
-    printout.in_doubt = if printout.may_reorder_defaults(unsorted) {
-      Set.of(@default_ids())
-    } else {
-      unsorted
-    }
+    printout.in_doubt = if may_reorder { Set.of(@default_ids()) } else { unsorted }
   }
 
   printout
@@ -51,32 +52,28 @@ fn Checked.sorted_defaults(self) -> (Defaults, Set<ValueId>) {
   (filled, unsorted)
 }
 
-// Whether a DEFAULT may have another order when it's read with what's printed, because it names a
-// printed value.
-fn Printout.may_reorder_defaults(self, unsorted: Set<ValueId>) -> Bool {
-  reached = graph.reachable(@checked.default_ids(), id => if @is_rewritten(id) {
-    []
-  } else {
-    @written_needs(id)
-  })
-
-  named = reached.filter(id => @is_rewritten(id))
-  not named.is_empty()
-    and (not unsorted.is_empty()
-      or named.any(id => @is_unsorted(id))
-      or (@base is some(from) and @is_unsorted(from)))
-}
-
 // Whether it's this command's text that stands for the value, when the output is read back.
 fn Printout.is_rewritten(self, id: ValueId) -> Bool { @ids.has(id) or @base == id }
 
-fn Printout.is_unsorted(self, id: ValueId) -> Bool {
-  written = @checked.resolved.values[id]
-  @sorted(@checked.program.values[id].type_id, written) != written
-}
-
 fn Printout.sorted(self, type_id: TypeId, value: Value, twin: Value? = none) -> Value {
   sorting.sorted(@checked.types, @defaults, type_id, value, twin)
+}
+
+// What's printed for a definition in full.
+fn Printout.in_full(self, id: ValueId, style: DefaultStyle) -> Value {
+  if @held.has(id) { return @as_written(id, style) }
+
+  @shown(@checked.program.values[id].type_id, @checked.resolved.values[id], style)
+}
+
+fn Printout.as_written(self, id: ValueId, style: DefaultStyle) -> Value {
+  resolved = @checked.resolved
+  @checked.in_style(
+    resolved.defaults,
+    @checked.program.values[id].type_id,
+    resolved.values[id],
+    style,
+  )
 }
 
 // What's printed for a value, or for a part of one.
@@ -88,19 +85,11 @@ pub fn Printout.normalized(self, id: ValueId, style: DefaultStyle) -> Text {
   require id < @checked.program.values.size and @checked.program.values[id].role is :named(_)
   claim never panics except ["deep recursion", "deep values", printer.Printer.item]
 
-  // This ties the text to the claims of `shown`.
-  claim result == printer.definition_text(
-    @checked.types,
-    @checked.program.values[id],
-    @shown(@checked.program.values[id].type_id, @checked.resolved.values[id], style),
-  )
+  // This ties the text to the claims of `in_full`.
+  claim result
+    == printer.definition_text(@checked.types, @checked.program.values[id], @in_full(id, style))
 
-  definition = @checked.program.values[id]
-  printer.definition_text(
-    @checked.types,
-    definition,
-    @shown(definition.type_id, @checked.resolved.values[id], style),
-  )
+  printer.definition_text(@checked.types, @checked.program.values[id], @in_full(id, style))
 }
 
 // The value as changes to the base if it can be written that way, and otherwise in normal form.
@@ -119,7 +108,7 @@ fn Printout.changes_from(
 ) -> List<Difference>? {
   claim if result is some(changes) { differences.have_their_types(@checked.types, changes) }
 
-  if id == base { return none }
+  if id == base or @held.has(id) or @held.has(base) { return none }
 
   written = @checked.resolved.values[id]
   written_base = @checked.resolved.values[base]

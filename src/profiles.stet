@@ -1,5 +1,5 @@
 // The whole job, from the files' bytes to checked values. It uses no ports.
-part printout, loops
+part printout, reordering, loops
 
 import graph
 import ./defaults {

@@ -54,7 +54,8 @@ pub spec fn is_sound(program: Program, types: [Type], progress: [Progress]) -> B
 pub data Reading {
   known: Known?,
   problems: List<Problem>,
-  needs: List<ValueId>,  // pending definitions, which have to be read before this is read again
+  needs: List<ValueId>,    // pending definitions, which have to be read before this is read again
+  counts_set_items: Bool,  // whether a change names an existing item of a SET OF
 }
 
 pub fn read_definition(
@@ -95,7 +96,12 @@ pub fn read_definition(
     none
   }
 
-  Reading { known, problems: reader.problems, needs: reader.needs }
+  Reading {
+    known,
+    problems: reader.problems,
+    needs: reader.needs,
+    counts_set_items: reader.counts_set_items,
+  }
 }
 
 type Reader {
@@ -105,6 +111,7 @@ type Reader {
   path: List<Text> = [],  // the steps to the part that's being read, as in alice, .apns, [2]
   height: Int = 0,
   has_changes: Bool = false,
+  counts_set_items: Bool = false,
   is_whole: Bool = true,
   problems: List<Problem> = [],
   needs: List<ValueId> = [],

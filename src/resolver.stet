@@ -9,8 +9,9 @@ import ./syntax { Program, ValueId }
 import ./validity
 import ./values { Value }
 
-// `values` has one for each ValueId, with only the fields that were written.
-pub data Resolved { values: List<Value>, defaults: Defaults }
+// `values` has one for each ValueId, with only the fields that were written. `counting` is the
+// definitions that depend on a set's order, because they change an item by its position.
+pub data Resolved { values: List<Value>, defaults: Defaults, counting: Set<ValueId> }
 
 // Each definition has the value that its notation means under its declared type, and that value
 // belongs to the type.
@@ -105,7 +106,7 @@ pub fn read_all(program: Program, types: [Type]) -> Resolved {
   claim if succeeds { are_values_of(program, types, result.values) }
 
   var progress = List.filled(program.values.size, Progress.pending), problems = List<Problem>()
-  var defaults = Defaults(), stack = List<ValueId>()
+  var defaults = Defaults(), counting = Set<ValueId>(), stack = List<ValueId>()
   for id in reverse 0..program.values.size { stack.push(id) }
 
   prove restoring.are_linked(program.values, types)
@@ -124,6 +125,7 @@ pub fn read_all(program: Program, types: [Type]) -> Resolved {
       progress[id] = if reading.known is some(known) { :known(known) } else { :broken }
       proof values_last(program, types, earlier, known_values(progress))
       problems.extend(reading.problems)
+      if reading.counts_set_items { counting.add(id) }
       if program.values[id].role is :default and reading.known is some(known) {
         spec before = defaults.values
         spec type_id = program.values[id].type_id
@@ -161,5 +163,5 @@ pub fn read_all(program: Program, types: [Type]) -> Resolved {
   })
 
   prove values.map(each => some(each)) == known_values(progress)
-  Resolved { values, defaults }
+  Resolved { values, defaults, counting }
 }
