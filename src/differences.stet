@@ -136,10 +136,13 @@ fn Finder.compare_parts(edit self, type_id: TypeId, base: Value, value: Value, c
 
 // Whether the field equals a DEFAULT that's in doubt.
 fn Finder.has_doubtful_default(self, type_id: TypeId, field: Field) -> Bool {
+  proved require if field.value is some(given) { belongs_to(@types, type_id, given) }
+
   id = field.default else return false
   if not @in_doubt.has(id) { return false }
 
   given = field.value else return true
+  proof can_restore_any(@types, @defaults, type_id, given)
   @defaults.restore(sorting.sorted(@types, @defaults, type_id, given)) == @defaults.values[id]
 }
 
@@ -187,6 +190,11 @@ fn Finder.add_whole(edit self, type_id: TypeId, value: Value?) {
 
   path = @path.map(each => each.text()).join("")
   @found.push(Difference { path: path.trim_prefix("."), type_id, value })
+}
+
+proof fn can_restore_any(types: [Type], filled: Defaults, type_id: TypeId, value: Value) {
+  require has_defaults_for(types, filled)
+  claim if belongs_to(types, type_id, value) { filled.can_restore(value) }
 }
 
 proof fn spelled_out_stays(filled: Map<Size, Value>) {

@@ -45,12 +45,16 @@ fn Printout.printed_needs(self, id: ValueId) -> List<ValueId> {
 
 // The DEFAULTs that the value leaves out, at any depth.
 fn left_out(value: Value) -> Set<ValueId> {
+  claim every id: ValueId { result.has(id) == leaves_out(value, id) }
+
   var ids = Set<ValueId>()
   add_left_out(value, edit ids)
   ids
 }
 
 fn add_left_out(value: Value, edit ids: Set<ValueId>) {
+  claim every id: ValueId { ids.has(id) == ((old ids).has(id) or leaves_out(value, id)) }
+
   match value {
     :simple(_) => {}
     :choice(_, inner) => add_left_out(inner, edit ids)

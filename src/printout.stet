@@ -12,10 +12,15 @@ pub type Printout {
   in_doubt: Set<ValueId> = Set(),  // the DEFAULTs whose order positions can't rely on
   held: Set<ValueId> = Set(),      // the values that keep their written order
 }
-  claim @checked.has_all(@defaults)
+  claim @checked.has_all(@defaults) and @checked.are_rearranged(@defaults)
+  claim @unread.size == @checked.program.values.size and every each in @unread { each is :pending }
 
 // With a base, values are printed as changes to it where they can be.
 pub fn Checked.printout(self, ids: [ValueId], base: ValueId?, style: DefaultStyle) -> Printout {
+  // Nothing escapes sorting unless a change names an item of a set.
+  claim if @resolved.counting.is_empty() { result.held.is_empty() }
+  claim result.base == base and every id: ValueId { result.ids.has(id) == ids.has(id) }
+
   (defaults, unsorted) = @sorted_defaults()
   unread = List.filled(@program.values.size, Progress.pending)
   var printout = Printout { checked: self, ids: Set.of(ids), base, unread, defaults }
@@ -34,10 +39,28 @@ pub fn Checked.printout(self, ids: [ValueId], base: ValueId?, style: DefaultStyl
 
 fn Checked.default_ids(self) -> List<ValueId> { @resolved.defaults.values.keys() }
 
+// Each DEFAULT is as it was written, but for the order of its sets, with its own spelled out.
+spec fn Checked.are_rearranged(self, filled: Defaults) -> Bool {
+  every id, full in filled.values {
+    id < @program.values.size and any short: Value {
+      is_rearranged(@types, @program.values[id].type_id, @resolved.values[id], short)
+        and restores_to(filled.values, short, full)
+    }
+  }
+}
+
 // Also returns those that have a set out of order, once they're spelled out.
 fn Checked.sorted_defaults(self) -> (Defaults, Set<ValueId>) {
+  claim @has_all(result.0) and @are_rearranged(result.0)
+
   var filled = Defaults(), unsorted = Set<ValueId>()
-  for id in @default_ids() {
+  ids = @default_ids()
+  for at, id in ids {
+    invariant restoring.have_their_types(@program.values, @types, filled.values)
+    invariant every done in ids[..at] { filled.values.has(done) }
+    invariant @are_rearranged(filled)
+      and every later in at..ids.size { not filled.values.has(ids[later]) }
+
     written = @resolved.values[id]
     inner = left_out(written)
     if not inner.all(other => filled.values.has(other)) {
@@ -46,7 +69,16 @@ fn Checked.sorted_defaults(self) -> (Defaults, Set<ValueId>) {
 
     value = sorting.sorted(@types, filled, @program.values[id].type_id, written)
     if value != written or unsorted.has_any(inner) { unsorted.add(id) }
+    spec before = filled.values
     filled.add(id, value)
+    proof restoring.restoring_lasts(before, filled.values)
+    proof restoring.filling_keeps_type(
+      @types,
+      before,
+      @program.values[id].type_id,
+      value,
+      filled.values[id],
+    )
   }
 
   (filled, unsorted)
@@ -56,11 +88,28 @@ fn Checked.sorted_defaults(self) -> (Defaults, Set<ValueId>) {
 fn Printout.is_rewritten(self, id: ValueId) -> Bool { @ids.has(id) or @base == id }
 
 fn Printout.sorted(self, type_id: TypeId, value: Value, twin: Value? = none) -> Value {
+  proved require validity.belongs_to(@checked.types, type_id, value)
+  claim is_rearranged(@checked.types, type_id, value, result)
+  claim if twin is none { is_sorted(@checked.types, @defaults, type_id, result) }
+
+  proof every_default_is_there(@checked, @defaults, type_id, value)
   sorting.sorted(@checked.types, @defaults, type_id, value, twin)
 }
 
 // What's printed for a definition in full.
 fn Printout.in_full(self, id: ValueId, style: DefaultStyle) -> Value {
+  require id < @checked.program.values.size
+
+  // This ties the value to the claims of `sorted` and `in_style`.
+  spec type_id = @checked.program.values[id].type_id
+  spec written = @checked.resolved.values[id]
+  claim result
+    == if @held.has(id) {
+      @checked.in_style(@checked.resolved.defaults, type_id, written, style)
+    } else {
+      @checked.in_style(@defaults, type_id, @sorted(type_id, written), style)
+    }
+
   if @held.has(id) { return @as_written(id, style) }
 
   @shown(@checked.program.values[id].type_id, @checked.resolved.values[id], style)
@@ -78,6 +127,8 @@ fn Printout.as_written(self, id: ValueId, style: DefaultStyle) -> Value {
 
 // What's printed for a value, or for a part of one.
 fn Printout.shown(self, type_id: TypeId, written: Value, style: DefaultStyle) -> Value {
+  proved require validity.belongs_to(@checked.types, type_id, written)
+
   @checked.in_style(@defaults, type_id, @sorted(type_id, written), style)
 }
 

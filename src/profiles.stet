@@ -13,6 +13,7 @@ import ./references
 import ./resolver { Resolved }
 import ./restoring
 import ./schema { Schema }
+import ./set_meaning { is_rearranged, is_sorted }
 import ./shapes { TypeId }
 import ./sorting
 import ./source { Problem, Rejected, Source }

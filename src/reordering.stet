@@ -31,6 +31,8 @@ fn Printout.is_unsorted(self, id: ValueId) -> Bool {
 // The printed values whose items those definitions may count. The DEFAULTs of such a value's
 // fields have to keep their order too, since that decides whether a field is left out.
 fn Printout.counted_by(self, used: Set<ValueId>) -> Set<ValueId> {
+  claim if @checked.resolved.counting.is_empty() { result.is_empty() }
+
   counting = used.filter(id => @checked.resolved.counting.has(id) and not @is_rewritten(id))
   reached = graph.reachable(counting.keys(), id => if @is_rewritten(id) {
     defaults_in(@as_written(id, :spell))
@@ -38,6 +40,7 @@ fn Printout.counted_by(self, used: Set<ValueId>) -> Set<ValueId> {
     @written_needs(id)
   })
 
+  prove if reached.size > 0 { counting.has(reached.keys()[0]) }
   reached.filter(id => @is_rewritten(id))
 }
 

@@ -20,6 +20,32 @@ pub spec fn have_their_types(
   }
 }
 
+// Each DEFAULT that's there belongs to the type of every field that has it.
+pub spec fn suit_fields(types: [Type], filled: Map<ValueId, Value>) -> Bool {
+  every id in 0..types.size {
+    if types[id].shape is :record(fields, _) {
+      every _, field in fields {
+        if field.presence is :default(key) and filled.get(key) is some(value) {
+          belongs_to(types, field.type_id, value)
+        }
+      }
+    }
+  }
+}
+
+pub proof fn filling_keeps_type(
+  types: [Type],
+  filled: Map<ValueId, Value>,
+  type_id: TypeId,
+  short: Value,
+  full: Value,
+) {
+  require suit_fields(types, filled)
+  claim if restores_to(filled, short, full) and belongs_to(types, type_id, short) {
+    belongs_to(types, type_id, full)
+  }
+}
+
 // Whatever a value's fields have as a default is a DEFAULT that was declared.
 pub proof fn defaults_are_declared(
   definitions: [Definition],
