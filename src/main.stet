@@ -85,9 +85,13 @@ fn normalize(files: [cli.FileOrDash], options: Normalize, base_name: Text?) {
 }
 
 fn print(checked: Checked, ids: [ValueId], base: ValueId?, style: DefaultStyle) {
-  claim before Printout.normalized(_, id, used) {
-    ids.has(id) and (used == style or (last Printout.on_loops returned looped and looped.has(id)))
+  // Each value gets the style that was asked for, unless its text would then depend on itself.
+  claim before Printout.normalized(used_printout, id, used) {
+    ids.has(id) and (used == style or (style is :omit and used_printout.depends_on_itself(id)))
   }
+
+  claim before Printout.text(_, id, used) { ids.has(id) and used == style }
+  claim before Checked.printout(_, printed, from, _) { printed == ids and from == base }
 
   printout = checked.printout(ids, base, style)
   on_loops = if style is :omit { printout.on_loops() } else { Set<ValueId>() }

@@ -82,6 +82,23 @@ test "a value is spelled out in full just if its text would otherwise depend on 
   })
 }
 
+test "an ordinary value that a DEFAULT names has its defaults omitted" with scenarios {
+  with_tool(() => {
+    declared = `A ::= SET { n INTEGER DEFAULT 9, m INTEGER } P ::= SET { a A DEFAULT usual }`
+    values = `usual A ::= { n 9, m 1 } other A ::= { n 9, m 2 } p P ::= { a usual }`
+    expect omitted(each("normalize", "diff --base p"), declared, values)
+      == `usual A ::= { m 1 } other A ::= { m 2 } p P ::= {}`
+    expect omitted("diff --base other", declared, values)
+      == `usual A ::= other WITH { m 1 } other A ::= { m 2 } p P ::= {}`
+
+    // Nor does it matter that a loop leads to it.
+    cut = declared
+      + ` Q ::= SET { t T OPTIONAL, p P } T ::= SET { q Q DEFAULT x WITH { t ABSENT }, p P DEFAULT {} }`
+    expect omitted("normalize", cut, `usual A ::= { m 1 } x Q ::= { t { q { p {} } }, p {} }`)
+      .starts_with(`usual A ::= { m 1 } x Q ::= { t { q { p { a { n 9, m 1 } } }`)
+  })
+}
+
 test "a value keeps its written order just if a DEFAULT counts its items" with scenarios {
   with_tool(() => {
     values = `x S ::= { 3, 1, 2 } y S ::= x v T ::= {} w T ::= { s { 3, 2 } }`

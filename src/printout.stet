@@ -13,6 +13,7 @@ pub type Printout {
   held: Set<ValueId> = Set(),      // the values that keep their written order
 }
   claim @checked.has_all(@defaults) and @checked.are_rearranged(@defaults)
+  claim differences.has_defaults_for(@checked.types, @defaults)
   claim @unread.size == @checked.program.values.size and every each in @unread { each is :pending }
 
 // With a base, values are printed as changes to it where they can be.
@@ -145,6 +146,9 @@ pub fn Printout.normalized(self, id: ValueId, style: DefaultStyle) -> Text {
 
 // The value as changes to the base if it can be written that way, and otherwise in normal form.
 pub fn Printout.text(self, id: ValueId, style: DefaultStyle) -> Text {
+  // What changes give whole gets that style too.
+  claim before Checked.in_style(_, _, _, _, used) { used == style }
+
   base = @base else return @normalized(id, style)
   changes = @changes_from(base, id, style) else return @normalized(id, style)
   definitions = @checked.program.values
