@@ -74,3 +74,27 @@ awk 'BEGIN {
 "$PROGRAM" diff --base tree -t tree deep > out
 grep -qx 'same Tree ::= tree WITH {}' out
 grep -qx '  \(\[0\]\)\{498\}\[1\] {}' out
+
+# A set of 200,000 items comes out as `sort` has it, and so does the deepest set of sets.
+awk 'BEGIN { for (n = 0; n < 200000; n++) printf "\"%d\"\n", n * 7919 % 150001 }' > items
+{ echo 'big SET OF NumericString ::= {'; sed '$!s/$/,/' items; echo '}'; } > set
+"$PROGRAM" normalize set | sed '1d; $d; s/[ ,]//g' > out
+LC_ALL=C sort items | cmp - out
+
+awk 'BEGIN {
+  printf "Sets ::= SET OF Sets sets Sets ::= "
+  for (n = 0; n < 499; n++) printf "{ {}, "
+  printf "{}"
+  for (n = 0; n < 499; n++) printf "}"
+}' > sets
+"$PROGRAM" normalize --defaults omit sets > out
+test "$(sed -n '2,499p' out | grep -c '{$')" = 498
+
+# 20,000 variants leave a large set as it is or remove it, so diff needn't sort it for each.
+{ echo 'P ::= SET { id INTEGER, s SET OF IA5String OPTIONAL } base P ::= { id 0, s big }'; cat set; } > base
+awk 'BEGIN {
+  for (n = 1; n < 20000; n++)
+    printf "v%d P ::= base WITH {\n  %s\n}\n\n", n, n % 2 ? "id " n : "s ABSENT"
+  print "same P ::= base WITH {}"
+}' > variants
+"$PROGRAM" diff --base base -t base variants | cmp - variants
