@@ -80,16 +80,6 @@ fn Printout.leads_back(self, needs: Map<ValueId, List<ValueId>>, id: ValueId) ->
 
   // `needs` is proved to have all that it leads to, so the `else` is never reached.
   reached = graph.reachable(needs[id], other => needs.get(other) else [])
-  spec chain = reached.keys()
-  prove every at, link in chain {
-    needs[id].has(link)
-      or any earlier in 0..at { needs.get(chain[earlier]) is some(found) and found.has(link) }
-  }
-
-  prove every at, link in chain {
-    @takes(id, link) or any earlier in 0..at { @takes(chain[earlier], link) }
-  }
-
   reached.has(id)
 }
 

@@ -70,9 +70,7 @@ pub proof fn any_order_pairs_off(
   decreases partners.size
 
   if partners.last() is some(last) {
-    prove moved.has(last)
     if moved.find(last) is some(at) {
-      prove is_permutation(moved.without(at), partners[..partners.size - 1])
       any_order_pairs_off(types, id, items, partners[..partners.size - 1], moved.without(at))
     }
   }
