@@ -2,11 +2,12 @@
 
 ## Open questions about the spec
 - **May a DEFAULT count the items of a set that's printed?** In `DEFAULT x WITH { [0] ABSENT }`,
-  sorting `x` would change the DEFAULT, so what's printed would read back as other profiles, or not at
-  all. Rules 4, 7 and 9 come first. So the printed values that such a DEFAULT is made from are printed
-  in full, keep their sets in written order, and equal a default only in that order. If one is `diff`'s
-  base, every value is printed in full. Adding items doesn't count, and nothing is kept back if those
-  values, the base and the DEFAULTs are written in sorted order. The other way would be to refuse them.
+  sorting `x` would change the DEFAULT, so what's printed would read back as other profiles, or not
+  at all. Rules 4, 7 and 9 come before rule 11. So the printed values that such a DEFAULT is made
+  from are printed in full, keep their sets in written order, and equal a default only in that order.
+  So do those that their fields' DEFAULTs name. If one is `diff`'s base, every value is printed in
+  full. Adding items doesn't count, and nothing is kept back if those values, the base and the
+  DEFAULTs are written in sorted order. The other way would be to refuse them.
 
 ## Rules that must always hold
 1. The declared type alone decides whether my braces hold a record, a list or named bits.
@@ -88,7 +89,8 @@ The diff command
 - It prints the values that `normalize` would. A record, a list or a choice that the base would fit
   as a reference is printed as changes, unless it's the base or a choice of another alternative.
 - Values are compared with defaults spelled out and sets sorted: records by field, lists by position,
-  and choices of the same alternative. Whatever else differs is printed whole, in the `--defaults` style.
+  and choices of the same alternative. Whatever else differs is printed whole, in the `--defaults`
+  style.
 - A set's positions are those of the base's normal form, sorted under the base's own type.
 - A set of two or more items that differs is printed whole if the base may leave it to a DEFAULT whose
   order is in doubt, since positions would count in that order. The base may do so unless it's printed

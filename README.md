@@ -27,6 +27,22 @@ Errors go to standard error, and then no profile is printed:
 The exit code is 0 if all is well, 1 for errors in the input, 2 for a wrong command line or a file
 that can't be read, and 3 if output was lost.
 
+## Sets
+
+Both `normalize` and `diff` print the items of a SET OF sorted, at any depth. A SEQUENCE OF keeps its
+written order.
+
+- INTEGER items go by rising value, even those that are printed by name.
+- All other items go by their text in normal form with defaults spelled out, byte by byte. So
+  `"001010"` comes before `"00102"`, and `--defaults` doesn't affect the order. An item's own sets are
+  sorted first.
+- Equal items are all kept. A set equals its DEFAULT in any order.
+- You may write the items in any order. Positions in `WITH` and in errors count them as written.
+
+So normalizing a profile can move its items. If others change its sets by position, normalize them in
+the same run. A value that a DEFAULT changes that way keeps its written order, as the top of NOTES.md
+explains.
+
 ## Changes
 
 Wherever the name of a record, a list or a choice may stand, changes may follow it. `WITH` is our
@@ -67,6 +83,10 @@ The base itself, and any value that it wouldn't fit, is printed in full. `--defa
 what's printed whole. The exit code is 0 whether or not profiles differ, and 2 for a missing or
 unknown base.
 
+Sets are compared once they're sorted, so **read the output with the base in normal form,** and not as
+you wrote it. Where the base may leave a set to a DEFAULT that has another order, a set that differs
+is printed whole.
+
 ## The subset
 
 - **Types:** BOOLEAN, NULL, INTEGER with named numbers, ENUMERATED, BIT STRING with named bits, OCTET
@@ -82,8 +102,8 @@ NOTES.md has the finer rules.
 ## What's proved
 
 The proofs start from the parsed input, and are about calls that return unless they say otherwise.
-src/meaning.stet and src/change_meaning.stet say what notation means, and src/validity.stet when a
-value belongs to a type.
+src/meaning.stet and src/change_meaning.stet say what notation means, src/validity.stet when a value
+belongs to a type, and src/set_meaning.stet what sorting does.
 
 - **The declared type decides what braces hold.** Every accepted value is what its notation means
   under its type, at any depth: a record has just the fields that were written, a list has its items
@@ -102,9 +122,16 @@ value belongs to a type.
   is absent, and every other part is the base's, with items in their order and added ones after them.
   The base still has the value that it was written with. Parsing paths, and noticing that two of them
   overlap, are only tested.
+- **Sorting loses no item, adds none and alters none,** at any depth, and moves only the items of a
+  SET OF. That holds for DEFAULTs too.
+- **The sets of a value that's printed in full are in order:** numbers by value, and other items by
+  the text that the printer gives them. The one exception is at the top of NOTES.md, and is proved
+  not to arise unless the reader has noted a change to a set's item. Finding those values is only
+  tested. So are the order of the sets that come from a DEFAULT or are printed in a change, and that
+  profiles which differ only in a set's order get the same text.
 - **`diff`'s comparison finds no changes only if the two values are the same,** with their defaults
-  spelled out. Which changes it lists when they differ, and that those read back as the same
-  profile, are only tested.
+  spelled out and but for the order of their sets. Which changes it lists when they differ, and that
+  those read back as the same profile, are only tested.
 - **Digit strings keep their leading zeros.** A quoted string of digits is the same from its token to
   its value, and from its value to its text. Octets keep every hex or binary digit, and are printed
   with two hex digits each. A number with a leading zero is never accepted as an INTEGER's value.
@@ -115,11 +142,14 @@ value belongs to a type.
   a field and its default are compared. Joining the names in braces, and how many zeros are added
   to named bits that are printed as digits, are only tested.
 - **Omitting defaults and then restoring them gives the same value,** for every value that
-  `normalize` prints. Every DEFAULT that it needs is there, and belongs to its field's type.
-  Restoring fills in every absent default and changes nothing else, and omitting leaves no field that
-  equals its default. Both always finish, and can't panic unless the stack runs out. In the one case
-  that's at the top of NOTES.md, a value is spelled out although `omit` was asked for. Finding those
-  values is only tested.
+  `normalize` prints, once its sets are sorted. Every DEFAULT that it needs is there, and belongs to
+  its field's type. Restoring fills in every absent default and changes nothing else, and omitting
+  leaves no field that equals its default. Both always finish, and can't panic unless the stack runs
+  out.
+- **`--defaults omit` is obeyed unless a value's text would then depend on itself.** A value is only
+  spelled out if the DEFAULTs that it would leave out, or its base, lead back to it. Being named by a
+  DEFAULT isn't enough. What a definition that isn't printed refers to is only tested, as is that
+  every such loop is found.
 - **A profile that breaks its type is never printed.** No profile is printed until the check has
   passed, and the printer only gets values that belong to their types. It can't panic on one, unless
   the stack runs out or its count of the depth overflows. That the check gets every file, and fails
@@ -128,8 +158,9 @@ value belongs to a type.
 ## What's checked as it runs
 
 Nesting is held to 500 levels, which is what protects the stack. Only a named value is printed. Ids
-of types and values are in range, and a bit or a number isn't named twice in a type's table. A bug
-that broke one of the last three would stop the program with exit code 101.
+of types and values are in range, a bit or a number isn't named twice in a type's table, and a
+DEFAULT is sorted after those that it leaves out. A bug that broke one of the last four would stop
+the program with exit code 101.
 
 ## What's only tested
 
@@ -149,9 +180,11 @@ that broke one of the last three would stop the program with exit code 101.
 A model makes up random types of every kind, with limits spread over aliases, defaults, changes, and
 references that cross to other types. Both normal forms and what `diff` prints are compared with it
 and read back. It also plants one mistake, such as a value just outside a limit, which has to get one
-error at the right line, column and path. Scripts run 100,000 profiles, 20,000 variants of a large one
-and the deepest nesting through the built program. It hasn't been compared with another ASN.1 tool.
+error at the right line, column and path. Scripts run 100,000 profiles, 20,000 variants of a large
+one, a set of 200,000 items and the deepest nesting through the built program. It hasn't been
+compared with another ASN.1 tool.
 
 Nothing limits how far references expand. If they double at each step, then normalizing them or
 using them as a DEFAULT can run out of memory, and crossing them to another list type can take
-hours.
+hours. Sorting a set holds the text of all its items with their defaults spelled out, even if those are
+then omitted, and `diff` sorts a set again for each profile that changes it.
