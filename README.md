@@ -101,7 +101,10 @@ NOTES.md has the finer rules.
 
 ## What's proved
 
-The proofs start from the parsed input, and are about calls that return unless they say otherwise.
+The proofs start from the parsed input, and hold for any run that finishes. They're about values, and
+not about the text as a whole: **that what's printed reads back as the same profiles is only tested,**
+for both commands. REVIEWS.md has cases where `diff`'s output doesn't.
+
 src/meaning.stet and src/change_meaning.stet say what notation means, src/validity.stet when a value
 belongs to a type, and src/set_meaning.stet what sorting does.
 
@@ -124,14 +127,13 @@ belongs to a type, and src/set_meaning.stet what sorting does.
   overlap, are only tested.
 - **Sorting loses no item, adds none and alters none,** at any depth, and moves only the items of a
   SET OF. That holds for DEFAULTs too.
-- **The sets of a value that's printed in full are in order:** numbers by value, and other items by
-  the text that the printer gives them. The one exception is at the top of NOTES.md, and is proved
-  not to arise unless the reader has noted a change to a set's item. Finding those values is only
-  tested. So are the order of the sets that come from a DEFAULT or are printed in a change, and that
-  profiles which differ only in a set's order get the same text.
-- **`diff`'s comparison finds no changes only if the two values are the same,** with their defaults
-  spelled out and but for the order of their sets. Which changes it lists when they differ, and that
-  those read back as the same profile, are only tested.
+- **A profile that's printed in full has its sets in order:** numbers by value, and other items by
+  their text. The exception is a profile that keeps its written order for a DEFAULT's sake (see Sets).
+  Finding those profiles is only tested, as is the order of a set that comes from a DEFAULT or is
+  printed in a change. That any order of a set's items gives the same text is only tested too.
+- **`diff`'s comparison finds no changes only if its two values are the same,** once their defaults
+  are spelled out. The rest of `diff` is only tested: that it compares the right two values, finds no
+  changes between equal ones, and prints the right changes for the others.
 - **Digit strings keep their leading zeros.** A quoted string of digits is the same from its token to
   its value, and from its value to its text. Octets keep every hex or binary digit, and are printed
   with two hex digits each. A number with a leading zero is never accepted as an INTEGER's value.
@@ -145,11 +147,11 @@ belongs to a type, and src/set_meaning.stet what sorting does.
   `normalize` prints, once its sets are sorted. Every DEFAULT that it needs is there, and belongs to
   its field's type. Restoring fills in every absent default and changes nothing else, and omitting
   leaves no field that equals its default. Both always finish, and can't panic unless the stack runs
-  out.
-- **`--defaults omit` is obeyed unless a value's text would then depend on itself.** A value is only
-  spelled out if the DEFAULTs that it would leave out, or its base, lead back to it. Being named by a
-  DEFAULT isn't enough. What a definition that isn't printed refers to is only tested, as is that
-  every such loop is found.
+  out. That a set equals its DEFAULT in any order is only tested.
+- **`--defaults omit` is obeyed unless a profile's text would then depend on itself,** through its
+  base or a DEFAULT that it leaves out. Just being named by a DEFAULT isn't enough. That's proved for
+  profiles that are printed in full, and only tested for the values in `diff`'s changes. Finding every
+  such loop, and following one through definitions that aren't printed, are only tested too.
 - **A profile that breaks its type is never printed.** No profile is printed until the check has
   passed, and the printer only gets values that belong to their types. It can't panic on one, unless
   the stack runs out or its count of the depth overflows. That the check gets every file, and fails
@@ -172,8 +174,7 @@ the program with exit code 101.
   which of them as changes.
 - The text that's printed for a number, a boolean, an enumeration's item, an object identifier or a
   string that isn't all digits.
-- Putting the parts' texts together with their names and braces, and that the whole reads back as
-  the same value.
+- Putting the parts' texts together with their names and braces.
 - That a large value is stored once, however many profiles name it or leave it unchanged. A variant
   that changes an item of a list has its own list of pointers to the items, about 32 bytes each.
 
