@@ -125,6 +125,110 @@ test "a value keeps its written order just if a DEFAULT counts its items" with s
   })
 }
 
+// What diff prints for `values`, on one line. The base has a file of its own, which isn't printed.
+fn diffed(options: Str, declared: Str, base: Str, values: Str) -> Text {
+  write_file("t", declared)
+  write_file("base", base)
+  write_file("p", values)
+  result = run_command("diff {options} -t t -t base p")
+  expect result.exit_code == 0 and result.stderr == ""
+  result.stdout.words().list().join(" ")
+}
+
+const networks = `
+  Plmn ::= NumericString (SIZE (5..6))
+  Apn ::= SEQUENCE { name IA5String, qci INTEGER (1..255) DEFAULT 9 }
+  Area ::= SEQUENCE { id INTEGER, bands SET OF INTEGER }
+  Profile ::= SEQUENCE {
+    imsi      NumericString,
+    barred    SET OF Plmn OPTIONAL,
+    preferred SEQUENCE OF Plmn OPTIONAL,
+    apns      SET OF Apn OPTIONAL,
+    areas     SEQUENCE OF Area OPTIONAL
+  }
+  `
+
+test "diff prints a set whole if it differs, and a SEQUENCE OF by position" with scenarios {
+  with_tool(() => {
+    base = `
+      base Profile ::= { imsi "001", barred { "26202", "20801" }, preferred { "26202", "20801" } }
+      `
+
+    values = `
+      v Profile ::= { imsi "002", barred { "26203", "20801" }, preferred { "26202", "20801" } }
+      swapped Profile ::= { imsi "001", barred { "20801", "26202" }, preferred { "20801", "26202" } }
+      twice Profile ::= base WITH { barred[2] "20801" }
+      fewer Profile ::= base WITH { barred[0] ABSENT }
+      empty Profile ::= base WITH { barred {} }
+      `
+
+    expect diffed("--base base", networks, base, values)
+      == `v Profile ::= base WITH { imsi "002", barred { "20801", "26203" } } `
+        + `swapped Profile ::= base WITH { preferred[0] "20801", preferred[1] "26202" } `
+        + `twice Profile ::= base WITH { barred { "20801", "20801", "26202" } } `
+        + `fewer Profile ::= base WITH { barred { "20801" } } `
+        + `empty Profile ::= base WITH { barred {} }`
+  })
+}
+
+test "that holds at any depth, and the set gets the style that's asked for" with scenarios {
+  with_tool(() => {
+    base = `
+      base Profile ::= {
+        imsi "001",
+        apns { { name "web" }, { name "ims", qci 5 } },
+        areas { { id 1, bands { 20, 3 } }, { id 2, bands { 7 } } }
+      }
+      `
+
+    values = `
+      a Profile ::= base WITH { apns[1].qci 6, areas[0].bands { 3, 20 }, areas[1].bands[0] 8 }
+      b Profile ::= base WITH { apns { { name "ims", qci 5 }, { name "web", qci 9 } }, areas[0].id 3 }
+      `
+
+    expect diffed("--base base --defaults omit", networks, base, values)
+      == `a Profile ::= base WITH { apns { { name "ims", qci 6 }, { name "web" } }, `
+        + `areas[1].bands { 8 } } b Profile ::= base WITH { areas[0].id 3 }`
+  })
+}
+
+test "a value that's itself a set is printed in full if it differs" with scenarios {
+  with_tool(() => {
+    values = `same Bands ::= { 3, 5, 2 }  more Bands ::= { 5, 3, 2, 1 }`
+    expect diffed("--base base", "Bands ::= SET OF INTEGER", `base Bands ::= { 5, 2, 3 }`, values)
+      == `same Bands ::= base WITH {} more Bands ::= { 1, 2, 3, 5 }`
+  })
+}
+
+test "a base that keeps its written order for a DEFAULT still gets changes" with scenarios {
+  with_tool(() => {
+    declared = `
+      Profile ::= SEQUENCE { barred SET OF INTEGER }
+      Account ::= SEQUENCE { profile Profile DEFAULT guest }
+      `
+
+    base = `alice Profile ::= { barred { 3, 1, 2 } }`
+    values = `
+      guest Profile ::= alice WITH { barred[0] ABSENT }
+      bob Profile ::= { barred { 1, 2, 4 } }
+      `
+
+    changed = `bob Profile ::= alice WITH { barred { 1, 2, 4 } }`
+    expect diffed("--base alice --value bob", declared, base, values) == changed
+    expect diffed("--base alice", declared, base, values)
+      == `guest Profile ::= alice WITH { barred { 1, 2 } } ` + changed
+  })
+}
+
+test "a set equals the base's even if their types sort its items differently" with scenarios {
+  with_tool(() => {
+    base = `base SET OF SET OF INTEGER ::= { { 8 }, { 9 } }`
+    values = `v SET OF SET OF Band ::= ` + each(`{ { 8 }, { 9 } }`, `{ { 9 }, { 8 } }`)
+    expect diffed("--base base", `Band ::= INTEGER { low(8), high(40) }`, base, values)
+      == `v SET OF SET OF Band ::= base WITH {}`
+  })
+}
+
 test "after an error in any file, nothing is printed" with scenarios {
   with_tool(() => {
     command = each("check", "normalize", "diff --base bob", "diff --base nobody")
