@@ -53,6 +53,22 @@ pub fn diff_of(types: Str, values: Str, style: DefaultStyle = :spell) -> List<Te
   printed.map(text => on_one_line(text))
 }
 
+// What diff prints for a base that isn't printed has to give the same profiles, whether it's read
+// with the base as it was written or in either normal form.
+pub fn expect_any_base_to_do(types: Str, base: Str, values: Str, style: DefaultStyle) {
+  checked = profiles.check([file_of(types), file_of(base), file_of(values)])
+  from = checked.value_named("base") else panic("no value is named base")
+  ids = checked.values_from(2)
+  printout = checked.printout(ids, from, style)
+  printed = ids.map(id => printout.text(id, style)).join("")
+
+  for form in [copy base] + DefaultStyle.all.map(each => normal_forms(checked, [from], each)[0]) {
+    expect problems_in("{types}\n{form}\n{printed}") == []
+    again = profiles.check([file_of(types), file_of(form), file_of(printed)])
+    expect normal_forms(again, again.values_from(2), :spell) == normal_forms(checked, ids, :spell)
+  }
+}
+
 pub fn first_value(text: Str, style: DefaultStyle) -> Text {
   expect problems_in(text) == []
   checked = profiles.check([file_of(text)])

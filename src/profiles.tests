@@ -2,7 +2,7 @@
 // makes up a value together with one way to write it and the two normal forms that it should have.
 // Each simple type has few values, so that a field often equals its default.
 import random
-import ./helpers { diff_of, normal_form, problems_in, problems_with }
+import ./helpers { diff_of, expect_any_base_to_do, normal_form, problems_in, problems_with }
 
 type Kind =
   | number
@@ -474,24 +474,20 @@ fn Sample.part_or_none(self, at: Int) -> Sample? {
   if at < @parts.size { @parts[at] } else { none }
 }
 
-// Whether every set in it is written in sorted order.
-fn is_in_order(model: ModelType, sample: Sample) -> Bool { as_printed(model, sample) == sample }
+fn is_set(model: ModelType) -> Bool { model.kind is :list(_, true) }
 
-// The changes that diff should print for the value at `path`. Both values are `as_printed`.
-// `in_default` is whether the base's text leaves this to a DEFAULT that's out of order.
+// The changes that diff should print for the value at `path`.
 fn changes_between(
   model: ModelType,
   base: Sample?,
   value: Sample?,
   path: Str,
   style: DefaultStyle,
-  in_default: Bool = false,
 ) -> List<Text> {
   if base?.spelled == value?.spelled { return [] }
   after = value else return ["{path} ABSENT"]
   before = base else return ["{path} {after.text(style)}"]
-  if not has_parts(model) or before.chosen != after.chosen { return ["{path} {after.text(style)}"] }
-  if in_default and model.kind is :list(_, true) and before.parts.size > 1 {
+  if not has_parts(model) or is_set(model) or before.chosen != after.chosen {
     return ["{path} {after.text(style)}"]
   }
 
@@ -503,45 +499,49 @@ fn changes_between(
       else => ".{after.chosen}"
     }
 
-    held = held_at(model, at)
-    left_to = if style is :omit { default_in(model, at, before.part_or_none(at)) } else { none }
     changes += changes_between(
-      held,
+      held_at(model, at),
       before.part_or_none(at),
       after.part_or_none(at),
       "{path}{step}",
       style,
-      in_default or (left_to is some(default) and not is_in_order(held, default)),
     )
   }
 
   changes
 }
 
-test "what diff prints matches the model, and reads back" (seed: u32, style: DefaultStyle) {
+test "what diff prints matches the model, and reads back with the base in any form" (
+  seed: u32,
+  style: DefaultStyle,
+) {
   var maker = Maker { rng: random.new(seed) }
   model = maker.make_type_with_parts()
   base = maker.make_value(model)
   near = maker.make_variant(model, Sample { ..base, written: "base" })
-  others = [near, Sample { ..near, written: near.omitted }, maker.make_value(model)]
+  others = [
+    near,
+    Sample { ..near, written: near.omitted },
+    Sample { ..base, written: base.spelled },
+    maker.make_value(model),
+  ]
 
-  var values = "base {model.name} ::= {base.written}"
-  var expected: List<Text> = [base.text(style)]
+  var values = "", expected: List<Text> = [base.text(style)]
   for n, other in others {
     values.add("\nother{n} {model.name} ::= {other.written}")
     expected.push(
-      if other.chosen == base.chosen {
-        with_changes(
-          "base",
-          changes_between(model, as_printed(model, base), as_printed(model, other), "", style),
-        )
-      } else {
+      if other.chosen != base.chosen or (is_set(model) and other.spelled != base.spelled) {
         other.text(style)
+      } else {
+        with_changes("base", changes_between(model, base, other, "", style))
       }
     )
   }
 
-  expect diff_of(maker.definitions.join(""), values, style) == expected
+  types = maker.definitions.join("")
+  written_base = "base {model.name} ::= {base.written}"
+  expect_any_base_to_do(types, written_base, values, style)
+  expect diff_of(types, written_base + values, style) == expected
 }
 
 test "with a word replaced, a profile is refused or else reads back" (
