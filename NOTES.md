@@ -1,13 +1,7 @@
 # Notes
 
 ## Open questions about the spec
-- **May a DEFAULT count the items of a set that's printed?** In `DEFAULT x WITH { [0] ABSENT }`,
-  sorting `x` would change the DEFAULT, so what's printed would read back as other profiles, or not
-  at all. Rules 4, 7 and 9 come before rule 11. So the printed values that such a DEFAULT is made
-  from are printed in full, keep their sets in written order, and equal a default only in that order.
-  So do those that their fields' DEFAULTs name. If one is `diff`'s base, every value is printed in
-  full. Adding items doesn't count, and nothing is kept back if those values, the base and the
-  DEFAULTs are written in sorted order. The other way would be to refuse them.
+None.
 
 ## Rules that must always hold
 1. The declared type alone decides whether my braces hold a record, a list or named bits.
@@ -18,8 +12,8 @@
 6. A profile that breaks its type is never printed, and I'm told the file, line and column.
 7. What's printed reads back under the same types, and normalizing it again changes nothing.
 8. A change alters only what its path names. The base and the rest of my profile stay as they were.
-9. What `diff` prints gives me the same profiles, when read under the same types with the base in
-   normal form.
+9. What `diff` prints gives me the same profiles, whether I read it with the base as I wrote it or in
+   either normal form.
 10. Thousands of variants of one profile don't each store a copy of a large field that they leave
     unchanged.
 11. Profiles that differ only in the order of a set's items have the same normal form.
@@ -37,6 +31,8 @@ Decided by the owner
 - A value whose text would depend on itself under `--defaults omit` is printed in full, with its
   defaults spelled out. Under `T ::= SET { kids SET OF T DEFAULT { leaf } }`, those would be
   `base T ::= {}` and `leaf T ::= base WITH { … }`.
+- A value whose set a DEFAULT changes by position, as in `DEFAULT x WITH { [0] ABSENT }`, keeps its
+  written order, since sorting it would change the DEFAULT. So rules 4, 7 and 9 come before rule 11.
 
 Names and references
 - All files share one set of names, whatever their modules import, and order doesn't matter. A name
@@ -78,6 +74,10 @@ The normal form
   an item has a line to itself, and comments are dropped.
 - A SET's fields are printed in declared order. A SET OF equals its default in any order, if it has
   each item as many times.
+- If a DEFAULT counts a set's items, the printed values that it's made from are printed in full, keep
+  their sets in written order, and equal a default only in that order. So do those that their fields'
+  DEFAULTs name. Adding items doesn't count, and nothing is kept back if those values, the base and
+  the DEFAULTs are written in sorted order.
 - An item's text is compared as it's laid out in lines, so `{}` comes after braces that hold
   something. Only an item that's itself an INTEGER goes by value, and not one inside a choice.
 - A number that has a name is printed by name. Named bits are printed by name, in bit order.
@@ -87,15 +87,10 @@ The normal form
 
 The diff command
 - It prints the values that `normalize` would. A record, a list or a choice that the base would fit
-  as a reference is printed as changes, unless it's the base or a choice of another alternative.
-- Values are compared with defaults spelled out and sets sorted: records by field, lists by position,
-  and choices of the same alternative. Whatever else differs is printed whole, in the `--defaults`
-  style.
-- A set's positions are those of the base's normal form, sorted under the base's own type.
-- A set of two or more items that differs is printed whole if the base may leave it to a DEFAULT whose
-  order is in doubt, since positions would count in that order. The base may do so unless it's printed
-  under `--defaults spell`. A DEFAULT is in doubt if it has a set out of order. All are, if one
-  names a printed value while that value, the base or any DEFAULT has a set out of order.
+  as a reference is printed as changes, unless it's the base, a choice of another alternative or a
+  SET OF that differs.
+- Values are compared with defaults spelled out: records by field, a SEQUENCE OF by position, and
+  choices of the same alternative. Whatever else differs is printed whole, in the `--defaults` style.
 - `ABSENT` is printed only for an OPTIONAL field or an item that just the base has.
 - Changes are in declared order and by rising position. The exit code is 0 whether or not there are
   any, and 2 for a missing or unknown base. Errors in the input come before an unknown base.

@@ -40,8 +40,7 @@ written order.
 - You may write the items in any order. Positions in `WITH` and in errors count them as written.
 
 So normalizing a profile can move its items. If others change its sets by position, normalize them in
-the same run. A value that a DEFAULT changes that way keeps its written order, as the top of NOTES.md
-explains.
+the same run. A value that a DEFAULT changes that way keeps its written order, as NOTES.md explains.
 
 ## Changes
 
@@ -62,7 +61,7 @@ extension of ASN.1, so other tools won't read it. `normalize` prints such a prof
 - Positions are those of the base, whatever is removed. Those past its end add whole items.
 
 `diff --base NAME` takes the files and options of `normalize`, and prints the same values as changes
-to that one. It compares them by meaning, and lists position by position:
+to that one. It compares them by meaning, and a SEQUENCE OF position by position:
 
     $ ./subcheck diff --base alice -t examples/types.asn -t examples/profiles.asn \
         --defaults omit examples/variants.asn
@@ -83,9 +82,10 @@ The base itself, and any value that it wouldn't fit, is printed in full. `--defa
 what's printed whole. The exit code is 0 whether or not profiles differ, and 2 for a missing or
 unknown base.
 
-Sets are compared once they're sorted, so **read the output with the base in normal form,** and not as
-you wrote it. Where the base may leave a set to a DEFAULT that has another order, a set that differs
-is printed whole.
+`diff` never names a position in a SET OF. A set that differs from the base's is printed whole and
+sorted, as one change, and one that has the same items, each as many times, gives no change. A value
+that's itself a set is printed in full if it differs, and otherwise as `base WITH {}`. So you can read
+the output with the base as you wrote it, or in either normal form.
 
 ## The subset
 
@@ -132,7 +132,7 @@ belongs to a type, and src/set_meaning.stet what sorting does.
   Finding those profiles is only tested, as is the order of a set that comes from a DEFAULT or is
   printed in a change. That any order of a set's items gives the same text is only tested too.
 - **`diff`'s comparison finds no changes only if its two values are the same,** once their defaults
-  are spelled out. The rest of `diff` is only tested: that it compares the right two values, finds no
+  are spelled out and but for the order of their sets. The rest of `diff` is only tested: that it compares the right two values, finds no
   changes between equal ones, and prints the right changes for the others.
 - **Digit strings keep their leading zeros.** A quoted string of digits is the same from its token to
   its value, and from its value to its text. Octets keep every hex or binary digit, and are printed

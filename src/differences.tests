@@ -70,7 +70,7 @@ test "changes are laid out as a record's fields are" {
   values = `base Apns ::= { ims }  more Apns ::= { { name "a", qci 5 }, { name "b" } }`
   checked = profiles.check([file_of(types), file_of(values)])
   ids = checked.values_from(1)
-  expect checked.printout(ids, ids[0], :spell).text(ids[1], :spell).lines() == [
+  expect checked.printout(ids, ids[0]).text(ids[1], :spell).lines() == [
     `more Apns ::= base WITH {`,
     `  [0].name "a",`,
     `  [1] {`,
@@ -89,11 +89,11 @@ test "a choice has changes only if it has the base's alternative" {
 
 test "a list has changes just if the base would fit its type" {
   values = `
-    base SET OF BIT STRING ::= { '100'B, '1'B }
-    named SET OF flags BIT STRING { a(0) } ::= { { a }, {}, { a } }
-    short SET SIZE (1) OF BIT STRING ::= { '100'B }
-    narrow SET OF BIT STRING (SIZE (3)) ::= { '100'B }
-    ordered SEQUENCE OF BIT STRING ::= { '100'B }
+    base SEQUENCE OF BIT STRING ::= { '100'B, '1'B }
+    named SEQUENCE OF flags BIT STRING { a(0) } ::= { { a }, { a }, {} }
+    short SEQUENCE SIZE (1) OF BIT STRING ::= { '100'B }
+    narrow SEQUENCE OF BIT STRING (SIZE (3)) ::= { '100'B }
+    unordered SET OF BIT STRING ::= { '100'B }
     `
 
   expect diff_of("", values)[1..]

@@ -43,7 +43,7 @@ pub fn diff_of(types: Str, values: Str, style: DefaultStyle = :spell) -> List<Te
   checked = profiles.check([file_of(types), file_of(values)])
   base = checked.value_named("base") else panic("no value is named base")
   ids = checked.values_from(1)
-  printout = checked.printout(ids, base, style)
+  printout = checked.printout(ids, base)
   printed = ids.map(id => printout.text(id, style))
 
   expect problems_in("{types}\n{printed.join("")}") == []
@@ -59,7 +59,7 @@ pub fn expect_any_base_to_do(types: Str, base: Str, values: Str, style: DefaultS
   checked = profiles.check([file_of(types), file_of(base), file_of(values)])
   from = checked.value_named("base") else panic("no value is named base")
   ids = checked.values_from(2)
-  printout = checked.printout(ids, from, style)
+  printout = checked.printout(ids, from)
   printed = ids.map(id => printout.text(id, style)).join("")
 
   for form in [copy base] + DefaultStyle.all.map(each => normal_forms(checked, [from], each)[0]) {
@@ -76,6 +76,6 @@ pub fn first_value(text: Str, style: DefaultStyle) -> Text {
 }
 
 fn normal_forms(checked: Checked, ids: [ValueId], style: DefaultStyle) -> List<Text> {
-  printout = checked.printout(ids, none, style)
+  printout = checked.printout(ids, none)
   ids.map(id => printout.text(id, style))
 }

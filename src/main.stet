@@ -91,9 +91,9 @@ fn print(checked: Checked, ids: [ValueId], base: ValueId?, style: DefaultStyle) 
   }
 
   claim before Printout.text(_, id, used) { ids.has(id) and used == style }
-  claim before Checked.printout(_, printed, from, _) { printed == ids and from == base }
+  claim before Checked.printout(_, printed, from) { printed == ids and from == base }
 
-  printout = checked.printout(ids, base, style)
+  printout = checked.printout(ids, base)
   on_loops = if style is :omit { printout.on_loops() } else { Set<ValueId>() }
   io.with_stdout(
     add => for index, id in ids {

@@ -70,8 +70,8 @@ test "a value is spelled out in full just if its text would otherwise depend on 
     expect omitted("normalize", tree, values)
       == `base T ::= {} leaf T ::= { kids {} } other T ::= { n 1 }`
     expect omitted("diff --base leaf", tree, values)
-      == `base T ::= leaf WITH { kids[0] { kids {} } } leaf T ::= { kids {} } `
-        + `other T ::= leaf WITH { n 1, kids[0] { kids {} } }`
+      == `base T ::= leaf WITH { kids { { kids {} } } } leaf T ::= { kids {} } `
+        + `other T ::= leaf WITH { n 1, kids { { kids {} } } }`
     expect omitted("diff --base base", tree, values)
       == `base T ::= { n 0, kids { { n 0, kids {} } } } leaf T ::= { n 0, kids {} } `
         + `other T ::= base WITH { n 1 }`
@@ -105,7 +105,8 @@ test "a value keeps its written order just if a DEFAULT counts its items" with s
     counts = `S ::= SET OF INTEGER T ::= SET { s S DEFAULT cut } cut S ::= x WITH { [0] ABSENT }`
     expect omitted("normalize", counts, values)
       == `x S ::= { 3, 1, 2 } y S ::= { 1, 2, 3 } v T ::= {} w T ::= { s { 2, 3 } }`
-    expect omitted("diff --base x", counts, values) == omitted("normalize", counts, values)
+    expect omitted("diff --base x", counts, values)
+      == `x S ::= { 3, 1, 2 } y S ::= x WITH {} v T ::= {} w T ::= { s { 2, 3 } }`
     expect omitted("diff --base y", counts, values) == omitted("normalize", counts, values)
     expect omitted("diff --base v", counts, values).ends_with(`w T ::= v WITH { s { 2, 3 } }`)
 

@@ -7,34 +7,26 @@ pub type Printout {
   checked: read Checked,
   ids: Set<ValueId>,
   base: ValueId?,
-  unread: List<Progress>,          // a reading from here finds all that a definition needs
-  defaults: Defaults,              // with their sets sorted
-  in_doubt: Set<ValueId> = Set(),  // the DEFAULTs whose order positions can't rely on
-  held: Set<ValueId> = Set(),      // the values that keep their written order
+  unread: List<Progress>,      // a reading from here finds all that a definition needs
+  defaults: Defaults,          // with their sets sorted
+  held: Set<ValueId> = Set(),  // the values that keep their written order
 }
   claim @checked.has_all(@defaults) and @checked.are_rearranged(@defaults)
   claim differences.has_defaults_for(@checked.types, @defaults)
   claim @unread.size == @checked.program.values.size and every each in @unread { each is :pending }
 
 // With a base, values are printed as changes to it where they can be.
-pub fn Checked.printout(self, ids: [ValueId], base: ValueId?, style: DefaultStyle) -> Printout {
+pub fn Checked.printout(self, ids: [ValueId], base: ValueId?) -> Printout {
   // Nothing escapes sorting unless a change names an item of a set.
   claim if @resolved.counting.is_empty() { result.held.is_empty() }
   claim result.base == base and every id: ValueId { result.ids.has(id) == ids.has(id) }
 
-  (defaults, unsorted) = @sorted_defaults()
+  defaults = @sorted_defaults()
   unread = List.filled(@program.values.size, Progress.pending)
   var printout = Printout { checked: self, ids: Set.of(ids), base, unread, defaults }
 
   used = printout.used_by_defaults()
-  may_reorder = printout.may_reorder(used, unsorted)
-  if may_reorder { printout.held = printout.counted_by(used) }
-
-  // A base that isn't printed may be put in either normal form.
-  if base is some(from) and (style is :omit or not ids.has(from)) {
-    printout.in_doubt = if may_reorder { Set.of(@default_ids()) } else { unsorted }
-  }
-
+  if printout.may_reorder(used) { printout.held = printout.counted_by(used) }
   printout
 }
 
@@ -50,11 +42,10 @@ spec fn Checked.are_rearranged(self, filled: Defaults) -> Bool {
   }
 }
 
-// Also returns those that have a set out of order, once they're spelled out.
-fn Checked.sorted_defaults(self) -> (Defaults, Set<ValueId>) {
-  claim @has_all(result.0) and @are_rearranged(result.0)
+fn Checked.sorted_defaults(self) -> Defaults {
+  claim @has_all(result) and @are_rearranged(result)
 
-  var filled = Defaults(), unsorted = Set<ValueId>()
+  var filled = Defaults()
   ids = @default_ids()
   for at, id in ids {
     invariant restoring.have_their_types(@program.values, @types, filled.values)
@@ -63,13 +54,11 @@ fn Checked.sorted_defaults(self) -> (Defaults, Set<ValueId>) {
       and every later in at..ids.size { not filled.values.has(ids[later]) }
 
     written = @resolved.values[id]
-    inner = left_out(written)
-    if not inner.all(other => filled.values.has(other)) {
+    if not left_out(written).all(other => filled.values.has(other)) {
       panic("a DEFAULT is read after those that it leaves out")
     }
 
     value = sorting.sorted(@types, filled, @program.values[id].type_id, written)
-    if value != written or unsorted.has_any(inner) { unsorted.add(id) }
     spec before = filled.values
     filled.add(id, value)
     proof restoring.restoring_lasts(before, filled.values)
@@ -82,19 +71,19 @@ fn Checked.sorted_defaults(self) -> (Defaults, Set<ValueId>) {
     )
   }
 
-  (filled, unsorted)
+  filled
 }
 
 // Whether it's this command's text that stands for the value, when the output is read back.
 fn Printout.is_rewritten(self, id: ValueId) -> Bool { @ids.has(id) or @base == id }
 
-fn Printout.sorted(self, type_id: TypeId, value: Value, twin: Value? = none) -> Value {
+fn Printout.sorted(self, type_id: TypeId, value: Value) -> Value {
   proved require validity.belongs_to(@checked.types, type_id, value)
   claim is_rearranged(@checked.types, type_id, value, result)
-  claim if twin is none { is_sorted(@checked.types, @defaults, type_id, result) }
+  claim is_sorted(@checked.types, @defaults, type_id, result)
 
   proof every_default_is_there(@checked, @defaults, type_id, value)
-  sorting.sorted(@checked.types, @defaults, type_id, value, twin)
+  sorting.sorted(@checked.types, @defaults, type_id, value)
 }
 
 // What's printed for a definition in full.
@@ -163,27 +152,13 @@ fn Printout.changes_from(
 ) -> List<Difference>? {
   claim if result is some(changes) { differences.have_their_types(@checked.types, changes) }
 
-  if id == base or @held.has(id) or @held.has(base) { return none }
+  if id == base or @held.has(id) { return none }
 
-  written = @checked.resolved.values[id]
-  written_base = @checked.resolved.values[base]
-  base_type = @checked.program.values[base].type_id
-  definition = @checked.program.values[id]
-  if not differences.are_comparable(
-    try @checked.fitted(written_base, base_type, definition),
-    written,
-  ) {
-    return none
-  }
-
-  // Positions are those of the base's normal form, so it's sorted under its own type.
-  before =
-    try @checked.fitted(@sorted(base_type, written_base, twin: written), base_type, definition)
-  after = @sorted(definition.type_id, written, twin: written_base)
+  type_id = @checked.program.values[id].type_id
+  before = try @checked.fitted(base, id)
+  after = @checked.resolved.values[id]
   var changes = List<Difference>()
-  for found in differences.between(
-    @checked.types, @defaults, @in_doubt, definition.type_id, before, after,
-  ) {
+  for found in try differences.between(@checked.types, @defaults, type_id, before, after) {
     whole = found.value.map(part => @shown(found.type_id, part, style))
     changes.push(Difference { ..found, value: whole })
   }
@@ -191,12 +166,15 @@ fn Printout.changes_from(
   changes
 }
 
-// The value as the definition would have it through a reference, if it fits.
-fn Checked.fitted(self, value: Value, from: TypeId, definition: Definition) -> Value? {
-  proved require validity.belongs_to(@types, from, value)
-
+// The base's value as the definition `id` would have it through a reference, if it fits.
+fn Checked.fitted(self, base: ValueId, id: ValueId) -> Value? {
+  definition = @program.values[id]
   references.convert(
-    @types, value, from, definition.type_id, definition.notation.place,
+    @types,
+    @resolved.values[base],
+    @program.values[base].type_id,
+    definition.type_id,
+    definition.notation.place,
   ) catch Problem(_) {
     return none
   }

@@ -79,45 +79,51 @@ test "diff sorts what it prints whole" {
     == [`{ imsi "001010000000001" }`, `base WITH { imsi "001010000000002", bands { 3, 7, 20 } }`]
 }
 
-test "diff counts a set's items as the base's normal form has them" {
+test "diff compares a set's items in any order" {
   values = `base S ::= { 30, 10, 20 }  same S ::= { 20, 30, 10 }  near S ::= base WITH { [0] 31 }`
   expect diff_of("S ::= SET OF INTEGER", values)
-    == [`{ 10, 20, 30 }`, `base WITH {}`, `base WITH { [2] 31 }`]
+    == [`{ 10, 20, 30 }`, `base WITH {}`, `{ 10, 20, 31 }`]
 }
 
-test "that order comes from the base's own type" {
+test "a set that differs is sorted under its own type, and not the base's" {
   values = `
     base SET OF BIT STRING ::= { '1'B, '01'B }
     named SET OF BIT STRING { a(0), b(1), c(2) } ::= { { c }, { b } }
     `
 
-  expect diff_of("", values) == [`{ '01'B, '1'B }`, `base WITH { [1] { c } }`]
+  expect diff_of("", values) == [`{ '01'B, '1'B }`, `{ { b }, { c } }`]
 }
 
-const with_defaults = `
-  T ::= SET { loose SET OF INTEGER DEFAULT { 3, 1, 2 }, tidy SET OF INTEGER DEFAULT { 1, 2, 3 } }
-  `
+test "a set is printed whole, whatever the order of the DEFAULT that the base leaves it to" (
+  style: DefaultStyle,
+) {
+  declared = `
+    T ::= SET { loose SET OF INTEGER DEFAULT { 3, 1, 2 }, tidy SET OF INTEGER DEFAULT { 1, 2, 3 } }
+    `
 
-test "a set is printed whole if the base leaves it to a DEFAULT that's out of order" {
-  base = each(`{}`, `{ loose { 1, 2, 3 } }`, `{ loose { 2, 3, 1 } }`)
-  values = "base T ::= {base} " + `v T ::= { loose { 4, 2, 1 }, tidy { 4, 2, 1 } }`
-  expect diff_of(with_defaults, values, :omit)[1] == `base WITH { loose { 1, 2, 4 }, tidy[2] 4 }`
-  expect diff_of(with_defaults, values, :spell)[1] == `base WITH { loose[2] 4, tidy[2] 4 }`
+  base = "base T ::= " + each(`{}`, `{ loose { 1, 2, 3 } }`, `{ loose { 2, 3, 1 } }`)
+  other = ` v T ::= { loose { 4, 2, 1 }, tidy { 4, 2, 1 } }`
+  expect diff_of(declared, base + other, style)[1]
+    == `base WITH { loose { 1, 2, 4 }, tidy { 1, 2, 4 } }`
+  helpers.expect_any_base_to_do(declared, base, other, style)
 }
 
-test "so is one that a base which isn't printed might leave out" {
-  checked = check([helpers.file_of(with_defaults + `base T ::= {} v T ::= { loose { 4, 2, 1 } }`)])
-  [base, id] = checked.values_from(0) else panic("there are two")
-  expect checked.printout([id], base, :spell).text(id, :spell).words().list().join(" ")
-    == `v T ::= base WITH { loose { 1, 2, 4 } }`
-}
-
-test "a DEFAULT is in doubt if sorting a value that it names could reorder it" {
+test "so is one whose DEFAULT names a value of another type" {
   declared = `T ::= SET { s SET OF BIT STRING { a(0), b(1), c(2) } DEFAULT usual }`
   values = `base T ::= {} v T ::= { s { { a }, { c } } } usual SET OF BIT STRING ::= `
-  expect diff_of(declared, values + `{ '1'B, '01'B }`, :omit)[1]
+  expect diff_of(declared, values + each(`{ '1'B, '01'B }`, `{ '1'B, '1'B }`), :omit)[1]
     == `base WITH { s { { a }, { c } } }`
-  expect diff_of(declared, values + `{ '1'B, '1'B }`, :omit)[1] == `base WITH { s[1] { c } }`
+}
+
+test "a value whose items a DEFAULT counts doesn't take another order from the base" {
+  declared = `
+    Band ::= INTEGER { low(8), high(40) }
+    S ::= SET OF SET OF Band
+    T ::= SET { s S DEFAULT x WITH { [0] ABSENT } }
+    `
+
+  values = `base SET OF SET OF INTEGER ::= { { 8 }, { 9 } }  x S ::= { { 9 }, { 8 } }  v T ::= {}`
+  expect diff_of(declared, values, :omit)[1] == `{ { 9 }, { low } }`
 }
 
 type Small = Int where 0 <= it <= 11

@@ -17,7 +17,7 @@ import ./set_meaning { is_rearranged, is_sorted }
 import ./shapes { TypeId }
 import ./sorting
 import ./source { Problem, Rejected, Source }
-import ./syntax { Definition, Program, ValueId }
+import ./syntax { Program, ValueId }
 import ./validity
 import ./values { Value }
 

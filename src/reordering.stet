@@ -14,18 +14,20 @@ fn Printout.used_by_defaults(self) -> Set<ValueId> {
   })
 }
 
-// If not, every DEFAULT reads back just as it is now. `unsorted` is those that are out of order.
-fn Printout.may_reorder(self, used: Set<ValueId>, unsorted: Set<ValueId>) -> Bool {
+// If not, every DEFAULT reads back just as it is now.
+fn Printout.may_reorder(self, used: Set<ValueId>) -> Bool {
   printed = used.filter(id => @is_rewritten(id))
   not printed.is_empty()
-    and (not unsorted.is_empty()
-      or printed.any(id => @is_unsorted(id))
-      or (@base is some(from) and @is_unsorted(from)))
+    and (@checked.default_ids().any(id => @is_unsorted(id, id))
+      or printed.any(id => @is_unsorted(id, id) or (@base is some(from) and @is_unsorted(from, id)))
+      or (@base is some(from) and @is_unsorted(from, from)))
 }
 
-fn Printout.is_unsorted(self, id: ValueId) -> Bool {
-  written = @checked.resolved.values[id]
-  @sorted(@checked.program.values[id].type_id, written) != written
+// Whether the value of `id` has a set out of order, if it's used under the type of `user`. A value
+// that's printed as changes gets the base's order for the sets that it leaves unchanged.
+fn Printout.is_unsorted(self, id: ValueId, user: ValueId) -> Bool {
+  written = @checked.fitted(id, user) else return false
+  @sorted(@checked.program.values[user].type_id, written) != written
 }
 
 // The printed values whose items those definitions may count. The DEFAULTs of such a value's

@@ -13,7 +13,7 @@ fn all_normalized(types: Str, values: Str, style: DefaultStyle) -> Text {
   expect problems_in("{types}\n{values}") == []
   checked = check([file_of(types), file_of(values)])
   ids = checked.values_from(1)
-  printout = checked.printout(ids, none, style)
+  printout = checked.printout(ids, none)
   ids.map(id => printout.text(id, style)).join("")
 }
 

@@ -76,6 +76,40 @@ pub proof fn any_order_pairs_off(
   }
 }
 
+// Two values whose defaults are spelled out differ at most in the order of their sets.
+pub spec fn are_alike(types: [Type], id: TypeId, first: Value, second: Value) -> Bool {
+  first == second
+    or (id < types.size and match first {
+      :simple(_) => false
+      :choice(name, inner) => second is :choice(same_name, other)
+        and same_name == name
+        and types[id].shape is :choice(alternatives)
+        and alternatives.get(name) is some(chosen)
+        and are_alike(types, chosen.type_id, inner, other)
+      :record(fields) => second is :record(others)
+        and types[id].shape is :record(members, _)
+        and others.size == fields.size
+        and members.size == fields.size
+        and every at in 0..fields.size {
+          if fields[at].value is some(inner) {
+            others[at].value is some(other)
+              and are_alike(types, members.value_at(at).type_id, inner, other)
+          } else {
+            others[at].value is none
+          }
+        }
+      :list(items) => second is :list(others)
+        and types[id].shape is :list(element, _)
+        and others.size == items.size
+        and ((every at in 0..items.size {
+          are_alike(types, element.type_id, items[at], others[at])
+        })
+          or any common: Value {
+            is_rearranged(types, id, first, common) and is_rearranged(types, id, second, common)
+          })
+    })
+}
+
 // Every SET OF in the value has its items in order, at any depth.
 pub spec fn is_sorted(types: [Type], defaults: Defaults, id: TypeId, value: Value) -> Bool {
   id < types.size and match value {

@@ -16,42 +16,25 @@ pub spec fn can_spell(types: [Type], defaults: Defaults, type_id: TypeId, value:
 }
 
 // Sorts the sets at every depth, and leaves absent fields absent. The sets in `defaults` have to be
-// sorted already. `twin` is a value that this one is to be compared with. A part that it has too,
-// or has no counterpart of, is left as it is. So what a variant shares is never gone through.
-pub fn sorted(
-  types: [Type],
-  defaults: Defaults,
-  type_id: TypeId,
-  value: Value,
-  twin: Value? = none,
-) -> Value {
+// sorted already.
+pub fn sorted(types: [Type], defaults: Defaults, type_id: TypeId, value: Value) -> Value {
   proved require can_spell(types, defaults, type_id, value)
   claim never panics except ["deep recursion", "deep values", printer.Printer.item]
   claim can_spell(types, defaults, type_id, result)
 
   // No item is lost, added or altered.
   claim is_rearranged(types, type_id, value, result)
-  claim if twin is none { is_sorted(types, defaults, type_id, result) }
-
-  if twin == value { return value }
+  claim is_sorted(types, defaults, type_id, result)
 
   match (types[type_id].shape.value, value) {
     (_, :simple(_)) => value
-    (:choice(alternatives), :choice(name, inner)) => {
-      beside = twin.map(whole => chosen_in(whole, name) else inner.value)
-      :choice(name, Frozen.of(sorted(types, defaults, alternatives[name].type_id, inner, beside)))
-    }
+    (:choice(alternatives), :choice(name, inner)) =>
+      :choice(name, Frozen.of(sorted(types, defaults, alternatives[name].type_id, inner)))
     (:record(members, _), :record(fields)) => {
       var done = List<Field>()
       for at, field in fields.value {
         inner: Value? = match field.value {
-          some(given) => sorted(
-            types,
-            defaults,
-            members.value_at(at).type_id,
-            given,
-            part_beside(twin, at, given),
-          )
+          some(given) => sorted(types, defaults, members.value_at(at).type_id, given)
           none => none
         }
 
@@ -62,10 +45,7 @@ pub fn sorted(
     }
     (:list(element, order), :list(items)) => {
       var done = List<Value>()
-      for at, item in items.value {
-        beside = if order is :set { none } else { part_beside(twin, at, item) }
-        done.push(sorted(types, defaults, element.type_id, item, beside))
-      }
+      for item in items.value { done.push(sorted(types, defaults, element.type_id, item)) }
 
       spec partners = done
       if order is :set and done.size > 1 { sort_items(types, defaults, element.type_id, edit done) }
@@ -73,20 +53,6 @@ pub fn sorted(
       :list(Frozen.of(done))
     }
     else => panic("the value was read under this type")
-  }
-}
-
-fn chosen_in(whole: Value, name: Str) -> Value? {
-  if whole is :choice(chosen, inner) and chosen == name { inner.value } else { none }
-}
-
-// What `own` is compared with. That's itself if the twin has no such part, and none for a default.
-fn part_beside(twin: Value?, at: Int, own: Value) -> Value? {
-  match try twin {
-    :record(fields) if fields.get(at) is some(field) => field.value
-      else if field.default is none { some(own) } else { none }
-    :list(items) => items.get(at) else own
-    else => own
   }
 }
 
