@@ -230,6 +230,24 @@ test "a set equals the base's even if their types sort its items differently" wi
   })
 }
 
+test "a value that the base takes from a DEFAULT is printed in full" with scenarios {
+  with_tool(() => {
+    declared = `T ::= SEQUENCE { kids SEQUENCE OF T DEFAULT { leaf } }`
+    base = "base T ::= " + each(`{}`, `{ kids { { kids {} } } }`)
+    options = "--base base --defaults {each("spell", "omit")}"
+    expect diffed(options, declared, base, `leaf T ::= { kids {} }`) == `leaf T ::= { kids {} }`
+  })
+}
+
+test "so is one that the base is written as changes to" with scenarios {
+  with_tool(() => {
+    base = `base Profile ::= template WITH { imsi "002" }`
+    values = `template Profile ::= { imsi "001" }  v Profile ::= template`
+    expect diffed("--base base --defaults {each("spell", "omit")}", networks, base, values)
+      == `template Profile ::= { imsi "001" } v Profile ::= base WITH { imsi "001" }`
+  })
+}
+
 test "after an error in any file, nothing is printed" with scenarios {
   with_tool(() => {
     command = each("check", "normalize", "diff --base bob", "diff --base nobody")
