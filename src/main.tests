@@ -1,4 +1,5 @@
 // These tests run the real main on a simulated machine.
+import random
 import server/scenarios { CommandResult, run_command, start_command, write_file }
 
 const types = `
@@ -245,6 +246,64 @@ test "so is one that the base is written as changes to" with scenarios {
     values = `template Profile ::= { imsi "001" }  v Profile ::= template`
     expect diffed("--base base --defaults {each("spell", "omit")}", networks, base, values)
       == `template Profile ::= { imsi "001" } v Profile ::= base WITH { imsi "001" }`
+  })
+}
+
+// What diff prints for the file p has to give the same profiles with each form of the base.
+fn expect_diff_to_read_back(style: DefaultStyle) {
+  profiles = run_command("normalize -t t -t base p")
+  changes = run_command("diff --base base --defaults {style} -t t -t base p").stdout
+  for form in DefaultStyle.all {
+    write_file("{form}", run_command("normalize --defaults {form} -t t -t p base").stdout)
+  }
+
+  for base in ["base", "spell", "omit"] {
+    expect run_command("normalize -t t -t {base} -", input: changes) == profiles
+  }
+}
+
+// A tree that's written out or is made from one of `names`.
+fn any_tree(edit rng: random.Rng, names: [Text]) -> Text {
+  name = rng.choice(names) else return `{ n 1, kids {} }`
+  forms: List<Text> = [
+    `{ kids {} }`,
+    `{ n 1 }`,
+    `{ kids { { n 1, kids {} } } }`,
+    `{ kids { @ } }`,
+    "@",
+    `@ WITH { n 2 }`,
+    `@ WITH { kids {} }`,
+    `@ WITH { kids ABSENT }`,
+  ]
+
+  forms[rng.below(forms.size)].replace("@", name)
+}
+
+test "what diff prints reads back, whatever the base and the DEFAULTs are made from" (
+  seed: u32,
+  style: DefaultStyle,
+) with scenarios {
+  var rng = random.new(seed), names: List<Text> = ["base", "a", "b", "c"]
+  rng.shuffle(edit names)
+
+  // Each value only names those before it, and goes in a file that's printed or one that isn't.
+  var files = Map.of_pairs<Text, Text>([("t", ""), ("base", ""), ("p", "")])
+  for at, name in names {
+    file = if name == "base" { "base" } else if rng.below(4) == 0 { "t" } else { "p" }
+    files[file].add("{name} T ::= {any_tree(edit rng, names[..at])}\n")
+  }
+
+  list = if rng.below(2) == 0 { "SEQUENCE" } else { "SET" }
+  kid = any_tree(edit rng, names[..rng.below(3)])
+  files["t"].add("T ::= SET \{ n INTEGER DEFAULT 0, kids {list} OF T DEFAULT \{ {kid} } }")
+
+  with_tool(() => {
+    for name, text in files { write_file(name, text) }
+
+    // The DEFAULT may be made from itself, and then it's refused.
+    if not run_command("check t base p").stderr.contains("in terms of itself") {
+      expect_diff_to_read_back(style)
+    }
   })
 }
 
