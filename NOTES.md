@@ -91,6 +91,8 @@ The diff command
   SET OF that differs.
 - Values are compared with defaults spelled out: records by field, a SEQUENCE OF by position, and
   choices of the same alternative. Whatever else differs is printed whole, in the `--defaults` style.
+- A value whose changes would depend on itself is printed in full with its defaults spelled out, in
+  either style. A base that isn't printed counts both as it's written and with its defaults omitted.
 - `ABSENT` is printed only for an OPTIONAL field or an item that just the base has.
 - Changes are in declared order and by rising position. The exit code is 0 whether or not there are
   any, and 2 for a missing or unknown base. Errors in the input come before an unknown base.

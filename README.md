@@ -78,9 +78,9 @@ to that one. It compares them by meaning, and a SEQUENCE OF position by position
       apns[1].qci signalling
     }
 
-The base itself, and any value that it wouldn't fit, is printed in full. `--defaults` affects only
-what's printed whole. The exit code is 0 whether or not profiles differ, and 2 for a missing or
-unknown base.
+The base itself is printed in full. So is any value that it wouldn't fit, and any that reading the
+base would need, since its changes would depend on themselves. `--defaults` affects only what's
+printed whole. The exit code is 0 whether or not profiles differ, and 2 for a missing or unknown base.
 
 `diff` never names a position in a SET OF. A set that differs from the base's is printed whole and
 sorted, as one change, and one that has the same items, each as many times, gives no change. A value

@@ -1,66 +1,75 @@
-// Finds the values whose text would depend on itself if it left out defaults. That takes a type
-// that recurses, and a DEFAULT that's made from a printed value:
+// Finds the values whose text would depend on itself, through the base or a DEFAULT that's made
+// from a printed value. Here, `leaf` takes `base`, which takes the DEFAULT, which takes `leaf`:
 //
-//     T ::= SET { kids SET OF T DEFAULT { leaf } }
+//     T ::= SET { kids SEQUENCE OF T DEFAULT { leaf } }
 //     base T ::= {}
 //     leaf T ::= base WITH { kids[0] ABSENT }
 part of profiles
 
-// Reading the text of `id` takes `other`, if defaults are omitted. A value that's printed takes its
-// base and the DEFAULTs that it leaves out, and any other takes what it does in the input.
-spec fn Printout.takes(self, id: ValueId, other: ValueId) -> Bool {
+// Reading `id` back may take `other`. A value that's printed takes its base and the DEFAULTs that
+// it leaves out, and any other takes what it does in the input. A base that isn't printed may also
+// be read with its defaults omitted.
+spec fn Printout.takes(self, id: ValueId, other: ValueId, style: DefaultStyle) -> Bool {
   opaque
 
-  if not (@ids.has(id) or @base == id) {
+  if not @ids.has(id) {
     @written_needs(id).has(other)
-  } else if @base is some(from) and @changes_from(from, id, :omit) is some(changes) {
+      or (@base == id
+        and id < @checked.program.values.size
+        and leaves_out(@in_full(id, :omit), other))
+  } else if @base is some(from) and @changes_from(from, id, style) is some(changes) {
     other == from
       or any change in changes { change.value is some(whole) and leaves_out(whole, other) }
   } else {
-    id < @checked.program.values.size and leaves_out(@in_full(id, :omit), other)
+    id < @checked.program.values.size and leaves_out(@in_full(id, style), other)
   }
 }
 
 // `id` is among definitions that are each taken by `id` itself or by one that comes before.
-pub spec fn Printout.depends_on_itself(self, id: ValueId) -> Bool {
+pub spec fn Printout.depends_on_itself(self, id: ValueId, style: DefaultStyle) -> Bool {
   any chain: List<ValueId> {
     chain.has(id) and every at, link in chain {
-      @takes(id, link) or any earlier in 0..at { @takes(chain[earlier], link) }
+      @takes(id, link, style) or any earlier in 0..at { @takes(chain[earlier], link, style) }
     }
   }
 }
 
 // Returns the values that have to be printed in full with their defaults spelled out, which depends
 // on nothing.
-pub fn Printout.on_loops(self) -> Set<ValueId> {
-  claim every id in result { @depends_on_itself(id) }
+pub fn Printout.on_loops(self, style: DefaultStyle) -> Set<ValueId> {
+  claim every id in result { @depends_on_itself(id, style) }
 
-  needs = @needs_from_defaults()
   var looped = Set<ValueId>()
+  if style is :spell and @unprinted_base() is none { return looped }
+
+  needs = @needs_on_loops(style)
   for id, _ in needs {
-    if @ids.has(id) and @leads_back(needs, id) { looped.add(id) }
+    if @ids.has(id) and @leads_back(needs, id, style) { looped.add(id) }
   }
 
   looped
 }
 
-// What each definition needs, for all that the DEFAULTs lead to. Every loop has a DEFAULT on it.
-fn Printout.needs_from_defaults(self) -> Map<ValueId, List<ValueId>> {
-  claim @are_taken(result)
+// What each definition needs, for all that may be on a loop. Every loop goes through a DEFAULT, or
+// through something that the base is written with.
+fn Printout.needs_on_loops(self, style: DefaultStyle) -> Map<ValueId, List<ValueId>> {
+  claim @are_taken(result, style)
   claim every _, others in result {
     every other in others { result.has(other) }
   }
 
   var needs = Map<ValueId, List<ValueId>>(), stack = @checked.default_ids()
+  if @unprinted_base() is some(from) { stack.extend(@written_needs(from)) }
+
   while stack.pop() is some(id) {
-    invariant @are_taken(needs)
+    invariant @are_taken(needs, style)
     invariant every _, others in needs {
       every other in others { needs.has(other) or stack.has(other) }
     }
 
     if needs.has(id) { continue }
 
-    found = if @is_rewritten(id) { @printed_needs(id) } else { @written_needs(id) }
+    found = if @ids.has(id) { @printed_needs(id, style) } else { @unprinted_needs(id) }
     stack.extend(found)
     needs[id] = found
   }
@@ -68,15 +77,20 @@ fn Printout.needs_from_defaults(self) -> Map<ValueId, List<ValueId>> {
   needs
 }
 
-spec fn Printout.are_taken(self, needs: Map<ValueId, List<ValueId>>) -> Bool {
+spec fn Printout.are_taken(self, needs: Map<ValueId, List<ValueId>>, style: DefaultStyle) -> Bool {
   every id, others in needs {
-    every other in others { @takes(id, other) }
+    every other in others { @takes(id, other, style) }
   }
 }
 
-fn Printout.leads_back(self, needs: Map<ValueId, List<ValueId>>, id: ValueId) -> Bool {
-  proved require @are_taken(needs)
-  claim if result { @depends_on_itself(id) }
+fn Printout.leads_back(
+  self,
+  needs: Map<ValueId, List<ValueId>>,
+  id: ValueId,
+  style: DefaultStyle,
+) -> Bool {
+  proved require @are_taken(needs, style)
+  claim if result { @depends_on_itself(id, style) }
 
   // `needs` is proved to have all that it leads to, so the `else` is never reached.
   reached = graph.reachable(needs[id], other => needs.get(other) else [])
@@ -88,13 +102,25 @@ fn Printout.written_needs(self, id: ValueId) -> List<ValueId> {
   reader.read_definition(@checked.program, @checked.types, @unread, id).needs
 }
 
-// The definitions that a value's text depends on, when its defaults are omitted.
-fn Printout.printed_needs(self, id: ValueId) -> List<ValueId> {
-  claim if @is_rewritten(id) {
-    every other in result { @takes(id, other) }
+fn Printout.unprinted_needs(self, id: ValueId) -> List<ValueId> {
+  claim if not @ids.has(id) {
+    every other in result {
+      every style: DefaultStyle { @takes(id, other, style) }
+    }
   }
 
-  if @base is some(from) and @changes_from(from, id, :omit) is some(changes) {
+  if @base != id { return @written_needs(id) }
+
+  @written_needs(id) + left_out(@in_full(id, :omit)).keys()
+}
+
+// The definitions that a value's text depends on.
+fn Printout.printed_needs(self, id: ValueId, style: DefaultStyle) -> List<ValueId> {
+  claim if @ids.has(id) {
+    every other in result { @takes(id, other, style) }
+  }
+
+  if @base is some(from) and @changes_from(from, id, style) is some(changes) {
     var needs = Set.of([from])
     for change in changes {
       if change.value is some(whole) { add_left_out(whole, edit needs) }
@@ -103,7 +129,7 @@ fn Printout.printed_needs(self, id: ValueId) -> List<ValueId> {
     return needs.keys()
   }
 
-  left_out(@in_full(id, :omit)).keys()
+  left_out(@in_full(id, style)).keys()
 }
 
 // The DEFAULTs that the value leaves out, at any depth.

@@ -87,14 +87,15 @@ fn normalize(files: [cli.FileOrDash], options: Normalize, base_name: Text?) {
 fn print(checked: Checked, ids: [ValueId], base: ValueId?, style: DefaultStyle) {
   // Each value gets the style that was asked for, unless its text would then depend on itself.
   claim before Printout.normalized(used_printout, id, used) {
-    ids.has(id) and (used == style or (style is :omit and used_printout.depends_on_itself(id)))
+    ids.has(id)
+      and (used == style or (style is :omit and used_printout.depends_on_itself(id, style)))
   }
 
   claim before Printout.text(_, id, used) { ids.has(id) and used == style }
   claim before Checked.printout(_, printed, from) { printed == ids and from == base }
 
   printout = checked.printout(ids, base)
-  on_loops = if style is :omit { printout.on_loops() } else { Set<ValueId>() }
+  on_loops = printout.on_loops(style)
   io.with_stdout(
     add => for index, id in ids {
       if index > 0 { add("\n") }

@@ -77,6 +77,11 @@ fn Checked.sorted_defaults(self) -> Defaults {
 // Whether it's this command's text that stands for the value, when the output is read back.
 fn Printout.is_rewritten(self, id: ValueId) -> Bool { @ids.has(id) or @base == id }
 
+// Such a base may be read back as it was written, or in either normal form.
+fn Printout.unprinted_base(self) -> ValueId? {
+  if @base is some(from) and not @ids.has(from) { from } else { none }
+}
+
 fn Printout.sorted(self, type_id: TypeId, value: Value) -> Value {
   proved require validity.belongs_to(@checked.types, type_id, value)
   claim is_rearranged(@checked.types, type_id, value, result)
