@@ -249,6 +249,36 @@ test "so is one that the base is written as changes to" with scenarios {
   })
 }
 
+test "a printed value keeps its written order if the base counts its items" with scenarios {
+  with_tool(() => {
+    base = `base Profile ::= { imsi "001", barred usual WITH { [0] ABSENT } }`
+    values = `
+      usual SET OF Plmn ::= { "26202", "20801" }
+      v Profile ::= { imsi "002", barred { "20801" } }
+      `
+
+    expect diffed("--base base", networks, base, values)
+      == `usual SET OF Plmn ::= { "26202", "20801" } v Profile ::= base WITH { imsi "002" }`
+  })
+}
+
+test "a base keeps its written order if a value that's counted may take it as a default"
+    with scenarios {
+  with_tool(() => {
+    write_file("base", `base SET OF INTEGER ::= { 2, 1 }`)
+    write_file("p", `x U ::= { s { 2, 1 } }  v T ::= {}`)
+    write_file(
+      "t",
+      `
+        U ::= SET { s SET OF INTEGER DEFAULT base }
+        T ::= SET { u U DEFAULT x WITH { s[0] ABSENT } }
+        `,
+    )
+
+    expect_diff_to_read_back(:omit)
+  })
+}
+
 // What diff prints for the file p has to give the same profiles with each form of the base.
 fn expect_diff_to_read_back(style: DefaultStyle) {
   profiles = run_command("normalize -t t -t base p")
