@@ -266,7 +266,7 @@ test "a base keeps its written order if a value that's counted may take it as a 
     with scenarios {
   with_tool(() => {
     write_file("base", `base SET OF INTEGER ::= { 2, 1 }`)
-    write_file("p", `x U ::= { s { 2, 1 } }  v T ::= {}`)
+    write_file("plain", plain_sets)
     write_file(
       "t",
       `
@@ -275,20 +275,54 @@ test "a base keeps its written order if a value that's counted may take it as a 
         `,
     )
 
-    expect_diff_to_read_back(:omit)
+    expect_diff_to_read_back(`x U ::= { s { 2, 1 } }  v T ::= {}`, :omit)
   })
 }
 
-// What diff prints for the file p has to give the same profiles with each form of the base.
-fn expect_diff_to_read_back(style: DefaultStyle) {
-  profiles = run_command("normalize -t t -t base p")
+// The profiles in `input`, with every set sorted. The file named plain has their types without any
+// DEFAULT, so nothing keeps its written order.
+fn profiles_in(input: Str, base: Str) -> Text {
+  spelled = run_command("normalize -t t -t {base} -", input: input)
+  expect spelled.stderr == ""
+  sorted = run_command("normalize -t plain -", input: spelled.stdout)
+  expect sorted.stderr == ""
+  sorted.stdout
+}
+
+// What diff prints for `values` has to give the same profiles with each form of the base.
+fn expect_diff_to_read_back(values: Str, style: DefaultStyle) {
+  write_file("p", values)
   changes = run_command("diff --base base --defaults {style} -t t -t base p").stdout
   for form in DefaultStyle.all {
     write_file("{form}", run_command("normalize --defaults {form} -t t -t p base").stdout)
   }
 
-  for base in ["base", "spell", "omit"] {
-    expect run_command("normalize -t t -t {base} -", input: changes) == profiles
+  profiles = profiles_in(values, "base")
+  for base in ["base", "spell", "omit"] { expect profiles_in(changes, base) == profiles }
+}
+
+// Each definition but the base goes with the types, or among the values that are printed.
+fn expect_any_split_to_read_back(
+  edit rng: random.Rng,
+  declared: Str,
+  definitions: [Text],
+  style: DefaultStyle,
+) {
+  var shared = copy declared, values = ""
+  for definition in definitions {
+    if definition.starts_with("base ") {
+      write_file("base", definition)
+    } else if rng.below(4) == 0 {
+      shared.add("\n{definition}")
+    } else {
+      values.add("\n{definition}")
+    }
+  }
+
+  // A DEFAULT may be made from itself, and then it's refused.
+  write_file("t", shared)
+  if not run_command("check t base -", input: values).stderr.contains("in terms of itself") {
+    expect_diff_to_read_back(values, style)
   }
 }
 
@@ -316,24 +350,65 @@ test "what diff prints reads back, whatever the base and the DEFAULTs are made f
   var rng = random.new(seed), names: List<Text> = ["base", "a", "b", "c"]
   rng.shuffle(edit names)
 
-  // Each value only names those before it, and goes in a file that's printed or one that isn't.
-  var files = Map.of_pairs<Text, Text>([("t", ""), ("base", ""), ("p", "")])
+  // Each value only names those before it.
+  var definitions = List<Text>()
   for at, name in names {
-    file = if name == "base" { "base" } else if rng.below(4) == 0 { "t" } else { "p" }
-    files[file].add("{name} T ::= {any_tree(edit rng, names[..at])}\n")
+    definitions.push("{name} T ::= {any_tree(edit rng, names[..at])}")
   }
 
   list = if rng.below(2) == 0 { "SEQUENCE" } else { "SET" }
   kid = any_tree(edit rng, names[..rng.below(3)])
-  files["t"].add("T ::= SET \{ n INTEGER DEFAULT 0, kids {list} OF T DEFAULT \{ {kid} } }")
+  declared = "T ::= SET \{ n INTEGER DEFAULT 0, kids {list} OF T DEFAULT \{ {kid} } }"
+  with_tool(() => {
+    write_file("plain", "T ::= SET \{ n INTEGER, kids {list} OF T }")
+    expect_any_split_to_read_back(edit rng, declared, definitions, style)
+  })
+}
+
+const plain_sets = `S ::= SET OF INTEGER  U ::= SET { s S }  T ::= SET { u U }`
+
+// The same two items in either order, or a set that's made from one of `names`.
+fn any_set(edit rng: random.Rng, names: [Text]) -> Text {
+  name = rng.choice(names) else `{ 2, 1 }`
+  forms: List<Text> = [`{ 1, 2 }`, `{ 2, 1 }`, name, name, "{name} WITH \{ [0] 2 }"]
+  forms[rng.below(if names.is_empty() { 4 } else { 5 })]
+}
+
+fn any_holder(edit rng: random.Rng, sets: [Text], names: [Text]) -> Text {
+  name = rng.choice(names) else return "\{ s {any_set(edit rng, sets)} }"
+  forms: List<Text> = [`{}`, name, "{name} WITH \{ s[0] 1 }", "{name} WITH \{ s[1] 1 }"]
+  forms[rng.below(forms.size)]
+}
+
+test "what diff prints reads back, whichever sets are changed by position" (
+  seed: u32,
+  style: DefaultStyle,
+) with scenarios {
+  var rng = random.new(seed), names: List<Text> = ["x", "y", "u", "w", "a", "b"]
+  names[rng.below(names.size)] = "base"
+  sets = names[..2]
+  holders = names[2..4]
+
+  var definitions = List<Text>()
+  for at, name in sets {
+    definitions.push("{name} S ::= {any_set(edit rng, sets[..at])}")
+  }
+
+  for at, name in holders {
+    definitions.push("{name} U ::= {any_holder(edit rng, sets, holders[..at])}")
+  }
+
+  definitions.push("{names[4]} T ::= \{}")
+  definitions.push("{names[5]} T ::= \{ u {any_holder(edit rng, sets, holders)} }")
+  declared = """
+    S ::= SET OF INTEGER
+    U ::= SET \{ s S DEFAULT {any_set(edit rng, sets)} }
+    T ::= SET \{ u U DEFAULT {any_holder(edit rng, sets, holders)} }
+    """
 
   with_tool(() => {
-    for name, text in files { write_file(name, text) }
-
-    // The DEFAULT may be made from itself, and then it's refused.
-    if not run_command("check t base p").stderr.contains("in terms of itself") {
-      expect_diff_to_read_back(style)
-    }
+    write_file("plain", plain_sets)
+    expect_any_split_to_read_back(edit rng, declared, definitions, style)
   })
 }
 
