@@ -76,8 +76,10 @@ The normal form
   each item as many times.
 - If a DEFAULT counts a set's items, the printed values that it's made from are printed in full, keep
   their sets in written order, and equal a default only in that order. So do those that their fields'
-  DEFAULTs name. Adding items doesn't count, and nothing is kept back if those values, the base and
-  the DEFAULTs are written in sorted order.
+  DEFAULTs name, and those in a DEFAULT that it may get by way of a value that isn't printed. Adding
+  items doesn't count, and nothing is kept back if those values, the base and the DEFAULTs are
+  written in sorted order.
+- For rule 9, the same goes for `diff`'s base if that isn't printed and counts a set's items.
 - An item's text is compared as it's laid out in lines, so `{}` comes after braces that hold
   something. Only an item that's itself an INTEGER goes by value, and not one inside a choice.
 - A number that has a name is printed by name. Named bits are printed by name, in bit order.

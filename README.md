@@ -40,7 +40,8 @@ written order.
 - You may write the items in any order. Positions in `WITH` and in errors count them as written.
 
 So normalizing a profile can move its items. If others change its sets by position, normalize them in
-the same run. A value that a DEFAULT changes that way keeps its written order, as NOTES.md explains.
+the same run. A value keeps its written order if a DEFAULT changes it that way, or if `diff`'s base
+does and isn't printed. NOTES.md has the details.
 
 ## Changes
 
@@ -128,7 +129,7 @@ belongs to a type, and src/set_meaning.stet what sorting does.
 - **Sorting loses no item, adds none and alters none,** at any depth, and moves only the items of a
   SET OF. That holds for DEFAULTs too.
 - **A profile that's printed in full has its sets in order:** numbers by value, and other items by
-  their text. The exception is a profile that keeps its written order for a DEFAULT's sake (see Sets).
+  their text. The exception is a profile that keeps its written order (see Sets).
   Finding those profiles is only tested, as is the order of a set that comes from a DEFAULT or is
   printed in a change. That any order of a set's items gives the same text is only tested too.
 - **`diff`'s comparison finds no changes only if its two values are the same,** once their defaults

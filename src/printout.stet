@@ -25,7 +25,7 @@ pub fn Checked.printout(self, ids: [ValueId], base: ValueId?) -> Printout {
   unread = List.filled(@program.values.size, Progress.pending)
   var printout = Printout { checked: self, ids: Set.of(ids), base, unread, defaults }
 
-  used = printout.used_by_defaults()
+  used = printout.relied_on()
   if printout.may_reorder(used) { printout.held = printout.counted_by(used) }
   printout
 }
@@ -74,10 +74,7 @@ fn Checked.sorted_defaults(self) -> Defaults {
   filled
 }
 
-// Whether it's this command's text that stands for the value, when the output is read back.
-fn Printout.is_rewritten(self, id: ValueId) -> Bool { @ids.has(id) or @base == id }
-
-// Such a base may be read back as it was written, or in either normal form.
+// A base that isn't printed may be read back as it was written, or in either normal form.
 fn Printout.unprinted_base(self) -> ValueId? {
   if @base is some(from) and not @ids.has(from) { from } else { none }
 }

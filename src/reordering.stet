@@ -1,22 +1,21 @@
-// Finds what sorting a printed value would do to a DEFAULT that's made from it, when the output is
-// read back. Here, sorting `x` would turn the DEFAULT from { 1, 2 } into { 2, 3 }:
+// Finds what sorting a printed value would do to a DEFAULT or a base that's made from it, when the
+// output is read back. Here, sorting `x` would turn the DEFAULT from { 1, 2 } into { 2, 3 }:
 //
 //     T ::= SET { s S DEFAULT x WITH { [0] ABSENT } }
 //     x S ::= { 3, 1, 2 }
 part of profiles
 
-// The DEFAULTs and all that they're made from, as far as the first printed values.
-fn Printout.used_by_defaults(self) -> Set<ValueId> {
-  graph.reachable(@checked.default_ids(), id => if @is_rewritten(id) {
-    []
-  } else {
-    @written_needs(id)
-  })
+// The definitions that the output is read with: the DEFAULTs, the base, and all that they're made
+// from, as far as the first printed values.
+fn Printout.relied_on(self) -> Set<ValueId> {
+  var starts = @checked.default_ids()
+  if @unprinted_base() is some(from) { starts.push(from) }
+  graph.reachable(starts, id => if @ids.has(id) { [] } else { @written_needs(id) })
 }
 
-// If not, every DEFAULT reads back just as it is now.
+// If not, all of those read back just as they are now.
 fn Printout.may_reorder(self, used: Set<ValueId>) -> Bool {
-  printed = used.filter(id => @is_rewritten(id))
+  printed = used.filter(id => @ids.has(id))
   not printed.is_empty()
     and (@checked.default_ids().any(id => @is_unsorted(id, id))
       or printed.any(id => @is_unsorted(id, id) or (@base is some(from) and @is_unsorted(from, id)))
@@ -35,15 +34,19 @@ fn Printout.is_unsorted(self, id: ValueId, user: ValueId) -> Bool {
 fn Printout.counted_by(self, used: Set<ValueId>) -> Set<ValueId> {
   claim if @checked.resolved.counting.is_empty() { result.is_empty() }
 
-  counting = used.filter(id => @checked.resolved.counting.has(id) and not @is_rewritten(id))
-  reached = graph.reachable(counting.keys(), id => if @is_rewritten(id) {
-    defaults_in(@as_written(id, :spell))
-  } else {
-    @written_needs(id)
-  })
-
+  counting = used.filter(id => @checked.resolved.counting.has(id) and not @ids.has(id))
+  reached = graph.reachable(counting.keys(), id => @order_sources(id))
   prove if reached.size > 0 { counting.has(reached.keys()[0]) }
-  reached.filter(id => @is_rewritten(id))
+  reached.filter(id => @ids.has(id))
+}
+
+// The definitions that the order of this one's sets may come from. A value that isn't printed here
+// may be in another run, with its defaults omitted.
+fn Printout.order_sources(self, id: ValueId) -> List<ValueId> {
+  if @ids.has(id) { return defaults_in(@as_written(id, :spell)) }
+  if @checked.program.values[id].role is :default { return @written_needs(id) }
+
+  @written_needs(id) + left_out(@as_written(id, :omit)).keys()
 }
 
 fn defaults_in(value: Value) -> List<ValueId> {
