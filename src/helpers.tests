@@ -1,3 +1,4 @@
+import tasks
 import ./profiles { Checked, DefaultStyle }
 import ./source { Rejected, Source }
 import ./syntax { ValueId }
@@ -78,4 +79,17 @@ pub fn first_value(text: Str, style: DefaultStyle) -> Text {
 fn normal_forms(checked: Checked, ids: [ValueId], style: DefaultStyle) -> List<Text> {
   printout = checked.printout(ids, none)
   ids.map(id => printout.text(id, style))
+}
+
+// A list of 10,000 items, with a different number of six digits in place of each one's #.
+pub fn large_list(item: Str) -> Text {
+  "\{ {List.filled_by(10_000, n => item.replace("#", "{100_000 + n * 7919 % 900_000}")).join(", ")} }"
+}
+
+// 10,000 lines, each with its number in place of the #.
+pub fn many(line: Str) -> Text { List.filled_by(10_000, n => line.replace("#", "{n}")).join("\n") }
+
+// Fails the test if the work takes as long as going through a large list for each of many lines.
+pub fn quickly<E: Copy>(work: fn() fails E) {
+  tasks.isolated(limits: tasks.Limits { cpu: :total(2s) }, work)
 }

@@ -1,5 +1,5 @@
 import tasks
-import ./helpers { normal_form, problems_in, problems_with }
+import ./helpers { large_list, many, normal_form, problems_in, problems_with, quickly }
 
 expect normal_form(`INTEGER { top(9) } x INTEGER ::= 9`, "x") == "top"
 expect normal_form(`IA5String x NumericString ::= "001"`, "x") == `"001"`
@@ -105,4 +105,75 @@ test "variants share the large parts that they leave unchanged" {
 
   for n in 0..300 { text.add("\n" + use.replace("#", "{n}")) }
   expect problems_in_little_memory(text) == []
+}
+
+const networks = `
+  Plmn ::= NumericString (SIZE (5..6)) (FROM ("0".."9"))
+  Flags ::= BIT STRING { a(0) }
+  `
+
+test "a large list isn't gone through for each reference, whatever type it crosses to" {
+  (given, wanted, item) = each(
+    ("SEQUENCE OF Plmn", "SEQUENCE OF Plmn", `"#"`),
+    ("SET OF IA5String", "SET SIZE (1..MAX) OF Plmn", `"#"`),
+    ("SET OF BIT STRING", "SET OF Flags", "'#0'H"),
+    ("SET OF SET OF INTEGER", "SET OF SET OF INTEGER (0..999999)", `{ # }`),
+  )
+
+  use = each(
+    `v# P ::= { field large }`,
+    `v# Wanted ::= large`,
+    `v# P ::= { field own# }  own# Given ::= large`,
+    `v# P ::= { lists own# }  own# SET OF Given ::= { large }`,
+  )
+
+  text = """
+    {networks} Given ::= {given}  Wanted ::= {wanted}  large {given} ::= {large_list(item)}
+    P ::= SET \{ field {wanted} OPTIONAL, lists SET OF {wanted} OPTIONAL }
+    {many(use)}
+    """
+
+  quickly(() => { expect problems_in(text) == [] })
+}
+
+test "nor for each value that has the same type written out" {
+  (declared, item) = each(("SEQUENCE OF Plmn", `"#"`), ("SET OF INTEGER (0..999999)", "#"))
+  text = "{networks} large {declared} ::= {large_list(item)} {many("v# {declared} ::= large")}"
+  quickly(() => { expect problems_in(text) == [] })
+}
+
+test "nor for each place that it doesn't fit" {
+  items = large_list(`"#"`).replace("}", `, "1" }`)
+  uses = many(`v# P ::= { field large }`)
+  text = "{uses} {networks} P ::= SET \{ field SET OF Plmn } large SET OF IA5String ::= {items}"
+  quickly(() => { expect problems_in(text).size == 10_000 })
+}
+
+type Small = Int where 0 <= it <= 3
+
+// Each field is for lists of at most `size` numbers up to `top`. A use is a field and a list.
+test "a list has to fit each place where it's used, wherever else it has been" (
+  bounds: [(Small, Small); 4],
+  lists: [List<Small>; 4],
+  uses: List<(Small, Small)>,
+) {
+  var text = "", expected = List<Text>()
+  for n, (field, list) in uses {
+    text.add("v{n} P ::= \{ f{field}\nl{list} }\n")
+    (size, top) = bounds[field]
+    if lists[list].size > size or lists[list].any(number => number > top) {
+      expected.push("{2 * n + 2}:1: v{n}.f{field}")
+    }
+  }
+
+  var fields = List<Text>()
+  for n, (size, top) in bounds {
+    fields.push("f{n} SET SIZE (0..{size}) OF INTEGER (0..{top}) OPTIONAL")
+    numbers = lists[n].map(number => "{number}").join(", ")
+    text.add("l{n} SET OF INTEGER (0..{lists[n].max() else 0}) ::= \{ {numbers} }\n")
+  }
+
+  found = problems_in("{text} P ::= SET \{ {fields.join(", ")} }")
+  expect found.size == expected.size
+  for at, start in expected { expect found[at].starts_with("{start}: ") }
 }
