@@ -53,7 +53,7 @@ pub spec fn can_name(before: Value, step: Step, change: Change) -> Bool {
     :simple(_) => false
     :record(_) => step is :member(_)
     :choice(name, _) => step == :member(name)
-    :list(items) => step is :item(at) and (at < items.size or change.action is :put(_))
+    :list(_, items) => step is :item(at) and (at < items.size or change.action is :put(_))
   }
 }
 
@@ -70,7 +70,7 @@ pub spec fn keeps_the_rest(shape: Shape, before: Value, changes: Changes, after:
       and every at in 0..fields.size {
         changes.has(:member(members.key_at(at))) or kept[at] == fields[at]
       }
-    :list(items) => after is :list(kept) and keeps_other_items(items, changes, kept)
+    :list(_, items) => after is :list(_, kept) and keeps_other_items(items, changes, kept)
   }
 }
 
@@ -117,14 +117,14 @@ pub spec fn part_of(shape: Shape, value: Value, step: Step) -> Value? {
         and members.position(name) is some(at)
         and at < fields.size => fields[at].value
     :choice(name, inner) if step == :member(name) => inner.value
-    :list(items) if step is :item(at) and at < items.size => items[at]
+    :list(_, items) if step is :item(at) and at < items.size => items[at]
     else => none
   }
 }
 
 // Steps give the base's positions, so this finds where an item has gone.
 pub spec fn part_after(shape: Shape, changes: Changes, after: Value, step: Step) -> Value? {
-  if after is :list(items) and step is :item(at) {
+  if after is :list(_, items) and step is :item(at) {
     to = moved_to(changes, at)
     if action_at(changes, at) is some(:absent) or to >= items.size { none } else { items[to] }
   } else {

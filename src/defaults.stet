@@ -42,10 +42,10 @@ pub fn Defaults.restore(self, value: Value) -> Value {
   match value {
     :simple(_) => value
     :choice(name, inner) => :choice(name, Frozen.of(@restore(inner)))
-    :list(items) => {
+    :list(_, items) => {
       var restored = List<Value>()
       for item in items.value { restored.push(@restore(item)) }
-      :list(Frozen.of(restored))
+      :list(none, Frozen.of(restored))
     }
     :record(fields) => {
       var restored = List<Field>()
@@ -77,10 +77,10 @@ pub fn Defaults.omit(self, value: Value) -> Value {
   match value {
     :simple(_) => value
     :choice(name, inner) => :choice(name, Frozen.of(@omit(inner)))
-    :list(items) => {
+    :list(_, items) => {
       var kept = List<Value>()
       for item in items.value { kept.push(@omit(item)) }
-      :list(Frozen.of(kept))
+      :list(none, Frozen.of(kept))
     }
     :record(fields) => {
       var kept = List<Field>()
@@ -99,12 +99,12 @@ pub fn Defaults.omit(self, value: Value) -> Value {
   }
 }
 
-// No field that has a default is absent, at any depth.
+// No field that has a default is absent and no list has a place, at any depth.
 pub spec fn is_spelled_out(value: Value) -> Bool {
   match value {
     :simple(_) => true
     :choice(_, inner) => is_spelled_out(inner)
-    :list(items) => every item in items.value { is_spelled_out(item) }
+    :list(place, items) => place is none and every item in items.value { is_spelled_out(item) }
     :record(fields) => every field in fields.value {
       if field.value is some(inner) { is_spelled_out(inner) } else { field.default is none }
     }
@@ -116,7 +116,7 @@ pub spec fn leaves_out(value: Value, id: ValueId) -> Bool {
   match value {
     :simple(_) => false
     :choice(_, inner) => leaves_out(inner, id)
-    :list(items) => any item in items.value { leaves_out(item, id) }
+    :list(_, items) => any item in items.value { leaves_out(item, id) }
     :record(fields) => any field in fields.value {
       if field.value is some(inner) { leaves_out(inner, id) } else { field.default == id }
     }
@@ -128,21 +128,22 @@ pub spec fn has_field_with(value: Value, id: ValueId) -> Bool {
   match value {
     :simple(_) => false
     :choice(_, inner) => has_field_with(inner, id)
-    :list(items) => any item in items.value { has_field_with(item, id) }
+    :list(_, items) => any item in items.value { has_field_with(item, id) }
     :record(fields) => any field in fields.value {
       field.default == id or (field.value is some(inner) and has_field_with(inner, id))
     }
   }
 }
 
-// `full` is `short` with its absent defaults filled in, and with nothing else changed.
+// `full` is `short` with its absent defaults filled in and its lists' places dropped, and with
+// nothing else changed.
 pub spec fn restores_to(defaults: Map<ValueId, Value>, short: Value, full: Value) -> Bool {
   match short {
     :simple(_) => full == short
     :choice(name, inner) => full is :choice(full_name, full_inner)
       and full_name == name
       and restores_to(defaults, inner, full_inner)
-    :list(items) => full is :list(full_items)
+    :list(_, items) => full is :list(none, full_items)
       and full_items.size == items.size
       and every at in 0..items.size { restores_to(defaults, items[at], full_items[at]) }
     :record(fields) => full is :record(full_fields)
@@ -164,7 +165,7 @@ pub spec fn keeps_no_default(defaults: Map<ValueId, Value>, full: Value, short: 
   match full {
     :simple(_) => true
     :choice(_, inner) => short is :choice(_, kept) and keeps_no_default(defaults, inner, kept)
-    :list(items) => short is :list(kept)
+    :list(_, items) => short is :list(_, kept)
       and kept.size == items.size
       and every at in 0..items.size { keeps_no_default(defaults, items[at], kept[at]) }
     :record(fields) => short is :record(kept)

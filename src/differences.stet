@@ -98,14 +98,14 @@ fn Finder.compare_parts(edit self, type_id: TypeId, base: Value, value: Value) -
         value_of(@defaults, after[at]),
       )
     }
-    (:list(element, :sequence), :list(before), :list(after)) => for at in 0..max(
+    (:list(element, :sequence), :list(_, before), :list(_, after)) => for at in 0..max(
       before.size, after.size,
     ) {
       @compare(:item(at), element.type_id, before.get(at), after.get(at))
     }
 
     // A position in a set would depend on how the base is written when the output is read.
-    (:list(_, :set), :list(before), :list(after)) => return before == after
+    (:list(_, :set), :list(_, before), :list(_, after)) => return before == after
       or (before.size == after.size and @in_order(type_id, base) == @in_order(type_id, value))
     (:choice(alternatives), :choice(name, before), :choice(chosen, after)) if chosen == name =>
       @compare(:member(name), alternatives[name].type_id, before.value, after.value)

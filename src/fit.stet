@@ -21,7 +21,7 @@ pub fn check(declared: Type, value: Value, place: Place) {
 
   misfit = match value {
     :simple(simple) => simple_misfit(declared, simple)
-    :list(items) => size_misfit(declared, items.size, "item", "items")
+    :list(_, items) => size_misfit(declared, items.size, "item", "items")
     :record(_) | :choice(_, _) => none
   }
 

@@ -87,7 +87,9 @@ pub fn large_list(item: Str) -> Text {
 }
 
 // 10,000 lines, each with its number in place of the #.
-pub fn many(line: Str) -> Text { List.filled_by(10_000, n => line.replace("#", "{n}")).join("\n") }
+pub fn many(line: Str) -> Text {
+  List.filled_by(10_000, n => line.replace("#", "{n}")).join("\n")
+}
 
 // Fails the test if the work takes as long as going through a large list for each of many lines.
 pub fn quickly<E: Copy>(work: fn() fails E) {

@@ -147,7 +147,7 @@ fn add_left_out(value: Value, edit ids: Set<ValueId>) {
   match value {
     :simple(_) => {}
     :choice(_, inner) => add_left_out(inner, edit ids)
-    :list(items) => for item in items.value { add_left_out(item, edit ids) }
+    :list(_, items) => for item in items.value { add_left_out(item, edit ids) }
     :record(fields) => for field in fields.value {
       if field.value is some(inner) {
         add_left_out(inner, edit ids)

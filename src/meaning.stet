@@ -74,7 +74,7 @@ pub spec fn means_literal(
         }
       }
     :list(element, _) => form is :braces(items)
-      and value is :list(elements)
+      and value is :list(_, elements)
       and elements.size == items.size
       and every at in 0..items.size {
         element_in(element, items[at]) is not none
@@ -134,7 +134,7 @@ pub spec fn is_same_value(types: [Type], id: TypeId, original: Value, value: Val
         and types[id].shape is :bits(names)
         and after.ones == before.ones
         and has_length(names, after, before.size)
-      :list(before) => value is :list(after)
+      :list(_, before) => value is :list(_, after)
         and types[id].shape is :list(element, _)
         and after.size == before.size
         and every at in 0..before.size {

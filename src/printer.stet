@@ -80,7 +80,7 @@ fn Printer.value(edit self, type_id: TypeId, value: Value) {
 
       @close(count)
     }
-    :list(items) => {
+    :list(_, items) => {
       :list(element, _) = declared.shape.value else panic("a list was read under this type")
       for at, item in items.value { @item(at, element.name, element.type_id, item) }
       @close(items.size)

@@ -213,7 +213,7 @@ fn Reader.height_of(self, value: Value) -> Int {
   parts: List<Value> = match value {
     :simple(_) => []
     :choice(_, inner) => [inner.value]
-    :list(items) => items.value
+    :list(_, items) => items.value
     :record(fields) => fields.filter_map(field => field.value else field.default.map(id => {
       :known(known) = @progress[id] else panic("a known value has its defaults")
       known.value
@@ -264,7 +264,7 @@ fn Reader.value(edit self, declared: Type, written: Notation) -> Value? {
     }
     :list(element, _) => {
       :braces(items) = written.form else fail mismatch(declared, written)
-      @list(element, items)
+      @list(element, items, written.place)
     }
     :choice(alternatives) => {
       :chosen(name, inner) = written.form else fail mismatch(declared, written)
@@ -387,9 +387,9 @@ fn field_position(declared: Type, fields: Members, label: Notation) -> Int {
   fields.position(name) else fail problem(label.place, "{declared.label} has no field '{name}'")
 }
 
-fn Reader.list(edit self, element: Element, items: [Item]) -> Value? {
+fn Reader.list(edit self, element: Element, items: [Item], place: Place) -> Value? {
   claim if @is_whole {
-    result is some(:list(list)) and list.size == items.size and every at in 0..items.size {
+    result is some(:list(_, list)) and list.size == items.size and every at in 0..items.size {
       meaning.element_in(element, items[at]) is some(term)
         and @has_read(element.type_id, term, list[at])
     }
@@ -404,5 +404,5 @@ fn Reader.list(edit self, element: Element, items: [Item]) -> Value? {
     }
   }
 
-  if elements.size < items.size { none } else { :list(Frozen.of(elements)) }
+  if elements.size < items.size { none } else { :list(Frozen.of(place), Frozen.of(elements)) }
 }

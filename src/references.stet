@@ -8,7 +8,7 @@ import ./simple_reader
 import ./source { Place, problem }
 import ./syntax { ValueId }
 import ./validity { belongs_to, has_shape }
-import ./values { Simple, Value }
+import ./values { ListPlace, Simple, Value }
 
 // Returns `value`, which was read under the type `from`, as a value of the type `to`. `place` is
 // the reference. Whatever doesn't change is shared, since every profile may name one large value.
@@ -27,7 +27,7 @@ pub fn convert(types: [Type], value: Value, from: TypeId, to: TypeId, place: Pla
   converted: Value? = match value {
     _ if given.origin == target.origin => value
     :simple(simple) => convert_simple(simple, given, target, place).map(each => Value.simple(each))
-    :list(items) => convert_list(types, items, given, target, place)
+    :list(written_at, items) => convert_list(types, written_at, items, given, target, place)
     :record(_) | :choice(_, _) => none
   }
 
@@ -44,6 +44,7 @@ fn other_label(given: Type, target: Type) -> Text {
 
 fn convert_list(
   types: [Type],
+  written_at: ListPlace?,
   items: Frozen<List<Value>>,
   given: Type,
   target: Type,
@@ -56,7 +57,7 @@ fn convert_list(
 
   claim if succeeds and result is some(list) { has_shape(types, target.shape, list) }
   claim if succeeds and result is some(list) {
-    list is :list(after)
+    list is :list(_, after)
       and target.shape is :list(wanted, _)
       and after.size == items.size
       and every at in 0..items.size { is_same_value(types, wanted.type_id, items[at], after[at]) }
@@ -79,7 +80,7 @@ fn convert_list(
     converted.push(convert(types, item, element.type_id, wanted.type_id, place))
   }
 
-  :list(if converted == items.value { items } else { Frozen.of(converted) })
+  :list(written_at, if converted == items.value { items } else { Frozen.of(converted) })
 }
 
 fn convert_simple(

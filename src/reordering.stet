@@ -53,7 +53,7 @@ fn defaults_in(value: Value) -> List<ValueId> {
   match value {
     :simple(_) => []
     :choice(_, inner) => defaults_in(inner)
-    :list(items) => items.flat_map(item => defaults_in(item))
+    :list(_, items) => items.flat_map(item => defaults_in(item))
     :record(fields) => fields.filter_map(field => field.default)
       + fields.filter_map(field => field.value).flat_map(inner => defaults_in(inner))
   }

@@ -28,7 +28,7 @@ pub spec fn is_rearranged(types: [Type], id: TypeId, before: Value, after: Value
               moved[at].value is none
             }
         }
-      :list(items) => after is :list(moved)
+      :list(_, items) => after is :list(_, moved)
         and types[id].shape is :list(element, order)
         and if order is :set {
           pair_off(types, element.type_id, items.value, items.size, moved.value)
@@ -98,7 +98,7 @@ pub spec fn are_alike(types: [Type], id: TypeId, first: Value, second: Value) ->
             others[at].value is none
           }
         }
-      :list(items) => second is :list(others)
+      :list(_, items) => second is :list(_, others)
         and types[id].shape is :list(element, _)
         and others.size == items.size
         and ((every at in 0..items.size {
@@ -124,7 +124,7 @@ pub spec fn is_sorted(types: [Type], defaults: Defaults, id: TypeId, value: Valu
           is_sorted(types, defaults, members.value_at(at).type_id, inner)
         }
       }
-    :list(items) => types[id].shape is :list(element, order)
+    :list(_, items) => types[id].shape is :list(element, order)
       and (every item in items.value { is_sorted(types, defaults, element.type_id, item) })
       and if order is :set { are_in_order(types, defaults, element.type_id, items.value) }
   }

@@ -43,14 +43,14 @@ pub fn sorted(types: [Type], defaults: Defaults, type_id: TypeId, value: Value) 
 
       :record(Frozen.of(done))
     }
-    (:list(element, order), :list(items)) => {
+    (:list(element, order), :list(place, items)) => {
       var done = List<Value>()
       for item in items.value { done.push(sorted(types, defaults, element.type_id, item)) }
 
       spec partners = done
       if order is :set and done.size > 1 { sort_items(types, defaults, element.type_id, edit done) }
       proof set_meaning.any_order_pairs_off(types, element.type_id, items.value, partners, done)
-      :list(Frozen.of(done))
+      :list(place, Frozen.of(done))
     }
     else => panic("the value was read under this type")
   }

@@ -17,7 +17,7 @@ pub spec fn has_shape(types: [Type], shape: Shape, value: Value) -> Bool {
     :choice(name, inner) => shape is :choice(alternatives)
       and alternatives.get(name) is some(chosen)
       and belongs_to(types, chosen.type_id, inner)
-    :list(items) => shape is :list(element, _)
+    :list(_, items) => shape is :list(element, _)
       and every item in items.value { belongs_to(types, element.type_id, item) }
     :record(fields) => shape is :record(members, _)
       and fields.size == members.size
@@ -41,7 +41,7 @@ pub spec fn has_default_of(member: Member, field: Field) -> Bool {
 pub spec fn meets_limits(declared: Type, value: Value) -> Bool {
   match value {
     :simple(simple) => simple_meets_limits(declared, simple)
-    :list(items) => is_allowed(declared.limits, :size, items.size)
+    :list(_, items) => is_allowed(declared.limits, :size, items.size)
     :record(_) | :choice(_, _) => true
   }
 }

@@ -50,7 +50,7 @@ pub fn part_at(shape: Shape, base: Value, step: Step) -> Value? {
 
       inner.value
     }
-    (:list(items), :item(at)) => items.get(at)
+    (:list(_, items), :item(at)) => items.get(at)
     else => panic("the step is declared")
   }
 }
@@ -67,13 +67,13 @@ fn end_of(size: Size, changes: Changes) -> Int {
 
 // The first position that's left out, and the first after it that a change names.
 pub fn gap(base: Value, changes: Changes) -> (Int, Int)? {
-  claim if result is none and base is :list(items) {
+  claim if result is none and base is :list(_, items) {
     every step, _ in changes {
       if step is :item(at) { at < end_of(items.size, changes) }
     }
   }
 
-  :list(items) = base else return none
+  :list(_, items) = base else return none
   end = end_of(items.size, changes)
   beyond = changes.filter_map((step, _) => if step is :item(at) and at > end { at } else { none })
   (end, try beyond.min())
@@ -118,9 +118,12 @@ pub fn with_parts(
       :record(fields, _) = shape else panic("a record was read under this type")
       :record(Frozen.of(changed_fields(fields, given, changes, parts)))
     }
-    :list(items) => {
+    :list(_, items) => {
       proof items_are_added(changes, items.size, end_of(items.size, changes))
-      :list(Frozen.of(changed_items(items, changes, parts)))
+      :list(
+        Frozen.of(changes.value_at(0).starts[0]),
+        Frozen.of(changed_items(items, changes, parts)),
+      )
     }
   }
 }
