@@ -187,6 +187,6 @@ one, a set of 200,000 items and the deepest nesting through the built program. I
 compared with another ASN.1 tool.
 
 Nothing limits how far references expand. If they double at each step, then normalizing them or
-using them as a DEFAULT can run out of memory, and crossing them to another list type can take
-hours. Sorting a set holds the text of all its items with their defaults spelled out, even if those are
-then omitted, and `diff` sorts a set again for each profile that changes it.
+using them as a DEFAULT can run out of memory. Sorting a set holds the text of all its items with
+their defaults spelled out, even if those are then omitted, and `diff` sorts a set again for each
+profile that changes it.

@@ -99,7 +99,8 @@ fn Printout.leads_back(
 
 // The definitions that one depends on, as it's written in the input.
 fn Printout.written_needs(self, id: ValueId) -> List<ValueId> {
-  reader.read_definition(@checked.program, @checked.types, @unread, id).needs
+  var crossings: Crossings = Map()
+  reader.read_definition(@checked.program, @checked.types, @unread, id, edit crossings).needs
 }
 
 fn Printout.unprinted_needs(self, id: ValueId) -> List<ValueId> {

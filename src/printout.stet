@@ -171,12 +171,14 @@ fn Printout.changes_from(
 // The base's value as the definition `id` would have it through a reference, if it fits.
 fn Checked.fitted(self, base: ValueId, id: ValueId) -> Value? {
   definition = @program.values[id]
+  var crossings: Crossings = Map()
   references.convert(
     @types,
     @resolved.values[base],
     @program.values[base].type_id,
     definition.type_id,
     definition.notation.place,
+    edit crossings,
   ) catch Problem(_) {
     return none
   }

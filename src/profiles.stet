@@ -9,7 +9,7 @@ import ./differences { Difference }
 import ./parser
 import ./printer
 import ./reader { Progress }
-import ./references
+import ./references { Crossings }
 import ./resolver { Resolved }
 import ./restoring
 import ./schema { Schema }

@@ -7,7 +7,7 @@ import ./fit
 import ./identifiers
 import ./meaning { field_of, means, means_literal }
 import ./notation { Form, Item, Notation }
-import ./references
+import ./references { Crossings }
 import ./restoring
 import ./schema { Type }
 import ./shapes { Element, Members, Order, Presence, Shape, TypeId }
@@ -63,9 +63,12 @@ pub fn read_definition(
   types: [Type],
   progress: [Progress],
   id: ValueId,
+  edit crossings: Crossings,
 ) -> Reading {
   proved require schema.agree_with_origins(types) and is_sound(program, types, progress)
   proved require restoring.are_linked(program.values, types)
+  proved require references.are_right(types, crossings)
+  claim references.are_right(types, crossings)
   claim if result.known is some(known) {
     belongs_to(types, program.values[id].type_id, known.value)
   }
@@ -84,7 +87,7 @@ pub fn read_definition(
   claim if result.known is some(known) { has_its_defaults(progress, known.value) }
 
   definition = program.values[id]
-  var reader = Reader { program, types, progress }
+  var reader = Reader { program, types, progress, crossings: replace(edit crossings, Map()) }
   value = reader.part(definition.label(), definition.type_id, definition.notation)
   known = if reader.is_whole {
     value.map(whole => Known {
@@ -96,6 +99,7 @@ pub fn read_definition(
     none
   }
 
+  crossings = reader.crossings
   Reading {
     known,
     problems: reader.problems,
@@ -108,6 +112,7 @@ type Reader {
   program: read Program,
   types: [Type],
   progress: [Progress],
+  crossings: Crossings,
   path: List<Text> = [],  // the steps to the part that's being read, as in alice, .apns, [2]
   height: Int = 0,
   has_changes: Bool = false,
@@ -117,7 +122,7 @@ type Reader {
   needs: List<ValueId> = [],
 }
   claim schema.agree_with_origins(@types) and is_sound(@program, @types, @progress)
-  claim restoring.are_linked(@program.values, @types)
+  claim restoring.are_linked(@program.values, @types) and references.are_right(@types, @crossings)
   // Once a part has gone wrong, the definition is never taken to be whole.
   claim every method {
     if @is_whole { old @is_whole }
@@ -231,7 +236,8 @@ fn Reader.reference(edit self, type_id: TypeId, name: Text, written: Notation) -
 
   known = try @depend_on(named.id, written.place)
   @reach_through(@path.size - 1, known, written.place)
-  references.convert(@types, known.value, @program.values[named.id].type_id, type_id, written.place)
+  from = @program.values[named.id].type_id
+  references.convert(@types, known.value, from, type_id, written.place, edit @crossings)
 }
 
 fn Reader.named_value(edit self, name: Text, place: Place) -> Value? {

@@ -10,10 +10,45 @@ import ./syntax { ValueId }
 import ./validity { belongs_to, has_shape }
 import ./values { ListPlace, Simple, Value }
 
+// What came of each list that has crossed to another type, since every profile may name one list.
+pub type Crossings = Map<Route, Crossing>
+
+// `from` and `to` are the types of the list's items.
+pub data Route { list: ListPlace?, from: TypeId, to: TypeId }
+
+pub data Crossing { items: Frozen<List<Value>>, outcome: Outcome }
+
+pub type Outcome = fits(Frozen<List<Value>>) | misfit(message: Text)
+
+pub spec fn are_right(types: [Type], crossings: Crossings) -> Bool {
+  every route, crossing in crossings {
+    if crossing.outcome is :fits(after) { are_converted(types, route.to, crossing.items, after) }
+  }
+}
+
+pub spec fn are_converted(types: [Type], to: TypeId, before: [Value], after: [Value]) -> Bool {
+  after.size == before.size and every at in 0..before.size {
+    belongs_to(types, to, after[at])
+      and is_same_value(types, to, before[at], after[at])
+      and every id: ValueId {
+        if leaves_out(after[at], id) { leaves_out(before[at], id) }
+      }
+  }
+}
+
 // Returns `value`, which was read under the type `from`, as a value of the type `to`. `place` is
 // the reference. Whatever doesn't change is shared, since every profile may name one large value.
-pub fn convert(types: [Type], value: Value, from: TypeId, to: TypeId, place: Place) -> Value {
+pub fn convert(
+  types: [Type],
+  value: Value,
+  from: TypeId,
+  to: TypeId,
+  place: Place,
+  edit crossings: Crossings,
+) -> Value {
   proved require schema.agree_with_origins(types) and belongs_to(types, from, value)
+  proved require are_right(types, crossings)
+  claim are_right(types, crossings)
   claim if succeeds { belongs_to(types, to, result) }
   claim if succeeds { is_same_value(types, to, value, result) }
   claim if succeeds {
@@ -24,11 +59,19 @@ pub fn convert(types: [Type], value: Value, from: TypeId, to: TypeId, place: Pla
 
   given = types[from]
   target = types[to]
+  if asks_no_more(target, given) { return value }
+
   converted: Value? = match value {
     _ if given.origin == target.origin => value
     :simple(simple) => convert_simple(simple, given, target, place).map(each => Value.simple(each))
-    :list(written_at, items) => convert_list(types, written_at, items, given, target, place)
-    :record(_) | :choice(_, _) => none
+    :list(list, items)
+        if given.shape is :list(element, order)
+          and target.shape is :list(wanted, wanted_order)
+          and order == wanted_order => {
+      route = Route { list, from: element.type_id, to: wanted.type_id }
+      :list(list, convert_items(types, items, route, place, edit crossings))
+    }
+    :list(_, _) | :record(_) | :choice(_, _) => none
   }
 
   fitted = converted
@@ -38,49 +81,49 @@ pub fn convert(types: [Type], value: Value, from: TypeId, to: TypeId, place: Pla
   fitted
 }
 
+// Whether every value of the type `given` is one of `target` as it stands.
+fn asks_no_more(target: Type, given: Type) -> Bool {
+  is_own_kind = given.shape is :record(_, _) | :choice(_) | :enumerated(_)
+  (given.origin == target.origin or (not is_own_kind and given.shape == target.shape))
+    and target.limits.all(limit => given.limits.has(limit))
+}
+
 fn other_label(given: Type, target: Type) -> Text {
   if given.label == target.label { "a different {target.label}" } else { target.label }
 }
 
-fn convert_list(
+fn convert_items(
   types: [Type],
-  written_at: ListPlace?,
   items: Frozen<List<Value>>,
-  given: Type,
-  target: Type,
+  route: Route,
   place: Place,
-) -> Value? {
-  proved require schema.agree_with_origins(types)
-  proved require if given.shape is :list(element, _) {
-    every item in items.value { belongs_to(types, element.type_id, item) }
-  }
+  edit crossings: Crossings,
+) -> Frozen<List<Value>> {
+  proved require schema.agree_with_origins(types) and are_right(types, crossings)
+  proved require every item in items.value { belongs_to(types, route.from, item) }
+  claim are_right(types, crossings)
+  claim if succeeds { are_converted(types, route.to, items, result) }
 
-  claim if succeeds and result is some(list) { has_shape(types, target.shape, list) }
-  claim if succeeds and result is some(list) {
-    list is :list(_, after)
-      and target.shape is :list(wanted, _)
-      and after.size == items.size
-      and every at in 0..items.size { is_same_value(types, wanted.type_id, items[at], after[at]) }
-  }
+  if asks_no_more(types[route.to], types[route.from]) { return items }
 
-  claim if succeeds and result is some(list) {
-    every id: ValueId {
-      if leaves_out(list, id) {
-        any item in items.value { leaves_out(item, id) }
-      }
+  if crossings.get(route) is some(earlier) and earlier.items == items {
+    return match earlier.outcome {
+      :fits(converted) => converted
+      :misfit(message) => fail problem(place, message)
     }
   }
 
-  :list(element, order) = given.shape.value else return none
-  :list(wanted, wanted_order) = target.shape.value else return none
-  if order != wanted_order { return none }
-
   var converted = List<Value>()
   for item in items.value {
-    converted.push(convert(types, item, element.type_id, wanted.type_id, place))
+    converted.push(convert(types, item, route.from, route.to, place, edit crossings)) catch found {
+      crossings[route] = Crossing { items, outcome: :misfit(found.message) }
+      fail found
+    }
   }
 
-  :list(written_at, if converted == items.value { items } else { Frozen.of(converted) })
+  after = if converted == items.value { items } else { Frozen.of(converted) }
+  crossings[route] = Crossing { items, outcome: :fits(after) }
+  after
 }
 
 fn convert_simple(

@@ -2,6 +2,7 @@
 import ./defaults { Defaults, leaves_out, restores_to }
 import ./meaning
 import ./reader { Progress, known_values }
+import ./references { Crossings }
 import ./restoring
 import ./schema { Type }
 import ./source { Problem, Rejected }
@@ -107,11 +108,12 @@ pub fn read_all(program: Program, types: [Type]) -> Resolved {
 
   var progress = List.filled(program.values.size, Progress.pending), problems = List<Problem>()
   var defaults = Defaults(), counting = Set<ValueId>(), stack = List<ValueId>()
+  var crossings: Crossings = Map()
   for id in reverse 0..program.values.size { stack.push(id) }
 
   prove restoring.are_linked(program.values, types)
   while stack.pop() is some(id) {
-    invariant reader.is_sound(program, types, progress)
+    invariant reader.is_sound(program, types, progress) and references.are_right(types, crossings)
     invariant are_values_so_far(program, types, known_values(progress))
     invariant are_defaults_so_far(program, types, known_values(progress), defaults)
 
@@ -120,7 +122,7 @@ pub fn read_all(program: Program, types: [Type]) -> Resolved {
     spec earlier = known_values(progress)
     progress[id] = :started
     prove known_values(progress) == earlier
-    reading = reader.read_definition(program, types, progress, id)
+    reading = reader.read_definition(program, types, progress, id, edit crossings)
     if reading.needs.is_empty() {
       progress[id] = if reading.known is some(known) { :known(known) } else { :broken }
       proof values_last(program, types, earlier, known_values(progress))

@@ -27,6 +27,11 @@ test "values are shared, so checking doesn't expand them" {
   expect problems_in("T ::= SET OF T {chain(100, `{ @, @ }`, `{}`)}") == []
 }
 
+test "nor does crossing them to another type" {
+  expect problems_in("U ::= SET OF U v U ::= x0 T ::= SET OF T {chain(100, `{ @, @ }`, `{}`)}")
+    == []
+}
+
 test "the deepest value that references may build reads back" {
   nested = `CHOICE { a T, b BIT STRING { c(0) } }`
   expect normal_form("{nested} {chain(498, "a : @", `b : { c }`)}", "x0").count(":") == 499
