@@ -22,3 +22,37 @@ usual SEQUENCE OF Plmn ::= $(list '"&"')
 END
 lines 100000 'p& Profile ::= { imsi "&", barred usual }' > profiles
 quickly check -t types profiles
+
+# The profiles leave a set to its DEFAULT, and the base names it.
+cat > types <<END
+Nets ::= SET OF NumericString
+Profile ::= SEQUENCE { imsi NumericString, barred Nets DEFAULT usual }
+base Profile ::= { imsi "0", barred usual }
+usual Nets ::= $(list '"&"')
+END
+lines 50000 'p& Profile ::= { imsi "&" }' > profiles
+lines 50000 'p& Profile ::= base WITH {\n  imsi "&"\n}\n' | sed '$d' > expected
+quickly diff --base base -t types profiles > out
+cmp expected out
+
+# The profiles name it themselves.
+lines 50000 'p& Profile ::= { imsi "&", barred usual }' > profiles
+lines 50000 'p& Profile ::= {\n  imsi "&"\n}\n' | sed '$d' > expected
+quickly normalize --defaults omit -t types profiles > out
+cmp expected out
+
+# The profiles are variants of a template, and the base is a normalized copy of it.
+lines 50000 'p& Profile ::= template WITH { imsi & }' > profiles
+lines 50000 'p& Profile ::= base WITH {\n  imsi &\n}\n' | sed '$d' > expected
+for kind in SEQUENCE SET; do
+  cat > types <<END
+File ::= SEQUENCE { id INTEGER, size INTEGER DEFAULT 1 }
+Profile ::= SEQUENCE { imsi INTEGER, files $kind OF File }
+template Profile ::= { imsi 0, files $(list '{ id & }') }
+END
+  for style in spell omit; do
+    quickly normalize --defaults "$style" types | sed 's/^template/base/' > base
+    quickly diff --base base -t types -t base profiles > out
+    cmp expected out
+  done
+done
