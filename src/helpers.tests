@@ -76,6 +76,14 @@ pub fn first_value(text: Str, style: DefaultStyle) -> Text {
   normal_forms(checked, checked.values_from(0)[..1], style)[0]
 }
 
+// What's printed for each of `values`, on one line. If `shared` has a value named base, it's diff's.
+pub fn printed_for(shared: Str, values: Str, style: DefaultStyle) -> List<Text> {
+  checked = profiles.check([file_of(shared), file_of(values)])
+  ids = checked.values_from(1)
+  printout = checked.printout(ids, checked.value_named("base"))
+  ids.map(id => on_one_line(printout.text(id, style)))
+}
+
 fn normal_forms(checked: Checked, ids: [ValueId], style: DefaultStyle) -> List<Text> {
   printout = checked.printout(ids, none)
   ids.map(id => printout.text(id, style))

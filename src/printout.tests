@@ -1,5 +1,5 @@
 import random
-import ./helpers { diff_of, normal_form, problems_with }
+import ./helpers { diff_of, large_list, many, normal_form, printed_for, problems_with, quickly }
 
 const subscribers = `
   Plmn ::= NumericString (SIZE (5..6))
@@ -144,4 +144,88 @@ test "the order of a set's items makes no difference to either normal form" (
   declared = "SET \{ a S, b S DEFAULT {written_as(sets)} } S ::= SET OF SET OF INTEGER"
   expect normal_form(declared, "\{ a {written_as(shuffled)}, b {written_as(shuffled)} }", style)
     == normal_form(declared, "\{ a {written_as(sets)} }", style)
+}
+
+// Defines `usual`, and `twin` as an equal list that shares nothing with it. A set's is reversed.
+fn equal_lists(kind: Str) -> Text {
+  var items = large_list(`{ id # }`).trim_prefix("\{ ").trim_suffix(" }").split_text(", ").list()
+  if kind == "SET" { items.reverse() }
+  """
+    File ::= SET \{ id INTEGER, size INTEGER DEFAULT 1 }
+    Files ::= {kind} OF File
+    usual Files ::= \{ {items.join(", ")} }
+    twin Files ::= {large_list(`{ id #, size 1 }`)}
+    """
+}
+
+// Each profile is printed as `expected`, with its number in place of the #.
+fn expect_quickly(shared: Str, values: Str, style: DefaultStyle, expected: Str) {
+  quickly(() => {
+    expect printed_for(shared, values, style).join("\n") == many(expected)
+  })
+}
+
+test "diff doesn't go through an unchanged list for each profile, wherever they get it from" {
+  declared = equal_lists(each("SEQUENCE", "SET")) + `
+    P ::= SET { n INTEGER, files Files DEFAULT usual }
+    one P ::= { n -1, files usual }
+    other P ::= { n -1, files twin }
+    `
+
+  base = each(`base P ::= { n -1 }`, `base P ::= { n -1, files twin }`)
+  values =
+    many(each(`v# P ::= { n # }`, `v# P ::= { n #, files usual }`, `v# P ::= one WITH { n # }`))
+  mixed = values.replace("0 P ::= one", "0 P ::= other")
+  expect_quickly("{declared} {base}", mixed, :spell, `base WITH { n # }`)
+}
+
+test "nor if it's inside what each profile writes for itself" {
+  declared = equal_lists("SET") + `
+    P ::= SET { n INTEGER, held SET OF CHOICE { files Files, none NULL } }
+    base P ::= { n -1, held { none : NULL, files : twin } }
+    `
+
+  values = many(`v# P ::= { n #, held { none : NULL, files : usual } }`)
+  expect_quickly(declared, values, :spell, `base WITH { n # }`)
+}
+
+test "nor if it differs from the base's in one item" {
+  declared = equal_lists("SEQUENCE") + `
+    P ::= SET { n INTEGER, files Files }
+    base P ::= { n -1, files twin WITH { [9999].size 2 } }
+    `
+
+  values = many(`v# P ::= { n #, files usual }`)
+  expect_quickly(declared, values, :spell, `base WITH { n #, files[9999].size 1 }`)
+}
+
+test "nor if the base has to cross to the profiles' type" {
+  declared = "Narrow ::= SET OF INTEGER (0..999999)  base SET OF INTEGER ::= {large_list("#")}"
+  expect_quickly(declared, many("v# Narrow ::= base"), :spell, `base WITH {}`)
+}
+
+test "omitting doesn't go through a list that equals its default for each profile" {
+  lists = equal_lists(each("SEQUENCE", "SET"))
+  (declared, written, expected) = each(
+    (`P ::= SET { n INTEGER, files Files DEFAULT usual }`, `{ n #, files usual }`, `{ n # }`),
+    (`P ::= SET { n INTEGER, files Files DEFAULT twin }`, `{ n #, files usual }`, `{ n # }`),
+    (
+      `P ::= SET { n INTEGER, sim SET { files Files } DEFAULT { files twin } }`,
+      `{ n #, sim { files usual } }`,
+      `{ n # }`,
+    ),
+    (
+      `P ::= SEQUENCE OF CHOICE { sim SET { n INTEGER, files Files DEFAULT twin } }`,
+      `{ sim : { n #, files usual } }`,
+      `{ sim : { n # } }`,
+    ),
+    (
+      `P ::= SET { sim SET { n INTEGER, files Files DEFAULT twin } OPTIONAL }  base P ::= {}`,
+      `{ sim { n #, files usual } }`,
+      `base WITH { sim { n # } }`,
+    ),
+    (`P ::= SET { n INTEGER, files Files DEFAULT twin }`, `{ n #, files {} }`, `{ n #, files {} }`),
+  )
+
+  expect_quickly("{lists} {declared}", many("v# P ::= {written}"), :omit, expected)
 }
