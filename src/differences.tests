@@ -70,7 +70,9 @@ test "changes are laid out as a record's fields are" {
   values = `base Apns ::= { ims }  more Apns ::= { { name "a", qci 5 }, { name "b" } }`
   checked = profiles.check([file_of(types), file_of(values)])
   ids = checked.values_from(1)
-  expect checked.printout(ids, ids[0]).text(ids[1], :spell).lines() == [
+  printout = checked.printout(ids, ids[0])
+  var writer = printout.writer()
+  expect writer.text(ids[1], :spell).lines() == [
     `more Apns ::= base WITH {`,
     `  [0].name "a",`,
     `  [1] {`,

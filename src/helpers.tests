@@ -45,7 +45,8 @@ pub fn diff_of(types: Str, values: Str, style: DefaultStyle = :spell) -> List<Te
   base = checked.value_named("base") else panic("no value is named base")
   ids = checked.values_from(1)
   printout = checked.printout(ids, base)
-  printed = ids.map(id => printout.text(id, style))
+  var writer = printout.writer()
+  printed = ids.map(id => writer.text(id, style))
 
   expect problems_in("{types}\n{printed.join("")}") == []
   again = profiles.check([file_of(types), file_of(printed.join(""))])
@@ -61,7 +62,8 @@ pub fn expect_any_base_to_do(types: Str, base: Str, values: Str, style: DefaultS
   from = checked.value_named("base") else panic("no value is named base")
   ids = checked.values_from(2)
   printout = checked.printout(ids, from)
-  printed = ids.map(id => printout.text(id, style)).join("")
+  var writer = printout.writer()
+  printed = ids.map(id => writer.text(id, style)).join("")
 
   for form in [copy base] + DefaultStyle.all.map(each => normal_forms(checked, [from], each)[0]) {
     expect problems_in("{types}\n{form}\n{printed}") == []
@@ -76,17 +78,20 @@ pub fn first_value(text: Str, style: DefaultStyle) -> Text {
   normal_forms(checked, checked.values_from(0)[..1], style)[0]
 }
 
-// What's printed for each of `values`, on one line. If `shared` has a value named base, it's diff's.
+// What's printed for each of `values`, on one line. If `shared` has a value named base, it's
+// diff's.
 pub fn printed_for(shared: Str, values: Str, style: DefaultStyle) -> List<Text> {
   checked = profiles.check([file_of(shared), file_of(values)])
   ids = checked.values_from(1)
   printout = checked.printout(ids, checked.value_named("base"))
-  ids.map(id => on_one_line(printout.text(id, style)))
+  var writer = printout.writer()
+  ids.map(id => on_one_line(writer.text(id, style)))
 }
 
 fn normal_forms(checked: Checked, ids: [ValueId], style: DefaultStyle) -> List<Text> {
   printout = checked.printout(ids, none)
-  ids.map(id => printout.text(id, style))
+  var writer = printout.writer()
+  ids.map(id => writer.text(id, style))
 }
 
 // A list of 10,000 items, with a different number of six digits in place of each one's #.

@@ -2,7 +2,7 @@
 import cli
 import io
 import system
-import ./profiles { Checked, DefaultStyle, Printout }
+import ./profiles { Checked, DefaultStyle, Writer }
 import ./source { Rejected, Source }
 import ./syntax { ValueId }
 
@@ -86,20 +86,21 @@ fn normalize(files: [cli.FileOrDash], options: Normalize, base_name: Text?) {
 
 fn print(checked: Checked, ids: [ValueId], base: ValueId?, style: DefaultStyle) {
   // Each value gets the style that was asked for, unless its text would then depend on itself.
-  claim before Printout.normalized(used_printout, id, used) {
+  claim before Writer.normalized(used_writer, id, used) {
     ids.has(id)
-      and (used == style or (style is :omit and used_printout.depends_on_itself(id, style)))
+      and (used == style or (style is :omit and used_writer.printout.depends_on_itself(id, style)))
   }
 
-  claim before Printout.text(_, id, used) { ids.has(id) and used == style }
+  claim before Writer.text(_, id, used) { ids.has(id) and used == style }
   claim before Checked.printout(_, printed, from) { printed == ids and from == base }
 
   printout = checked.printout(ids, base)
   on_loops = printout.on_loops(style)
+  var writer = printout.writer()
   io.with_stdout(
     add => for index, id in ids {
       if index > 0 { add("\n") }
-      add(if on_loops.has(id) { printout.normalized(id, :spell) } else { printout.text(id, style) })
+      add(if on_loops.has(id) { writer.normalized(id, :spell) } else { writer.text(id, style) })
     }
   ) catch e {
     fail Failure.output_lost("the output is incomplete: {e.text()}")

@@ -1,5 +1,5 @@
-// Turns checked values into text, with their sets sorted. Checking keeps them in written order,
-// since that's how positions count.
+// Prepares checked values for printing, with their sets sorted. Checking keeps them in written
+// order, since that's how positions count.
 part of profiles
 
 // What one command works out for all the values that it prints.
@@ -12,7 +12,6 @@ pub type Printout {
   held: Set<ValueId> = Set(),  // the values that keep their written order
 }
   claim @checked.has_all(@defaults) and @checked.are_rearranged(@defaults)
-  claim differences.has_defaults_for(@checked.types, @defaults)
   claim @unread.size == @checked.program.values.size and every each in @unread { each is :pending }
 
 // With a base, values are printed as changes to it where they can be.
@@ -88,25 +87,6 @@ fn Printout.sorted(self, type_id: TypeId, value: Value) -> Value {
   sorting.sorted(@checked.types, @defaults, type_id, value)
 }
 
-// What's printed for a definition in full.
-fn Printout.in_full(self, id: ValueId, style: DefaultStyle) -> Value {
-  require id < @checked.program.values.size
-
-  // This ties the value to the claims of `sorted` and `in_style`.
-  spec type_id = @checked.program.values[id].type_id
-  spec written = @checked.resolved.values[id]
-  claim result
-    == if @held.has(id) {
-      @checked.in_style(@checked.resolved.defaults, type_id, written, style)
-    } else {
-      @checked.in_style(@defaults, type_id, @sorted(type_id, written), style)
-    }
-
-  if @held.has(id) { return @as_written(id, style) }
-
-  @shown(@checked.program.values[id].type_id, @checked.resolved.values[id], style)
-}
-
 fn Printout.as_written(self, id: ValueId, style: DefaultStyle) -> Value {
   resolved = @checked.resolved
   @checked.in_style(
@@ -117,33 +97,10 @@ fn Printout.as_written(self, id: ValueId, style: DefaultStyle) -> Value {
   )
 }
 
-// What's printed for a value, or for a part of one.
-fn Printout.shown(self, type_id: TypeId, written: Value, style: DefaultStyle) -> Value {
-  proved require validity.belongs_to(@checked.types, type_id, written)
-
-  @checked.in_style(@defaults, type_id, @sorted(type_id, written), style)
-}
-
-pub fn Printout.normalized(self, id: ValueId, style: DefaultStyle) -> Text {
-  require id < @checked.program.values.size and @checked.program.values[id].role is :named(_)
-  claim never panics except ["deep recursion", "deep values", printer.Printer.item]
-
-  // This ties the text to the claims of `in_full`.
-  claim result
-    == printer.definition_text(@checked.types, @checked.program.values[id], @in_full(id, style))
-
-  printer.definition_text(@checked.types, @checked.program.values[id], @in_full(id, style))
-}
-
-// The value as changes to the base if it can be written that way, and otherwise in normal form.
-pub fn Printout.text(self, id: ValueId, style: DefaultStyle) -> Text {
-  // What changes give whole gets that style too.
-  claim before Checked.in_style(_, _, _, _, used) { used == style }
-
-  base = @base else return @normalized(id, style)
-  changes = @changes_from(base, id, style) else return @normalized(id, style)
-  definitions = @checked.program.values
-  printer.changes_text(@checked.types, definitions[id], definitions[base].name, changes)
+// These two are for looking at one value ahead of time.
+fn Printout.in_full(self, id: ValueId, style: DefaultStyle) -> Value {
+  var writer = @writer()
+  writer.in_full(id, style)
 }
 
 fn Printout.changes_from(
@@ -152,26 +109,19 @@ fn Printout.changes_from(
   id: ValueId,
   style: DefaultStyle,
 ) -> List<Difference>? {
-  claim if result is some(changes) { differences.have_their_types(@checked.types, changes) }
-
-  if id == base or @held.has(id) { return none }
-
-  type_id = @checked.program.values[id].type_id
-  before = try @checked.fitted(base, id)
-  after = @checked.resolved.values[id]
-  var changes = List<Difference>()
-  for found in try differences.between(@checked.types, @defaults, type_id, before, after) {
-    whole = found.value.map(part => @shown(found.type_id, part, style))
-    changes.push(Difference { ..found, value: whole })
-  }
-
-  changes
+  var writer = @writer()
+  writer.changes_from(base, id, style)
 }
 
 // The base's value as the definition `id` would have it through a reference, if it fits.
-fn Checked.fitted(self, base: ValueId, id: ValueId) -> Value? {
+fn Checked.fitted(self, base: ValueId, id: ValueId, edit crossings: Crossings) -> Value? {
+  proved require references.are_right(@types, crossings)
+  claim references.are_right(@types, crossings)
+  claim if result is some(value) {
+    validity.belongs_to(@types, @program.values[id].type_id, value)
+  }
+
   definition = @program.values[id]
-  var crossings: Crossings = Map()
   references.convert(
     @types,
     @resolved.values[base],

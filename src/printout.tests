@@ -126,6 +126,18 @@ test "a value whose items a DEFAULT counts doesn't take another order from the b
   expect diff_of(declared, values, :omit)[1] == `{ { 9 }, { low } }`
 }
 
+test "sets are the same in any order, however deep they are" (seed: u32) {
+  var rng = random.new(seed), base = "1", other = "1"
+  for level in 0..6 {
+    base = "\{ {base}, {"\{".repeat(level)}2{"}".repeat(level)} }"
+    items: List<Text> = [other, "{"\{".repeat(level)}2{"}".repeat(level)}"]
+    other = "\{ {(if rng.below(2) == 0 { items } else { items.reversed() }).join(", ")} }"
+  }
+
+  declared = "S ::= {"SET OF ".repeat(6)}INTEGER"
+  expect diff_of(declared, "base S ::= {base} v S ::= {other}")[1] == `base WITH {}`
+}
+
 type Small = Int where 0 <= it <= 11
 
 fn written_as(sets: [List<Small>]) -> Text {

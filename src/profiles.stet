@@ -1,7 +1,8 @@
 // The whole job, from the files' bytes to checked values. It uses no ports.
-part printout, reordering, loops
+part printout, reordering, loops, writer
 
 import graph
+import ./comparing { Comparer }
 import ./defaults {
   Defaults, has_field_with, is_spelled_out, keeps_no_default, leaves_out, restores_to,
 }

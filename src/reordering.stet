@@ -25,7 +25,8 @@ fn Printout.may_reorder(self, used: Set<ValueId>) -> Bool {
 // Whether the value of `id` has a set out of order, if it's used under the type of `user`. A value
 // that's printed as changes gets the base's order for the sets that it leaves unchanged.
 fn Printout.is_unsorted(self, id: ValueId, user: ValueId) -> Bool {
-  written = @checked.fitted(id, user) else return false
+  var crossings: Crossings = Map()
+  written = @checked.fitted(id, user, edit crossings) else return false
   @sorted(@checked.program.values[user].type_id, written) != written
 }
 

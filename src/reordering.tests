@@ -14,7 +14,8 @@ fn all_normalized(types: Str, values: Str, style: DefaultStyle) -> Text {
   checked = check([file_of(types), file_of(values)])
   ids = checked.values_from(1)
   printout = checked.printout(ids, none)
-  ids.map(id => printout.text(id, style)).join("")
+  var writer = printout.writer()
+  ids.map(id => writer.text(id, style)).join("")
 }
 
 test "what's printed reads back, however DEFAULTs are made from it" (

@@ -1,5 +1,5 @@
 // What it means to sort a value's sets. This is for claims, and is written apart from the code.
-import ./defaults { Defaults }
+import ./defaults { Defaults, restores_to }
 import ./schema { Type }
 import ./shapes { TypeId }
 import ./sorting
@@ -72,6 +72,23 @@ pub proof fn any_order_pairs_off(
   if partners.last() is some(last) {
     if moved.find(last) is some(at) {
       any_order_pairs_off(types, id, items, partners[..partners.size - 1], moved.without(at))
+    }
+  }
+}
+
+// With their defaults spelled out, they're the same value but for the order of its sets.
+pub spec fn mean_the_same(
+  types: [Type],
+  defaults: Defaults,
+  id: TypeId,
+  first: Value,
+  second: Value,
+) -> Bool {
+  every one: Value {
+    every other: Value {
+      if restores_to(defaults.values, first, one) and restores_to(defaults.values, second, other) {
+        are_alike(types, id, one, other)
+      }
     }
   }
 }

@@ -90,6 +90,11 @@ awk 'BEGIN {
 "$PROGRAM" normalize --defaults omit sets > out
 test "$(sed -n '2,499p' out | grep -c '{$')" = 498
 
+# diff doesn't sort that again at each level where it differs from the base.
+sed 's/.*sets Sets/other Sets/; s/{ {}, {}}/{}/; s/{ {}, /{ {{}}, /g' sets > other
+timeout 10 "$PROGRAM" diff --base sets -t sets other > out
+"$PROGRAM" normalize -t sets other | cmp - out
+
 # 20,000 variants leave a large set as it is or remove it, so diff needn't sort it for each.
 { echo 'P ::= SET { id INTEGER, s SET OF IA5String OPTIONAL } base P ::= { id 0, s big }'; cat set; } > base
 awk 'BEGIN {
