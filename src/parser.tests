@@ -75,6 +75,18 @@ test "a mistake doesn't bring errors for text that's right" {
     == ["f:2:13: expected a value, found ';'"]
 }
 
+test "a mistake isn't blamed on the next definition" {
+  (wrong, column, word) = each(
+    ("x T ::=", 1, "x"),
+    (`x T ::= y With { a 2 }`, 11, "With"),
+    (`x T ::= { a 1 } WITH { a 2 }`, 17, "WITH"),
+  )
+
+  gap = each("\n", "\n\n")
+  expect mistakes(`T ::= SEQUENCE { a INTEGER }` + "\n{wrong}{gap}" + `y T ::= { a 1 }` + "\n")
+    == ["f:2:{column}: the definition that starts at '{word}' is never finished"]
+}
+
 // A # is where a number makes the name differ, and an @ is where a mistake may go.
 table Layout    | text: Str {
   plain_type    | "T# ::= SET \{ a NULL,\n  b NULL @}"
