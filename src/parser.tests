@@ -117,6 +117,31 @@ test "each definition gets an error just if it has a mistake" (drawn: List<(Layo
   expect mistakes(text) == expected
 }
 
+const one_line_definitions: List<Text> = [
+  `x T ::= a : y WITH { b [ 1 ] . c 2 , d ABSENT }`,
+  `x SEQUENCE OF T ::= { { a 1 } , y }`,
+  `X ::= [ 0 ] SET SIZE ( 1 .. max ) OF item CHOICE { a INTEGER { b ( 1 ) } , c BIT STRING }`,
+  `X ::= SEQUENCE { a T DEFAULT y , b OBJECT IDENTIFIER OPTIONAL , ... }`,
+  `IMPORTS T , y FROM M ;`,
+]
+
+test "wherever a line stops or whatever is left on it, the next definition gets no error" {
+  words = each(one_line_definitions).words().list()
+  kept = words[..each(1..=words.size)].join(" ")
+  left = each("", "With", "with", `WITH { a 2 }`, "z T", "z T ::=", "Z ::=")
+  next = each(
+    `y T ::= { a 1 }`,
+    "y T\n  ::= z",
+    `y SET OF INTEGER (1..2) ::= {}`,
+    `Y ::= SET { a NULL }`,
+    `M { iso 2 } DEFINITIONS ::= BEGIN END`,
+  )
+
+  found = mistakes("{kept} {left}\n-- a comment\n{next}\nlast T ::= 1\n")
+  expect found.all(line => line.starts_with("f:1:"))
+  expect found.size <= 1
+}
+
 test "a missing quote is located at its own string" {
   expect mistakes("a A ::= \{ x \"001 }\nb A ::= \{ x \"002\" }\nc A ::= \{ x \"003\" }")
     == ["f:1:13: this string is never closed"]
