@@ -107,4 +107,6 @@ Errors
 - After a syntax error, checking goes on at the next line that holds all that's before a `::=`. So a
   definition that starts in the middle of a line, or has more than one line before its `::=`, may
   get no error, or a false one, until the earlier mistake is mended.
+- Words that are left over after a value, as in `x T ::= y With { a 2 }`, are taken to start a
+  definition that's never finished, and the error is at the first of them.
 - Files are UTF-8. Lines and columns count from 1, columns in characters. List items count from 0.

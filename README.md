@@ -24,6 +24,12 @@ Errors go to standard error, and then no profile is printed:
     examples/mistakes.asn:4:33: carol.apns[0].qci: INTEGER allows (1..255), found 256
     examples/mistakes.asn:4:40: carol.apns[1]: expected fields in braces for Apn, found 'enterprise', which isn't defined
 
+Nothing marks the end of a definition, so one that's unfinished runs into the next. If a syntax error
+comes after that, and the next definition reads further by itself, the unfinished one gets the error,
+at its start. **That needs the next one to begin its line,** with all that's before its `::=` on that
+line. Otherwise, or if the two happen to read as valid notation together, the error may be on the
+later line.
+
 The exit code is 0 if all is well, 1 for errors in the input, 2 for a wrong command line or a file
 that can't be read, and 3 if output was lost.
 

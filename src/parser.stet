@@ -29,21 +29,57 @@ type Position = outside | inside(header: Place) | unknown
 fn parse_file(take input: Stream, edit program: Program, edit problems: List<Problem>) {
   claim program.extends(old program)
 
-  var position = Position.outside
+  var position = Position.outside, previous = input.position
   while not input.is_at_end() {
     start = input.position
     parse_statement(edit input, edit program, edit problems, edit position) catch failure {
-      problems.push(match failure {
+      found = match failure {
         Problem(found) => found
         TooDeep(_) => problem(input.place(), notation.too_deep())
-      })
+      }
 
+      problems.push(recover(edit input, previous, start, found))
       position = :unknown
-      input.skip_to_definition_after(start)
+      previous = input.position
+      continue
     }
+
+    previous = start
   }
 
   report_open_module(position, edit problems)
+}
+
+// Moves on from a mistake in the statement at `start`, and returns what to report. Nothing marks
+// the end of a definition, so that statement, or the one at `previous`, may have run into the next.
+fn recover(edit input: Stream, previous: Size, start: Size, take found: Problem) -> Problem {
+  stuck = input.position
+  for next in previous + 1..=stuck {
+    input.go_to(next)
+    is_run_into = next != start and input.place().offset <= found.place.offset
+    if is_run_into and input.is_at_definition() and reads_past(edit input, stuck) {
+      input.go_to(if start < next { start } else { previous })
+      first = input.peek()
+      unfinished =
+        problem(first.place, "the definition that starts at '{first.text}' is never finished")
+      input.go_to(next)
+      return unfinished
+    }
+  }
+
+  input.go_to(stuck)
+  input.skip_to_definition_after(start)
+  found
+}
+
+// Whether the statement here goes past `stuck` before it ends or has a mistake. It isn't kept.
+fn reads_past(edit input: Stream, stuck: Size) -> Bool {
+  here = input.position
+  var program = Program {}, problems = List<Problem>(), position = Position.unknown
+  parse_statement(edit input, edit program, edit problems, edit position) catch _ {}
+  is_past = input.position > stuck
+  input.go_to(here)
+  is_past
 }
 
 fn report_open_module(position: Position, edit problems: List<Problem>) {

@@ -87,6 +87,24 @@ test "a mistake isn't blamed on the next definition" {
     == ["f:2:{column}: the definition that starts at '{word}' is never finished"]
 }
 
+test "the next definition still gets an error for its own mistake" {
+  expect mistakes("x T ::=\ny T ::=\nz T ::= \{ a ; }") == [
+    "f:1:1: the definition that starts at 'x' is never finished",
+    "f:2:1: the definition that starts at 'y' is never finished",
+    "f:3:13: expected a value, found ';'",
+  ]
+}
+
+test "a value or a header may still go on to a line that looks like a definition" {
+  valid = each(
+    "x T ::=\ny T ::= INTEGER",
+    "x T ::= y M \{ iso 2 }\nDEFINITIONS ::= BEGIN END",
+    "x\nT ::= 1",
+  )
+  expect mistakes(valid) == []
+  expect mistakes("{valid} ;").map(line => line.ends_with("found ';'")) == [true]
+}
+
 // A # is where a number makes the name differ, and an @ is where a mistake may go.
 table Layout    | text: Str {
   plain_type    | "T# ::= SET \{ a NULL,\n  b NULL @}"
@@ -210,7 +228,10 @@ test "module headers, imports and tags are passed over" {
 expect mistakes("M DEFINITIONS ::= BEGIN A ::= NULL") == ["f:1:1: this module has no END"]
 expect mistakes("M DEFINITIONS ::= BEGIN A ::= 1 END") == ["f:1:31: expected a type, found '1'"]
 expect mistakes("A ::= NULL END") == ["f:1:12: expected a definition, found 'END'"]
-expect mistakes("IMPORTS A FROM M\nB ::= NULL") == ["f:2:3: expected ';', found '::='"]
+expect mistakes("IMPORTS A FROM M B ::= NULL") == ["f:1:20: expected ';', found '::='"]
+
+expect mistakes("IMPORTS A FROM M\nB ::= NULL")
+  == ["f:1:1: the definition that starts at 'IMPORTS' is never finished"]
 
 test "a module that's cut short is noticed when another follows it" {
   expect mistakes("M DEFINITIONS ::= BEGIN\nA ::= NULL\nN DEFINITIONS ::= BEGIN\nB ::= NULL\nEND")

@@ -19,6 +19,9 @@ pub fn Stream.advance(edit self) {
   if not @is_at_end() { @position += 1 }
 }
 
+// Takes a position that it has had before.
+pub fn Stream.go_to(edit self, position: Size) { @position = position }
+
 pub fn Stream.eat(edit self, text: Str) -> Bool {
   if not @is_at(text) { return false }
   @advance()
