@@ -1,8 +1,10 @@
 // Tells whether two values mean the same, without spelling them out. Each pair of lists is only
 // compared once, since thousands of profiles may share them.
-import ./defaults { Defaults, restores_to }
+import ./defaults { Defaults }
+import ./printer
+import ./restoring
+import ./sameness { are_only_changes, has_defaults_for, is_same_part, or_default }
 import ./schema { Type }
-import ./set_meaning { mean_the_same }
 import ./shapes { TypeId }
 import ./sorting
 import ./validity { belongs_to }
@@ -24,10 +26,8 @@ pub type Comparer {
   claim has_defaults_for(@types, @written, @defaults) and schema.agree_with_origins(@types)
   claim every pair, done in @earlier {
     every id in 0..@types.size {
-      if @types[id].origin == pair.origin
-          and have_one_size(done.first, done.second)
-          and done.unequal.is_empty() {
-        mean_the_same(@types, @defaults, id, done.first, done.second)
+      if @types[id].origin == pair.origin {
+        are_only_changes(@types, @defaults, id, done.first, done.second, done.unequal)
       }
     }
   }
@@ -36,35 +36,21 @@ data Pair { origin: TypeId, first: ListPlace?, second: ListPlace?, sets_above: S
 
 data Comparison { first: Value, second: Value, unequal: Frozen<List<Size>> }
 
-pub spec fn have_one_size(first: Value, second: Value) -> Bool {
-  first is :list(_, ones) and second is :list(_, others) and ones.size == others.size
-}
-
-// Every field's DEFAULT is there, and belongs to the field's type.
-pub spec fn has_defaults_for(types: [Type], written: [Value], defaults: Defaults) -> Bool {
-  every id in 0..types.size {
-    if types[id].shape is :record(fields, _) {
-      every _, field in fields {
-        if field.presence is :default(key) {
-          key < written.size
-            and belongs_to(types, field.type_id, written[key])
-            and defaults.values.get(key) is some(full)
-            and belongs_to(types, field.type_id, full)
-            and restores_to(defaults.values, written[key], full)
-        }
-      }
-    }
-  }
-}
-
 pub fn Comparer.new(types: [Type], written: [Value], defaults: read Defaults) -> Comparer {
   proved require has_defaults_for(types, written, defaults) and schema.agree_with_origins(types)
 
   Comparer { types, written, defaults, earlier: Map() }
 }
 
+pub spec fn Comparer.mean_the_same(self, id: TypeId, first: Value?, second: Value?) -> Bool {
+  is_same_part(@types, @defaults, id, first, second)
+}
+
 // The field's value, or its DEFAULT as that was written.
 pub fn Comparer.value_of(self, field: Field) -> Value? {
+  proved require if field.default is some(id) { id < @written.size }
+  claim result == or_default(@written, field)
+
   field.value else field.default.map(id => @written[id])
 }
 
@@ -76,13 +62,26 @@ pub fn Comparer.is_same(
   sets_above: SetDepth = 0,
 ) -> Bool {
   proved require belongs_to(@types, type_id, first) and belongs_to(@types, type_id, second)
-  claim if result { mean_the_same(@types, @defaults, type_id, first, second) }
+  claim never panics except ["deep recursion", "deep values", printer.Printer.item]
+  claim if result { @mean_the_same(type_id, first, second) }
 
-  if first == second { return true }
+  if first == second {
+    proof sameness.of_itself(@types, @defaults, type_id, first)
+    return true
+  }
 
+  proof sameness.by_parts(@types, @written, @defaults, type_id, first, second)
   match (@types[type_id].shape.value, first, second) {
     (:record(members, _), :record(ones), :record(others)) => {
       for at in 0..members.size {
+        invariant every done in 0..at {
+          @mean_the_same(
+            members.value_at(done).type_id,
+            @value_of(ones[done]),
+            @value_of(others[done]),
+          )
+        }
+
         is_same = match (@value_of(ones[at]), @value_of(others[at])) {
           (some(one), some(other)) => @is_same(members.value_at(at).type_id, one, other, sets_above)
           (none, none) => true
@@ -111,9 +110,9 @@ pub fn Comparer.unequal_items(
   sets_above: SetDepth = 0,
 ) -> Frozen<List<Size>> {
   proved require belongs_to(@types, type_id, first) and belongs_to(@types, type_id, second)
-  claim if have_one_size(first, second) and result.is_empty() {
-    mean_the_same(@types, @defaults, type_id, first, second)
-  }
+  proved require first is :list(_, _) and second is :list(_, _)
+  claim never panics except ["deep recursion", "deep values", printer.Printer.item]
+  claim are_only_changes(@types, @defaults, type_id, first, second, result)
 
   (:list(element, order), :list(first_place, ones), :list(second_place, others)) =
     (@types[type_id].shape.value, first, second) else panic("both are lists of this type")
@@ -132,20 +131,28 @@ pub fn Comparer.unequal_items(
   may_sort = order is :set and sets_above < max_sets_above
   var positions = List<Size>()
   for at in 0..min(ones.size, others.size) {
-    if not @is_same(
-      element.type_id,
-      ones[at],
-      others[at],
-      sets_above + if may_sort { 1 } else { 0 },
-    ) {
-      positions.push(at)
+    invariant every done in 0..at {
+      positions.has(done) or @mean_the_same(element.type_id, ones[done], others[done])
     }
+
+    depth = if may_sort { sets_above + 1 } else { sets_above }
+    if not @is_same(element.type_id, ones[at], others[at], depth) { positions.push(at) }
   }
 
+  proof sameness.by_parts(@types, @written, @defaults, type_id, first, second)
   if may_sort
       and not positions.is_empty()
       and @in_order(type_id, first) == @in_order(type_id, second) {
     positions = []
+  }
+
+  prove are_only_changes(@types, @defaults, type_id, first, second, positions)
+  prove every id in 0..@types.size {
+    if @types[id].origin == pair.origin {
+      are_only_changes(@types, @defaults, id, first, second, positions)
+    }
+  } by {
+    sameness.under_alias(@types, @defaults, type_id, id, first, second)
   }
 
   unequal = Frozen.of(positions)
@@ -154,23 +161,70 @@ pub fn Comparer.unequal_items(
 }
 
 fn Comparer.in_order(self, type_id: TypeId, value: Value) -> Value {
-  sorting.sorted(@types, @defaults, type_id, @defaults.restore(value))
+  proved require belongs_to(@types, type_id, value)
+  claim sameness.sorts_to(@types, @defaults, type_id, value, result)
+
+  proof can_restore_any(@types, @written, @defaults, type_id, value)
+  full = @defaults.restore(value)
+  proof restoring.filling_keeps_type(@types, @defaults.values, type_id, value, full)
+  proof can_restore_any(@types, @written, @defaults, type_id, full)
+  prove every other: Value {
+    if defaults.restores_to(@defaults.values, value, other) { other == full }
+  } by {
+    if defaults.restores_to(@defaults.values, value, other) {
+      defaults.restores_one_way(@defaults.values, value, other, full)
+    }
+  }
+
+  sorting.sorted(@types, @defaults, type_id, full)
+}
+
+proof fn can_restore_any(
+  types: [Type],
+  written: [Value],
+  filled: Defaults,
+  type_id: TypeId,
+  value: Value,
+) {
+  require has_defaults_for(types, written, filled)
+  claim if belongs_to(types, type_id, value) { filled.can_restore(value) }
 }
 
 // Leaves out each field that means the same as its DEFAULT, at any depth.
 pub fn Comparer.without_defaults(edit self, type_id: TypeId, value: Value) -> Value {
   proved require belongs_to(@types, type_id, value)
+  claim never panics except ["deep recursion", "deep values", printer.Printer.item]
   claim belongs_to(@types, type_id, result)
-  claim mean_the_same(@types, @defaults, type_id, value, result)
+  claim @mean_the_same(type_id, value, result)
 
-  match (@types[type_id].shape.value, value) {
+  trimmed: Value = match (@types[type_id].shape.value, value) {
     (_, :simple(_)) => value
     (:choice(alternatives), :choice(name, inner)) =>
       :choice(name, Frozen.of(@without_defaults(alternatives[name].type_id, inner)))
     (:record(members, _), :record(fields)) => {
       var kept = List<Field>()
       for at, field in fields.value {
+        invariant kept.size == at and every done in 0..at {
+          validity.has_default_of(members.value_at(done), kept[done])
+            and @mean_the_same(
+              members.value_at(done).type_id,
+              @value_of(fields[done]),
+              @value_of(kept[done]),
+            )
+            and if kept[done].value is some(part) {
+              belongs_to(@types, members.value_at(done).type_id, part)
+            } else {
+              members.value_at(done).presence is not :required
+            }
+        }
+
         field_type = members.value_at(at).type_id
+        proof sameness.of_itself(
+          @types,
+          @defaults,
+          field_type,
+          or_default(@written, field) else value,
+        )
         inner: Value? = match field.value {
           some(given) if field.default is some(id) and @is_same(field_type, given, @written[id]) =>
             none
@@ -185,9 +239,20 @@ pub fn Comparer.without_defaults(edit self, type_id: TypeId, value: Value) -> Va
     }
     (:list(element, _), :list(place, items)) => {
       var kept = List<Value>()
-      for item in items.value { kept.push(@without_defaults(element.type_id, item)) }
+      for at, item in items.value {
+        invariant kept.size == at and every done in 0..at {
+          belongs_to(@types, element.type_id, kept[done])
+            and @mean_the_same(element.type_id, items[done], kept[done])
+        }
+
+        kept.push(@without_defaults(element.type_id, item))
+      }
+
       :list(place, Frozen.of(kept))
     }
     else => panic("the value was read under this type")
   }
+
+  proof sameness.by_parts(@types, @written, @defaults, type_id, value, trimmed)
+  trimmed
 }

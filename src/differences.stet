@@ -1,8 +1,8 @@
 // Works out the changes that turn one value into another.
 import ./changes { Step }
 import ./comparing { Comparer }
+import ./sameness
 import ./schema { Type }
-import ./set_meaning { mean_the_same }
 import ./shapes { TypeId }
 import ./validity { belongs_to }
 import ./values { Value }
@@ -28,9 +28,7 @@ pub fn between(
   claim if result is some(changes) { have_their_types(comparer.types, changes) }
 
   // A profile that differs from the base never passes for the same.
-  claim if result is some([]) {
-    mean_the_same(comparer.types, comparer.defaults, type_id, base, value)
-  }
+  claim if result is some([]) { comparer.mean_the_same(type_id, base, value) }
 
   if base is :simple(_) { return none }
 
@@ -51,10 +49,25 @@ fn Finder.compare_parts(
   proved require belongs_to(comparer.types, type_id, base)
     and belongs_to(comparer.types, type_id, value)
   proved require have_their_types(comparer.types, @found)
-  claim have_their_types(comparer.types, @found)
+  claim have_their_types(comparer.types, @found) and @found.size >= (old @found).size
+  claim if result and @found.size == (old @found).size {
+    comparer.mean_the_same(type_id, base, value)
+  }
 
+  proof sameness.by_parts(comparer.types, comparer.written, comparer.defaults, type_id, base, value)
   match (comparer.types[type_id].shape.value, base, value) {
     (:record(fields, _), :record(before), :record(after)) => for at in 0..fields.size {
+      invariant have_their_types(comparer.types, @found) and @found.size >= (old @found).size
+      invariant if @found.size == (old @found).size {
+        every done in 0..at {
+          comparer.mean_the_same(
+            fields.value_at(done).type_id,
+            comparer.value_of(before[done]),
+            comparer.value_of(after[done]),
+          )
+        }
+      }
+
       @compare(
         edit comparer,
         :member(fields.key_at(at)),
@@ -65,11 +78,18 @@ fn Finder.compare_parts(
     }
 
     (:list(element, :sequence), :list(_, before), :list(_, after)) => {
-      for at in comparer.unequal_items(type_id, base, value).value {
-        @compare(edit comparer, :item(at), element.type_id, before.get(at), after.get(at))
-      }
+      shorter = min(before.size, after.size)
+      beyond = List.filled_by(max(before.size, after.size) - shorter, n => Size(shorter + n))
+      positions = comparer.unequal_items(type_id, base, value).value + beyond
+      prove before.size == after.size or positions[positions.size - 1] >= shorter
+      for count, at in positions {
+        invariant have_their_types(comparer.types, @found) and @found.size >= (old @found).size
+        invariant if @found.size == (old @found).size {
+          every done in positions[..count] {
+            comparer.mean_the_same(element.type_id, before.get(done), after.get(done))
+          }
+        }
 
-      for at in min(before.size, after.size)..max(before.size, after.size) {
         @compare(edit comparer, :item(at), element.type_id, before.get(at), after.get(at))
       }
     }
@@ -94,9 +114,16 @@ fn Finder.compare(
   proved require if value is some(after) { belongs_to(comparer.types, type_id, after) }
   proved require if base is some(before) { belongs_to(comparer.types, type_id, before) }
   proved require have_their_types(comparer.types, @found)
-  claim have_their_types(comparer.types, @found)
+  claim have_their_types(comparer.types, @found) and @found.size >= (old @found).size
+  claim if @found.size == (old @found).size { comparer.mean_the_same(type_id, base, value) }
 
-  if base == value { return }
+  if base == value {
+    proof if base is some(both) {
+      sameness.of_itself(comparer.types, comparer.defaults, type_id, both)
+    }
+
+    return
+  }
 
   @path.push(step)
   is_done = base is some(before)

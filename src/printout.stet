@@ -88,6 +88,8 @@ fn Printout.sorted(self, type_id: TypeId, value: Value) -> Value {
 }
 
 fn Printout.as_written(self, id: ValueId, style: DefaultStyle) -> Value {
+  require id < @checked.program.values.size
+
   resolved = @checked.resolved
   @checked.in_style(
     resolved.defaults,
@@ -95,6 +97,13 @@ fn Printout.as_written(self, id: ValueId, style: DefaultStyle) -> Value {
     resolved.values[id],
     style,
   )
+}
+
+fn Printout.sorted_in_style(self, type_id: TypeId, written: Value, style: DefaultStyle) -> Value {
+  proved require validity.belongs_to(@checked.types, type_id, written)
+  claim validity.belongs_to(@checked.types, type_id, result)
+
+  @checked.in_style(@defaults, type_id, @sorted(type_id, written), style)
 }
 
 // These two are for looking at one value ahead of time.

@@ -19,7 +19,7 @@ pub spec fn can_spell(types: [Type], defaults: Defaults, type_id: TypeId, value:
 // sorted already.
 pub fn sorted(types: [Type], defaults: Defaults, type_id: TypeId, value: Value) -> Value {
   proved require can_spell(types, defaults, type_id, value)
-  claim never panics except ["deep recursion", "deep values", printer.Printer.item]
+  claim never panics except ["deep recursion", printer.Printer.item]
   claim can_spell(types, defaults, type_id, result)
 
   // No item is lost, added or altered.

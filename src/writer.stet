@@ -28,15 +28,61 @@ pub fn Writer.text(edit self, id: ValueId, style: DefaultStyle) -> Text {
 }
 
 pub fn Writer.normalized(edit self, id: ValueId, style: DefaultStyle) -> Text {
-  require @printout.checked.program.values.get(id)?.role is some(:named(_))
+  require id < @printout.checked.program.values.size
+    and @printout.checked.program.values[id].role is :named(_)
+  claim never panics except ["deep recursion", "deep values", printer.Printer.item]
+
+  // This ties the text to the claims of `in_full`.
+  claim any value: Value {
+    @printout.is_in_full(id, style, value)
+      and result == printer.definition_text(
+        @printout.checked.types,
+        @printout.checked.program.values[id],
+        value,
+      )
+  }
 
   value = @in_full(id, style)
   printer.definition_text(@printout.checked.types, @printout.checked.program.values[id], value)
 }
 
+// This ties what's printed for a definition to the claims of `sorted` and `in_style`.
+spec fn Printout.is_in_full(self, id: ValueId, style: DefaultStyle, value: Value) -> Bool {
+  id < @checked.program.values.size
+    and validity.belongs_to(@checked.types, @checked.program.values[id].type_id, value)
+    and if @held.has(id) {
+      value == @as_written(id, style)
+    } else {
+      @is_shown(@checked.program.values[id].type_id, @checked.resolved.values[id], style, value)
+    }
+}
+
+// `value` is `written` once it's sorted and put in that style. Under :omit, that may start from
+// another value that means the same.
+spec fn Printout.is_shown(
+  self,
+  type_id: TypeId,
+  written: Value,
+  style: DefaultStyle,
+  value: Value,
+) -> Bool {
+  any kept: Value {
+    validity.belongs_to(@checked.types, type_id, kept)
+      and (if style is :spell {
+        kept == written
+      } else {
+        set_meaning.mean_the_same(
+          @checked.types, @checked.resolved.defaults, type_id, written, kept,
+        )
+      })
+      and value == @sorted_in_style(type_id, kept, style)
+  }
+}
+
 // What's printed for a definition in full.
 fn Writer.in_full(edit self, id: ValueId, style: DefaultStyle) -> Value {
   require id < @printout.checked.program.values.size
+  claim @printout.is_in_full(id, style, result)
 
   if @printout.held.has(id) { return @printout.as_written(id, style) }
 
@@ -47,10 +93,12 @@ fn Writer.in_full(edit self, id: ValueId, style: DefaultStyle) -> Value {
 // What's printed for a value, or for a part of one.
 fn Writer.shown(edit self, type_id: TypeId, written: Value, style: DefaultStyle) -> Value {
   proved require validity.belongs_to(@printout.checked.types, type_id, written)
+  claim validity.belongs_to(@printout.checked.types, type_id, result)
+  claim @printout.is_shown(type_id, written, style, result)
 
   // A large field that will be omitted is dropped first, so that it's never sorted or spelled out.
   kept = if style is :omit { @comparer.without_defaults(type_id, written) } else { written }
-  @printout.checked.in_style(@printout.defaults, type_id, @printout.sorted(type_id, kept), style)
+  @printout.sorted_in_style(type_id, kept, style)
 }
 
 fn Writer.changes_from(
