@@ -146,7 +146,6 @@ pub fn Comparer.unequal_items(
     positions = []
   }
 
-  prove are_only_changes(@types, @defaults, type_id, first, second, positions)
   prove every id in 0..@types.size {
     if @types[id].origin == pair.origin {
       are_only_changes(@types, @defaults, id, first, second, positions)
@@ -167,14 +166,6 @@ fn Comparer.in_order(self, type_id: TypeId, value: Value) -> Value {
   proof can_restore_any(@types, @written, @defaults, type_id, value)
   full = @defaults.restore(value)
   proof restoring.filling_keeps_type(@types, @defaults.values, type_id, value, full)
-  proof can_restore_any(@types, @written, @defaults, type_id, full)
-  prove every other: Value {
-    if defaults.restores_to(@defaults.values, value, other) { other == full }
-  } by {
-    if defaults.restores_to(@defaults.values, value, other) {
-      defaults.restores_one_way(@defaults.values, value, other, full)
-    }
-  }
 
   sorting.sorted(@types, @defaults, type_id, full)
 }

@@ -179,7 +179,7 @@ pub spec fn keeps_no_default(defaults: Map<ValueId, Value>, full: Value, short: 
   }
 }
 
-pub proof fn restores_one_way(
+proof fn restores_one_way(
   defaults: Map<ValueId, Value>,
   short: Value,
   first: Value,

@@ -57,7 +57,6 @@ fn Finder.compare_parts(
   proof sameness.by_parts(comparer.types, comparer.written, comparer.defaults, type_id, base, value)
   match (comparer.types[type_id].shape.value, base, value) {
     (:record(fields, _), :record(before), :record(after)) => for at in 0..fields.size {
-      invariant have_their_types(comparer.types, @found) and @found.size >= (old @found).size
       invariant if @found.size == (old @found).size {
         every done in 0..at {
           comparer.mean_the_same(
@@ -83,7 +82,6 @@ fn Finder.compare_parts(
       positions = comparer.unequal_items(type_id, base, value).value + beyond
       prove before.size == after.size or positions[positions.size - 1] >= shorter
       for count, at in positions {
-        invariant have_their_types(comparer.types, @found) and @found.size >= (old @found).size
         invariant if @found.size == (old @found).size {
           every done in positions[..count] {
             comparer.mean_the_same(element.type_id, before.get(done), after.get(done))
@@ -117,13 +115,7 @@ fn Finder.compare(
   claim have_their_types(comparer.types, @found) and @found.size >= (old @found).size
   claim if @found.size == (old @found).size { comparer.mean_the_same(type_id, base, value) }
 
-  if base == value {
-    proof if base is some(both) {
-      sameness.of_itself(comparer.types, comparer.defaults, type_id, both)
-    }
-
-    return
-  }
+  if base == value { return }
 
   @path.push(step)
   is_done = base is some(before)

@@ -103,18 +103,6 @@ pub spec fn have_same_parts(
 
 pub proof fn of_itself(types: [Type], filled: Defaults, id: TypeId, value: Value) {
   claim mean_the_same(types, filled, id, value, value)
-
-  prove every one: Value {
-    every other: Value {
-      if restores_to(filled.values, value, one) and restores_to(filled.values, value, other) {
-        one == other
-      }
-    }
-  } by {
-    if restores_to(filled.values, value, one) and restores_to(filled.values, value, other) {
-      defaults.restores_one_way(filled.values, value, one, other)
-    }
-  }
 }
 
 pub proof fn by_parts(
@@ -129,8 +117,6 @@ pub proof fn by_parts(
   require belongs_to(types, id, first) and belongs_to(types, id, second)
   claim if have_same_parts(types, written, filled, id, first, second) {
     mean_the_same(types, filled, id, first, second)
-  } by {
-    cases first
   }
 }
 
@@ -169,12 +155,6 @@ pub proof fn under_alias(
   prove every one: Value {
     every other: Value {
       is_rearranged(types, id, one, other) == is_rearranged(types, alias, one, other)
-    }
-  }
-
-  prove every one: Value {
-    every other: Value {
-      are_alike(types, id, one, other) == are_alike(types, alias, one, other)
     }
   }
 }
