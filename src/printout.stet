@@ -25,7 +25,8 @@ pub fn Checked.printout(self, ids: [ValueId], base: ValueId?) -> Printout {
   var printout = Printout { checked: self, ids: Set.of(ids), base, unread, defaults }
 
   used = printout.relied_on()
-  if printout.may_reorder(used) { printout.held = printout.counted_by(used) }
+  counted = printout.counted_by(used)
+  if not counted.is_empty() and printout.may_reorder(used) { printout.held = counted }
   printout
 }
 

@@ -216,6 +216,16 @@ test "nor if the base has to cross to the profiles' type" {
   expect_quickly(declared, many("v# Narrow ::= base"), :spell, `base WITH {}`)
 }
 
+test "nor for each profile that a DEFAULT names" {
+  declared = """
+    P ::= SET \{ n INTEGER, s SET OF INTEGER OPTIONAL }
+    All ::= SET \{ all SEQUENCE OF P DEFAULT \{ {many("v#,")} v0 } }
+    base P ::= \{ n -1, s \{ {many("#,")} 10000 } }
+    """
+
+  expect_quickly(declared, many(`v# P ::= { n # }`), :spell, `base WITH { n #, s ABSENT }`)
+}
+
 test "omitting doesn't go through a list that equals its default for each profile" {
   lists = equal_lists(each("SEQUENCE", "SET"))
   (declared, written, expected) = each(

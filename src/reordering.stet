@@ -16,10 +16,9 @@ fn Printout.relied_on(self) -> Set<ValueId> {
 // If not, all of those read back just as they are now.
 fn Printout.may_reorder(self, used: Set<ValueId>) -> Bool {
   printed = used.filter(id => @ids.has(id))
-  not printed.is_empty()
-    and (@checked.default_ids().any(id => @is_unsorted(id, id))
-      or printed.any(id => @is_unsorted(id, id) or (@base is some(from) and @is_unsorted(from, id)))
-      or (@base is some(from) and @is_unsorted(from, from)))
+  @checked.default_ids().any(id => @is_unsorted(id, id))
+    or printed.any(id => @is_unsorted(id, id) or (@base is some(from) and @is_unsorted(from, id)))
+    or (@base is some(from) and @is_unsorted(from, from))
 }
 
 // Whether the value of `id` has a set out of order, if it's used under the type of `user`. A value
