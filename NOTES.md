@@ -1,7 +1,11 @@
 # Notes
 
 ## Open questions about the spec
-None.
+- **May rule 9 keep more values in written order than those that a DEFAULT changes?** It does in two
+  cases, since `diff`'s output would otherwise read back as other profiles. One is a printed value
+  whose set the base changes by position, as in `base T ::= x WITH { s[0] ABSENT }`, if that base isn't
+  printed. The other is a set that a counted value would leave to its DEFAULT (see The normal form).
+  The other way would be to refuse them.
 
 ## Rules that must always hold
 1. The declared type alone decides whether my braces hold a record, a list or named bits.
@@ -20,6 +24,7 @@ None.
 12. Sorting loses no item, adds none and alters none.
 13. `--defaults omit` is obeyed for every value whose text wouldn't then depend on itself, including
     an ordinary one that a DEFAULT names.
+14. `diff` never names a position in a SET OF.
 
 ## Other rules
 Decided by the owner
@@ -29,7 +34,7 @@ Decided by the owner
 - As a first arc, a root's name hides a value: `{ iso 3 }` is `{ 1 3 }` even if `iso` is defined.
 - A value's growth through references has no limit. README.md warns of it.
 - A value whose text would depend on itself under `--defaults omit` is printed in full, with its
-  defaults spelled out. Under `T ::= SET { kids SET OF T DEFAULT { leaf } }`, those would be
+  defaults spelled out. Under `T ::= SET { kids SEQUENCE OF T DEFAULT { leaf } }`, those would be
   `base T ::= {}` and `leaf T ::= base WITH { … }`.
 - A value whose set a DEFAULT changes by position, as in `DEFAULT x WITH { [0] ABSENT }`, keeps its
   written order, since sorting it would change the DEFAULT. So rules 4, 7 and 9 come before rule 11.

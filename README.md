@@ -110,19 +110,20 @@ NOTES.md has the finer rules.
 
 The proofs start from the parsed input, and hold for any run that finishes. They're about values, and
 not about the text as a whole: **that what's printed reads back as the same profiles is only tested,**
-for both commands. REVIEWS.md has cases where `diff`'s output doesn't.
+for both commands and for each form of the base.
 
 src/meaning.stet and src/change_meaning.stet say what notation means, src/validity.stet when a value
-belongs to a type, and src/set_meaning.stet what sorting does.
+belongs to a type, and src/set_meaning.stet what sorting does and when two values are the same.
 
 - **The declared type decides what braces hold.** Every accepted value is what its notation means
   under its type, at any depth: a record has just the fields that were written, a list has its items
   in order, and named bits have just the bits that were named. Which arcs an object identifier gets
   is only tested.
 - **Every accepted value belongs to its type,** whether it's written out, is a DEFAULT, has changes
-  or is reached by a reference. No required field is missing, a string has only its type's
-  characters, and each part is inside every range, SIZE and FROM. An alias has the shape and all the
-  limits of the type that it names. Working out a limit's bounds from its text is only tested.
+  or is reached by a reference, however many other places name it. No required field is missing, a
+  string has only its type's characters, and each part is inside every range, SIZE and FROM. An alias
+  has the shape and all the limits of the type that it names. Working out a limit's bounds from its
+  text is only tested.
 - **The test of limits is exact:** it refuses a value just when that's outside one. Named bits pass
   just when adding zeros would make them fit.
 - **A reference gives the value that it names.** Only trailing zeros can go, under a type that names
@@ -139,8 +140,9 @@ belongs to a type, and src/set_meaning.stet what sorting does.
   Finding those profiles is only tested, as is the order of a set that comes from a DEFAULT or is
   printed in a change. That any order of a set's items gives the same text is only tested too.
 - **`diff`'s comparison finds no changes only if its two values are the same,** once their defaults
-  are spelled out and but for the order of their sets. The rest of `diff` is only tested: that it compares the right two values, finds no
-  changes between equal ones, and prints the right changes for the others.
+  are spelled out and but for the order of their sets. That covers the answers that it keeps for
+  shared lists. The rest of `diff` is only tested: that it compares the right two values, finds no
+  changes between equal ones, prints the right changes for the others, and names no position in a set.
 - **Digit strings keep their leading zeros.** A quoted string of digits is the same from its token to
   its value, and from its value to its text. Octets keep every hex or binary digit, and are printed
   with two hex digits each. A number with a leading zero is never accepted as an INTEGER's value.
@@ -151,12 +153,15 @@ belongs to a type, and src/set_meaning.stet what sorting does.
   a field and its default are compared. Joining the names in braces, and how many zeros are added
   to named bits that are printed as digits, are only tested.
 - **Omitting defaults and then restoring them gives the same value,** for every value that
-  `normalize` prints, once its sets are sorted. Every DEFAULT that it needs is there, and belongs to
-  its field's type. Restoring fills in every absent default and changes nothing else, and omitting
-  leaves no field that equals its default. Both always finish, and can't panic unless the stack runs
-  out. That a set equals its DEFAULT in any order is only tested.
+  `normalize` prints, but for the order of its sets. Every DEFAULT that it needs is there, and
+  belongs to its field's type. Restoring fills in every absent default and changes nothing else, and
+  omitting leaves no field that equals its default. Both always finish, and can't panic unless the
+  stack runs out. A pass before omitting drops fields that mean the same as their DEFAULT, and keeps
+  the value's meaning. That it finishes, and that a set equals its DEFAULT in any order, are only
+  tested.
 - **`--defaults omit` is obeyed unless a profile's text would then depend on itself,** through its
-  base or a DEFAULT that it leaves out. Just being named by a DEFAULT isn't enough. That's proved for
+  base or a DEFAULT that it leaves out. A base that isn't printed counts both as it's written and
+  with its defaults omitted. Just being named by a DEFAULT isn't enough. That's proved for
   profiles that are printed in full, and only tested for the values in `diff`'s changes. Finding every
   such loop, and following one through definitions that aren't printed, are only tested too.
 - **A profile that breaks its type is never printed.** No profile is printed until the check has
@@ -184,15 +189,17 @@ the program with exit code 101.
 - Putting the parts' texts together with their names and braces.
 - That a large value is stored once, however many profiles name it or leave it unchanged. A variant
   that changes an item of a list has its own list of pointers to the items, about 32 bytes each.
+- That a large list which profiles share isn't checked or compared again for each of them.
 
 A model makes up random types of every kind, with limits spread over aliases, defaults, changes, and
 references that cross to other types. Both normal forms and what `diff` prints are compared with it
-and read back. It also plants one mistake, such as a value just outside a limit, which has to get one
-error at the right line, column and path. Scripts run 100,000 profiles, 20,000 variants of a large
-one, a set of 200,000 items and the deepest nesting through the built program. It hasn't been
-compared with another ASN.1 tool.
+and read back, with the base in each form. It also plants one mistake, such as a value just outside a
+limit, which has to get one error at the right line, column and path. Scripts run 100,000 profiles,
+20,000 variants of a large one, 50,000 or more that share a list, a set of 200,000 items and the
+deepest nesting through the built program. It hasn't been compared with another ASN.1 tool.
 
 Nothing limits how far references expand. If they double at each step, then normalizing them or
 using them as a DEFAULT can run out of memory. Sorting a set holds the text of all its items with
 their defaults spelled out, even if those are then omitted, and `diff` sorts a set again for each
-profile that changes it.
+profile that changes it or writes it in another order. A long string is checked again at each
+reference that takes it to a narrower type.

@@ -1,5 +1,8 @@
 # Reviews
 
+Bugs 1 to 6 below have been mended, and gaps 1, 3 and 6 are settled. The other gaps stay as they're
+documented.
+
 ## 2027-01-07, at 7fa88df
 
 **Tried.** About 20,000 random schemas with sets, DEFAULTs, choices, named bits and changes, against
