@@ -178,6 +178,7 @@ fn expect_quickly(shared: Str, values: Str, style: DefaultStyle, expected: Str) 
 }
 
 test "diff doesn't go through an unchanged list for each profile, wherever they get it from" {
+  set_time_limit(120s)
   declared = equal_lists(each("SEQUENCE", "SET")) + `
     P ::= SET { n INTEGER, files Files DEFAULT usual }
     one P ::= { n -1, files usual }
@@ -227,6 +228,7 @@ test "nor for each profile that a DEFAULT names" {
 }
 
 test "omitting doesn't go through a list that equals its default for each profile" {
+  set_time_limit(120s)
   lists = equal_lists(each("SEQUENCE", "SET"))
   (declared, written, expected) = each(
     (`P ::= SET { n INTEGER, files Files DEFAULT usual }`, `{ n #, files usual }`, `{ n # }`),

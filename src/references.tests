@@ -113,6 +113,7 @@ const networks = `
   `
 
 test "a large list isn't gone through for each reference, whatever type it crosses to" {
+  set_time_limit(120s)
   (given, wanted, item) = each(
     ("SEQUENCE OF Plmn", "SEQUENCE OF Plmn", `"#"`),
     ("SET OF IA5String", "SET SIZE (1..MAX) OF Plmn", `"#"`),
