@@ -1,12 +1,5 @@
 # Notes
 
-## Open questions about the spec
-- **May rule 9 keep more values in written order than those that a DEFAULT changes?** It does in two
-  cases, since `diff`'s output would otherwise read back as other profiles. One is a printed value
-  whose set the base changes by position, as in `base T ::= x WITH { s[0] ABSENT }`, if that base isn't
-  printed. The other is a set that a counted value would leave to its DEFAULT (see The normal form).
-  The other way would be to refuse them.
-
 ## Rules that must always hold
 1. The declared type alone decides whether my braces hold a record, a list or named bits.
 2. My digit strings keep every digit, leading zeros included.
@@ -36,8 +29,6 @@ Decided by the owner
 - A value whose text would depend on itself under `--defaults omit` is printed in full, with its
   defaults spelled out. Under `T ::= SET { kids SEQUENCE OF T DEFAULT { leaf } }`, those would be
   `base T ::= {}` and `leaf T ::= base WITH { … }`.
-- A value whose set a DEFAULT changes by position, as in `DEFAULT x WITH { [0] ABSENT }`, keeps its
-  written order, since sorting it would change the DEFAULT. So rules 4, 7 and 9 come before rule 11.
 
 Names and references
 - All files share one set of names, whatever their modules import, and order doesn't matter. A name
@@ -79,12 +70,16 @@ The normal form
   an item has a line to itself, and comments are dropped.
 - A SET's fields are printed in declared order. A SET OF equals its default in any order, if it has
   each item as many times.
-- If a DEFAULT counts a set's items, the printed values that it's made from are printed in full, keep
-  their sets in written order, and equal a default only in that order. So do those that their fields'
-  DEFAULTs name, and those in a DEFAULT that it may get by way of a value that isn't printed. Adding
-  items doesn't count, and nothing is kept back if those values, the base and the DEFAULTs are
-  written in sorted order.
-- For rule 9, the same goes for `diff`'s base if that isn't printed and counts a set's items.
+- **A printed value keeps its written order** if one of its sets may be changed by position when the
+  output is read back, since sorting it would give other profiles. It's never refused for that, so
+  rules 4, 7 and 9 come before rule 11.
+  - The change may be in a DEFAULT, as in `DEFAULT x WITH { [0] ABSENT }`, in `diff`'s base if that
+    isn't printed, or in an unprinted value that either is made from. Adding items doesn't count.
+  - The rule covers the printed values that the change is made from, and those in a DEFAULT that such
+    a value's field has, or that an unprinted one could leave out.
+  - Each is printed in full, and its sets equal a default only in the same order.
+  - No value keeps its order if the DEFAULTs, the base and the printed values that they're made from
+    are all written in sorted order.
 - An item's text is compared as it's laid out in lines, so `{}` comes after braces that hold
   something. Only an item that's itself an INTEGER goes by value, and not one inside a choice.
 - A number that has a name is printed by name. Named bits are printed by name, in bit order.
