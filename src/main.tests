@@ -412,6 +412,154 @@ test "what diff prints reads back, whichever sets are changed by position" (
   })
 }
 
+// What a command prints for these files, which have to be free of errors.
+fn output_of(command: Str, types_file: Str, values_file: Str) -> Text {
+  write_file("t.asn", types_file)
+  write_file("p.asn", values_file)
+  result = run_command("{command} -t t.asn p.asn")
+  expect result.exit_code == 0 and result.stderr == ""
+  result.stdout
+}
+
+test "the same braces are printed as bits, a list or a record, as their type says" with scenarios {
+  with_tool(() => {
+    declared = `
+      Flags ::= BIT STRING { voice(0), sms(1) } (SIZE (8))
+      Kinds ::= SEQUENCE OF ENUMERATED { voice, sms }
+      Call ::= SEQUENCE { voice ENUMERATED { sms, off } }
+      `
+
+    values = `
+      a Flags ::= { sms, voice }
+      b Kinds ::= { sms, voice }
+      c Call ::= { voice sms }
+      d Flags ::= '101'B
+      e BIT STRING ::= '0100'B
+      f OCTET STRING ::= '00 0a'H
+      `
+
+    expect output_of("normalize", declared, values).split_text("\n\n").list() == [
+      `a Flags ::= { voice, sms }`,
+      "b Kinds ::= \{\n  sms,\n  voice\n}",
+      "c Call ::= \{\n  voice sms\n}",
+      "d Flags ::= '10100000'B",
+      "e BIT STRING ::= '0100'B",
+      "f OCTET STRING ::= '000A'H\n",
+    ]
+  })
+}
+
+test "normalize keeps the written order of a set that a DEFAULT may change" with scenarios {
+  with_tool(() => {
+    declared = `
+      U ::= SET { s SET OF INTEGER DEFAULT usual }
+      T ::= SET { u U DEFAULT x WITH { s[0] ABSENT } }
+      x U ::= { s { 3, 1, 2 } }
+      `
+
+    expect output_of("normalize", declared, `usual SET OF INTEGER ::= { 3, 1, 2 }  v T ::= {}`)
+      == "usual SET OF INTEGER ::= \{\n  3,\n  1,\n  2\n}\n\n"
+        + "v T ::= \{\n  u \{\n    s \{\n      1,\n      2\n    }\n  }\n}\n"
+  })
+}
+
+test "diff keeps the written order of a set that its base changes, and sorts a copy"
+    with scenarios {
+  with_tool(() => {
+    declared = `
+      Nets ::= SET OF NumericString
+      Profile ::= SEQUENCE { imsi NumericString, barred Nets }
+      base Profile ::= { imsi "001", barred usual WITH { [0] ABSENT } }
+      `
+
+    values = `
+      usual Nets ::= { "31041", "26202", "20801" }
+      other Nets ::= usual
+      v Profile ::= { imsi "002", barred { "20801", "26202" } }
+      `
+
+    expect output_of("diff --base base", declared, values).split_text("\n\n").list() == [
+      "usual Nets ::= \{\n  \"31041\",\n  \"26202\",\n  \"20801\"\n}",
+      "other Nets ::= \{\n  \"20801\",\n  \"26202\",\n  \"31041\"\n}",
+      "v Profile ::= base WITH \{\n  imsi \"002\"\n}\n",
+    ]
+  })
+}
+
+test "diff spells out the values that would depend on themselves, and only those" with scenarios {
+  with_tool(() => {
+    declared = `T ::= SEQUENCE { n INTEGER DEFAULT 0, kids SEQUENCE OF T DEFAULT { leaf } }`
+    values = `base T ::= {}  leaf T ::= { kids {} }  other T ::= { n 1 }`
+    expect output_of("diff --base base --defaults omit", declared, values)
+      == "base T ::= \{\n  n 0,\n  kids \{\n    \{\n      n 0,\n      kids \{}\n    }\n  }\n}\n\n"
+        + "leaf T ::= \{\n  n 0,\n  kids \{}\n}\n\n"
+        + "other T ::= base WITH \{\n  n 1\n}\n"
+  })
+}
+
+test "diff compares deep sets in any order, with the base and with a DEFAULT" with scenarios {
+  with_tool(() => {
+    declared = `
+      Deep ::= SET OF SET OF SET OF SET OF INTEGER
+      Area ::= SEQUENCE { id INTEGER, cells Deep DEFAULT { { { { 1, 2 }, { 3 } } } } }
+      Profile ::= SEQUENCE { cells Deep, area Area OPTIONAL }
+      base Profile ::= { cells { { { { 1, 2 }, { 3 } }, {} }, {} } }
+      `
+
+    values = `
+      v Profile ::= {
+        cells { {}, { {}, { { 3 }, { 2, 1 } } } }, area { id 7, cells { { { { 3 }, { 2, 1 } } } } }
+      }
+      `
+
+    expect output_of("diff --base base --defaults omit", declared, values)
+      == "v Profile ::= base WITH \{\n  area \{\n    id 7\n  }\n}\n"
+  })
+}
+
+test "a shared list is refused just where it doesn't fit" with scenarios {
+  with_tool(() => {
+    write_file(
+      "t.asn",
+      `
+        Plmn ::= NumericString (SIZE (5..6))
+        Profile ::= SEQUENCE {
+          barred SEQUENCE OF Plmn OPTIONAL, home SEQUENCE SIZE (1..2) OF Plmn OPTIONAL
+        }
+        usual SEQUENCE OF IA5String ::= { "00101", "00102", "26201" }
+        `,
+    )
+
+    input = `
+      a Profile ::= { barred usual }
+      b Profile ::= { barred usual }
+      c Profile ::= { home usual }
+      `
+
+    expect run_command("normalize -t t.asn -", input: input) == CommandResult {
+      exit_code: 1,
+      stderr: "<stdin>:3:22: c.home: SEQUENCE OF allows SIZE (1..2), found 3 items\n",
+    }
+  })
+}
+
+test "a type that lacks its closing brace gets the error, and not the next profile" with scenarios {
+  with_tool(() => {
+    input = `
+      Imsi ::= NumericString
+      Profile ::= SEQUENCE {
+        imsi Imsi
+
+      alice Profile ::= { imsi "001" }
+      `
+
+    expect run_command("check -", input: input) == CommandResult {
+      exit_code: 1,
+      stderr: "<stdin>:2:1: the definition that starts at 'Profile' is never finished\n",
+    }
+  })
+}
+
 test "after an error in any file, nothing is printed" with scenarios {
   with_tool(() => {
     command = each("check", "normalize", "diff --base bob", "diff --base nobody")
