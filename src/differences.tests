@@ -1,5 +1,4 @@
-import ./helpers { diff_of, file_of }
-import ./profiles
+import ./helpers { diff_of, printed }
 
 const types = `
   Apn ::= SEQUENCE { name IA5String, qci INTEGER { signalling(5) } (1..255) DEFAULT 9 }
@@ -68,11 +67,7 @@ test "omitting defaults affects only what's printed whole" {
 
 test "changes are laid out as a record's fields are" {
   values = `base Apns ::= { ims }  more Apns ::= { { name "a", qci 5 }, { name "b" } }`
-  checked = profiles.check([file_of(types), file_of(values)])
-  ids = checked.values_from(1)
-  printout = checked.printout(ids, ids[0])
-  var writer = printout.writer()
-  expect writer.text(ids[1], :spell).lines() == [
+  expect printed(types, values, :spell, "base")[1].lines() == [
     `more Apns ::= base WITH {`,
     `  [0].name "a",`,
     `  [1] {`,

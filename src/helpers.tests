@@ -25,73 +25,69 @@ pub fn problems_with(declared: Str, written: Str) -> List<Text> {
 // prints the same as the original does in either style.
 pub fn normal_form(declared: Str, written: Str, style: DefaultStyle = :spell) -> Text {
   original = "v T ::= {written}\nT ::= {declared}"
-  printed = first_value(original, style)
+  text = first_value(original, style)
   for again in DefaultStyle.all {
-    expect first_value("{printed}T ::= {declared}", again) == first_value(original, again)
+    expect first_value("{text}T ::= {declared}", again) == first_value(original, again)
   }
 
-  on_one_line(printed)
+  without_name(text)
 }
 
-// What follows a printed definition's `::=`.
-fn on_one_line(printed: Str) -> Text {
-  (printed.cut_text("::= ").1 else "").lines().map(line => line.trim()).join(" ")
+// The text of the first value in a file.
+pub fn first_value(text: Str, style: DefaultStyle) -> Text {
+  checked = checked_files([file_of(text)])
+  texts_of(checked, checked.values_from(0)[..1], none, style)[0]
 }
 
-// What diff prints for each of `values`, one of which is named base, on one line. It also has to
-// read back under `types` as the same values.
-pub fn diff_of(types: Str, values: Str, style: DefaultStyle = :spell) -> List<Text> {
-  checked = profiles.check([file_of(types), file_of(values)])
-  base = checked.value_named("base") else panic("no value is named base")
-  ids = checked.values_from(1)
-  printout = checked.printout(ids, base)
-  var writer = printout.writer()
-  printed = ids.map(id => writer.text(id, style))
+// The text of each of `values`, as normalize prints it, or as diff does if there's a base. `shared`
+// is a file that isn't printed.
+pub fn printed(shared: Str, values: Str, style: DefaultStyle, base: Text? = none) -> List<Text> {
+  checked = checked_files([file_of(shared), file_of(values)])
+  from = base.map(name => checked.value_named(name) else panic("the base isn't defined"))
+  texts_of(checked, checked.values_from(1), from, style)
+}
 
-  expect problems_in("{types}\n{printed.join("")}") == []
-  again = profiles.check([file_of(types), file_of(printed.join(""))])
-  expect normal_forms(again, again.values_from(1), :spell) == normal_forms(checked, ids, :spell)
+// What `printed` returns, which also has to read back as the same values.
+pub fn round_trip(shared: Str, values: Str, style: DefaultStyle, base: Text? = none) -> List<Text> {
+  texts = printed(shared, values, style, base)
+  expect printed(shared, texts.join(""), :spell) == printed(shared, values, :spell)
+  texts
+}
 
-  printed.map(text => on_one_line(text))
+// The round trip through diff of each value, without its name. The base is named base.
+pub fn diff_of(shared: Str, values: Str, style: DefaultStyle = :spell) -> List<Text> {
+  round_trip(shared, values, style, "base").map(text => without_name(text))
 }
 
 // What diff prints for a base that isn't printed has to give the same profiles, whether it's read
 // with the base as it was written or in either normal form.
 pub fn expect_any_base_to_do(types: Str, base: Str, values: Str, style: DefaultStyle) {
-  checked = profiles.check([file_of(types), file_of(base), file_of(values)])
-  from = checked.value_named("base") else panic("no value is named base")
-  ids = checked.values_from(2)
-  printout = checked.printout(ids, from)
-  var writer = printout.writer()
-  printed = ids.map(id => writer.text(id, style)).join("")
-
-  for form in [copy base] + DefaultStyle.all.map(each => normal_forms(checked, [from], each)[0]) {
-    expect problems_in("{types}\n{form}\n{printed}") == []
-    again = profiles.check([file_of(types), file_of(form), file_of(printed)])
-    expect normal_forms(again, again.values_from(2), :spell) == normal_forms(checked, ids, :spell)
+  changes = printed("{types}\n{base}", values, style, "base").join("")
+  profiles = printed("{types}\n{base}", values, :spell)
+  normalized = DefaultStyle.all.map(each => printed("{types}\n{values}", base, each)[0])
+  for form in [copy base] + normalized {
+    expect printed("{types}\n{form}", changes, :spell) == profiles
   }
 }
 
-pub fn first_value(text: Str, style: DefaultStyle) -> Text {
-  expect problems_in(text) == []
-  checked = profiles.check([file_of(text)])
-  normal_forms(checked, checked.values_from(0)[..1], style)[0]
+pub fn on_one_line(texts: [Text]) -> Text {
+  texts.flat_map(text => text.lines().map(line => copy line.trim())).join(" ")
 }
 
-// What's printed for each of `values`, on one line. If `shared` has a value named base, it's
-// diff's.
-pub fn printed_for(shared: Str, values: Str, style: DefaultStyle) -> List<Text> {
-  checked = profiles.check([file_of(shared), file_of(values)])
-  ids = checked.values_from(1)
-  printout = checked.printout(ids, checked.value_named("base"))
-  var writer = printout.writer()
-  ids.map(id => on_one_line(writer.text(id, style)))
+// What follows a printed definition's `::=`, on one line.
+pub fn without_name(text: Str) -> Text { on_one_line([text.cut_text("::= ").1 else ""]) }
+
+fn checked_files(sources: [Source]) -> Checked {
+  profiles.check(sources) catch Rejected(rejected) {
+    panic("the input has errors: {source.describe(sources, rejected.problems)}")
+  }
 }
 
-fn normal_forms(checked: Checked, ids: [ValueId], style: DefaultStyle) -> List<Text> {
-  printout = checked.printout(ids, none)
-  var writer = printout.writer()
-  ids.map(id => writer.text(id, style))
+// Every helper prints through this, and so in just the way that the command does.
+fn texts_of(checked: Checked, ids: [ValueId], base: ValueId?, style: DefaultStyle) -> List<Text> {
+  var texts = List<Text>()
+  checked.each_text(ids, base, style, (_, text) => texts.push(text))
+  texts
 }
 
 // A list of 10,000 items, with a different number of six digits in place of each one's #.

@@ -26,7 +26,7 @@ spec fn Printout.takes(self, id: ValueId, other: ValueId, style: DefaultStyle) -
 }
 
 // `id` is among definitions that are each taken by `id` itself or by one that comes before.
-pub spec fn Printout.depends_on_itself(self, id: ValueId, style: DefaultStyle) -> Bool {
+spec fn Printout.depends_on_itself(self, id: ValueId, style: DefaultStyle) -> Bool {
   any chain: List<ValueId> {
     chain.has(id) and every at, link in chain {
       @takes(id, link, style) or any earlier in 0..at { @takes(chain[earlier], link, style) }
@@ -36,7 +36,7 @@ pub spec fn Printout.depends_on_itself(self, id: ValueId, style: DefaultStyle) -
 
 // Returns the values that have to be printed in full with their defaults spelled out, which depends
 // on nothing.
-pub fn Printout.on_loops(self, style: DefaultStyle) -> Set<ValueId> {
+fn Printout.on_loops(self, style: DefaultStyle) -> Set<ValueId> {
   claim every id in result { @depends_on_itself(id, style) }
 
   var looped = Set<ValueId>()

@@ -2,7 +2,7 @@
 import cli
 import io
 import system
-import ./profiles { Checked, DefaultStyle, Writer }
+import ./profiles { Checked, DefaultStyle }
 import ./source { Rejected, Source }
 import ./syntax { ValueId }
 
@@ -85,24 +85,14 @@ fn normalize(files: [cli.FileOrDash], options: Normalize, base_name: Text?) {
 }
 
 fn print(checked: Checked, ids: [ValueId], base: ValueId?, style: DefaultStyle) {
-  // Each value gets the style that was asked for, unless its text would then depend on itself.
-  claim before Writer.normalized(used_writer, id, used) {
-    ids.has(id)
-      and (used == style or (style is :omit and used_writer.printout.depends_on_itself(id, style)))
+  claim before Checked.each_text(_, printed, from, used, _) {
+    printed == ids and from == base and used == style
   }
 
-  claim before Writer.text(_, id, used) { ids.has(id) and used == style }
-  claim before Checked.printout(_, printed, from) { printed == ids and from == base }
-
-  printout = checked.printout(ids, base)
-  on_loops = printout.on_loops(style)
-  var writer = printout.writer()
-  io.with_stdout(
-    add => for index, id in ids {
-      if index > 0 { add("\n") }
-      add(if on_loops.has(id) { writer.normalized(id, :spell) } else { writer.text(id, style) })
-    }
-  ) catch e {
+  io.with_stdout(add => checked.each_text(ids, base, style, (index, text) => {
+    if index > 0 { add("\n") }
+    add(text)
+  })) catch e {
     fail Failure.output_lost("the output is incomplete: {e.text()}")
   }
 }

@@ -3,7 +3,7 @@
 part of profiles
 
 // What one command works out for all the values that it prints.
-pub type Printout {
+type Printout {
   checked: read Checked,
   ids: Set<ValueId>,
   base: ValueId?,
@@ -14,8 +14,34 @@ pub type Printout {
   claim @checked.has_all(@defaults) and @checked.are_rearranged(@defaults)
   claim @unread.size == @checked.program.values.size and every each in @unread { each is :pending }
 
-// With a base, values are printed as changes to it where they can be.
-pub fn Checked.printout(self, ids: [ValueId], base: ValueId?) -> Printout {
+// Passes on the text of each value, along with its position in `ids`. With a base, values are
+// printed as changes to it where they can be.
+pub fn Checked.each_text<E>(
+  self,
+  ids: [ValueId],
+  base: ValueId?,
+  style: DefaultStyle,
+  handle: fn(Int, Str) fails E,
+) {
+  // Each value gets the style that was asked for, unless its text would then depend on itself.
+  claim before Writer.normalized(used_writer, id, used) {
+    ids.has(id)
+      and (used == style or (style is :omit and used_writer.printout.depends_on_itself(id, style)))
+  }
+
+  claim before Writer.text(_, id, used) { ids.has(id) and used == style }
+  claim before Checked.printout(_, printed, from) { printed == ids and from == base }
+
+  printout = @printout(ids, base)
+  on_loops = printout.on_loops(style)
+  var writer = printout.writer()
+  for index, id in ids {
+    text = if on_loops.has(id) { writer.normalized(id, :spell) } else { writer.text(id, style) }
+    handle(index, text)
+  }
+}
+
+fn Checked.printout(self, ids: [ValueId], base: ValueId?) -> Printout {
   // Nothing escapes sorting unless a change names an item of a set.
   claim if @resolved.counting.is_empty() { result.held.is_empty() }
   claim result.base == base and every id: ValueId { result.ids.has(id) == ids.has(id) }

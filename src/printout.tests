@@ -1,5 +1,7 @@
 import random
-import ./helpers { diff_of, large_list, many, normal_form, printed_for, problems_with, quickly }
+import ./helpers {
+  diff_of, large_list, many, normal_form, printed, problems_with, quickly, without_name,
+}
 
 const subscribers = `
   Plmn ::= NumericString (SIZE (5..6))
@@ -19,7 +21,7 @@ const subscribers = `
 fn profile(fields: Str) -> Text { "\{ imsi \"001010000000001\", {fields} }" }
 
 test "sets are printed sorted, at any depth" {
-  (written, style, printed) = each(
+  (written, style, sorted) = each(
     (
       `barred { "26201", "00102", "001010", "00102" }, preferred { "26201", "00102" }`,
       DefaultStyle.spell,
@@ -42,7 +44,7 @@ test "sets are printed sorted, at any depth" {
     ),
   )
 
-  expect normal_form("Profile {subscribers}", profile(written), style) == profile(printed)
+  expect normal_form("Profile {subscribers}", profile(written), style) == profile(sorted)
 }
 
 test "changes and errors count items in written order" {
@@ -170,10 +172,13 @@ fn equal_lists(kind: Str) -> Text {
     """
 }
 
-// Each profile is printed as `expected`, with its number in place of the #.
+// Each profile is printed as `expected`, with its number in place of the #. The command is diff if
+// that has changes to the base.
 fn expect_quickly(shared: Str, values: Str, style: DefaultStyle, expected: Str) {
+  base: Text? = if expected.starts_with("base WITH") { "base" } else { none }
   quickly(() => {
-    expect printed_for(shared, values, style).join("\n") == many(expected)
+    texts = printed(shared, values, style, base)
+    expect texts.map(text => without_name(text)).join("\n") == many(expected)
   })
 }
 

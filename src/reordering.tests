@@ -1,5 +1,5 @@
 import random
-import ./helpers { diff_of, file_of, problems_in }
+import ./helpers { diff_of, printed, round_trip }
 
 fn pick(edit rng: random.Rng, choices: List<Text>) -> Text { choices[rng.below(choices.size)] }
 
@@ -7,15 +7,6 @@ fn pick(edit rng: random.Rng, choices: List<Text>) -> Text { choices[rng.below(c
 fn set_or(edit rng: random.Rng, take others: List<Text>) -> Text {
   others.push("\{ {rng.below(3)}, {rng.below(3)}, {rng.below(3)} }")
   pick(edit rng, others)
-}
-
-fn all_normalized(types: Str, values: Str, style: DefaultStyle) -> Text {
-  expect problems_in("{types}\n{values}") == []
-  checked = check([file_of(types), file_of(values)])
-  ids = checked.values_from(1)
-  printout = checked.printout(ids, none)
-  var writer = printout.writer()
-  ids.map(id => writer.text(id, style)).join("")
 }
 
 test "what's printed reads back, however DEFAULTs are made from it" (
@@ -41,8 +32,7 @@ test "what's printed reads back, however DEFAULTs are made from it" (
     values.add("\n{name} T ::= \{ s {set_or(edit rng, sets)}, u {pick(edit rng, records)} }")
   }
 
-  printed = all_normalized(types, values, style)
-  expect all_normalized(types, printed, style) == printed
-  expect all_normalized(types, printed, :spell) == all_normalized(types, values, :spell)
+  texts = round_trip(types, values, style)
+  expect printed(types, texts.join(""), style) == texts
   _ = diff_of(types, values, style)
 }

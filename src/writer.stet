@@ -2,22 +2,18 @@
 part of profiles
 
 // It keeps what it learns about the lists that values share, so use one for a whole command.
-pub type Writer {
-  pub readonly printout: read Printout,
-  comparer: Comparer,
-  crossings: Crossings = Map(),
-}
+type Writer { printout: read Printout, comparer: Comparer, crossings: Crossings = Map() }
   claim identical(@comparer.types, @printout.checked.types)
   claim identical(@comparer.defaults, @printout.checked.resolved.defaults)
   claim references.are_right(@printout.checked.types, @crossings)
 
-pub fn Printout.writer(self) -> Writer {
+fn Printout.writer(self) -> Writer {
   resolved = @checked.resolved
   Writer { printout: self, comparer: Comparer(@checked.types, resolved.values, resolved.defaults) }
 }
 
 // The value as changes to the base if it can be written that way, and otherwise in normal form.
-pub fn Writer.text(edit self, id: ValueId, style: DefaultStyle) -> Text {
+fn Writer.text(edit self, id: ValueId, style: DefaultStyle) -> Text {
   // What changes give whole gets that style too.
   claim before Checked.in_style(_, _, _, _, used) { used == style }
 
@@ -27,7 +23,7 @@ pub fn Writer.text(edit self, id: ValueId, style: DefaultStyle) -> Text {
   printer.changes_text(@printout.checked.types, definitions[id], definitions[base].name, changes)
 }
 
-pub fn Writer.normalized(edit self, id: ValueId, style: DefaultStyle) -> Text {
+fn Writer.normalized(edit self, id: ValueId, style: DefaultStyle) -> Text {
   require id < @printout.checked.program.values.size
     and @printout.checked.program.values[id].role is :named(_)
   claim never panics except ["deep recursion", "deep values", printer.Printer.item]
