@@ -1,4 +1,4 @@
-import ./helpers { diff_of, printed }
+import ./helpers { diff_of, output, printed }
 
 const types = `
   Apn ::= SEQUENCE { name IA5String, qci INTEGER { signalling(5) } (1..255) DEFAULT 9 }
@@ -100,3 +100,69 @@ test "a list has changes just if the base would fit its type" {
 expect diff_of("", "base INTEGER ::= 1  same INTEGER ::= 1") == ["1", "1"]
 
 expect diff_of(`R ::= SET {}`, `base R ::= {}  alike SET {} ::= {}`) == [`{}`, `{}`]
+
+const networks = `
+  Plmn ::= NumericString (SIZE (5..6))
+  Apn ::= SEQUENCE { name IA5String, qci INTEGER (1..255) DEFAULT 9 }
+  Area ::= SEQUENCE { id INTEGER, bands SET OF INTEGER }
+  Profile ::= SEQUENCE {
+    imsi      NumericString,
+    barred    SET OF Plmn OPTIONAL,
+    preferred SEQUENCE OF Plmn OPTIONAL,
+    apns      SET OF Apn OPTIONAL,
+    areas     SEQUENCE OF Area OPTIONAL
+  }
+  `
+
+test "diff prints a set whole if it differs, and a SEQUENCE OF by position" {
+  base = `
+    base Profile ::= { imsi "001", barred { "26202", "20801" }, preferred { "26202", "20801" } }
+    `
+
+  values = `
+    v Profile ::= { imsi "002", barred { "26203", "20801" }, preferred { "26202", "20801" } }
+    swapped Profile ::= { imsi "001", barred { "20801", "26202" }, preferred { "20801", "26202" } }
+    twice Profile ::= base WITH { barred[2] "20801" }
+    fewer Profile ::= base WITH { barred[0] ABSENT }
+    empty Profile ::= base WITH { barred {} }
+    `
+
+  expect output(networks + base, values, :spell, "base")
+    == `v Profile ::= base WITH { imsi "002", barred { "20801", "26203" } } `
+      + `swapped Profile ::= base WITH { preferred[0] "20801", preferred[1] "26202" } `
+      + `twice Profile ::= base WITH { barred { "20801", "20801", "26202" } } `
+      + `fewer Profile ::= base WITH { barred { "20801" } } `
+      + `empty Profile ::= base WITH { barred {} }`
+}
+
+test "a set that differs is printed whole at any depth, in the style that's asked for" {
+  base = `
+    base Profile ::= {
+      imsi "001",
+      apns { { name "web" }, { name "ims", qci 5 } },
+      areas { { id 1, bands { 20, 3 } }, { id 2, bands { 7 } } }
+    }
+    `
+
+  values = `
+    a Profile ::= base WITH { apns[1].qci 6, areas[0].bands { 3, 20 }, areas[1].bands[0] 8 }
+    b Profile ::= base WITH { apns { { name "ims", qci 5 }, { name "web", qci 9 } }, areas[0].id 3 }
+    `
+
+  expect output(networks + base, values, :omit, "base")
+    == `a Profile ::= base WITH { apns { { name "ims", qci 6 }, { name "web" } }, `
+      + `areas[1].bands { 8 } } b Profile ::= base WITH { areas[0].id 3 }`
+}
+
+test "a value that's itself a set is printed in full if it differs" {
+  values = `same Bands ::= { 3, 5, 2 }  more Bands ::= { 5, 3, 2, 1 }`
+  expect output(`Bands ::= SET OF INTEGER  base Bands ::= { 5, 2, 3 }`, values, :spell, "base")
+    == `same Bands ::= base WITH {} more Bands ::= { 1, 2, 3, 5 }`
+}
+
+test "a set equals the base's even if their types sort its items differently" {
+  base = `base SET OF SET OF INTEGER ::= { { 8 }, { 9 } }`
+  values = `v SET OF SET OF Band ::= ` + each(`{ { 8 }, { 9 } }`, `{ { 9 }, { 8 } }`)
+  expect output(`Band ::= INTEGER { low(8), high(40) } ` + base, values, :spell, "base")
+    == `v SET OF SET OF Band ::= base WITH {}`
+}

@@ -1,3 +1,4 @@
+import random
 import tasks
 import ./profiles { Checked, DefaultStyle }
 import ./source { Rejected, Source }
@@ -54,23 +55,65 @@ pub fn round_trip(shared: Str, values: Str, style: DefaultStyle, base: Text? = n
   texts
 }
 
+// The round trip's whole text, on one line.
+pub fn output(shared: Str, values: Str, style: DefaultStyle, base: Text? = none) -> Text {
+  on_one_line(round_trip(shared, values, style, base))
+}
+
 // The round trip through diff of each value, without its name. The base is named base.
 pub fn diff_of(shared: Str, values: Str, style: DefaultStyle = :spell) -> List<Text> {
   round_trip(shared, values, style, "base").map(text => without_name(text))
 }
 
 // What diff prints for a base that isn't printed has to give the same profiles, whether it's read
-// with the base as it was written or in either normal form.
-pub fn expect_any_base_to_do(types: Str, base: Str, values: Str, style: DefaultStyle) {
+// with the base as it was written or in either normal form. If that may change which values keep
+// their written order, pass the types without any DEFAULT as `plain`, under which all are sorted.
+pub fn expect_diff_to_read_back(
+  types: Str,
+  base: Str,
+  values: Str,
+  style: DefaultStyle,
+  plain: Str? = none,
+) {
   changes = printed("{types}\n{base}", values, style, "base").join("")
-  profiles = printed("{types}\n{base}", values, :spell)
+  expected = spelled_out("{types}\n{base}", values, plain)
   normalized = DefaultStyle.all.map(each => printed("{types}\n{values}", base, each)[0])
   for form in [copy base] + normalized {
-    expect printed("{types}\n{form}", changes, :spell) == profiles
+    expect spelled_out("{types}\n{form}", changes, plain) == expected
   }
 }
 
-pub fn on_one_line(texts: [Text]) -> Text {
+fn spelled_out(shared: Str, values: Str, plain: Str?) -> List<Text> {
+  texts = printed(shared, values, :spell)
+  if plain is some(types) { printed(types, texts.join(""), :spell) } else { texts }
+}
+
+// Each definition but the base goes with the types, or among the values that diff prints.
+pub fn expect_any_split_to_read_back(
+  edit rng: random.Rng,
+  types: Str,
+  plain: Str,
+  definitions: [Text],
+  style: DefaultStyle,
+) {
+  var shared = copy types, base = "", values = ""
+  for definition in definitions {
+    if definition.starts_with("base ") {
+      base = definition
+    } else if rng.below(4) == 0 {
+      shared.add("\n{definition}")
+    } else {
+      values.add("\n{definition}")
+    }
+  }
+
+  // A DEFAULT may be made from itself, and then it's refused.
+  if not problems_in("{shared}\n{base}{values}").any(line => line.contains("in terms of itself")) {
+    expect_diff_to_read_back(shared, base, values, style, plain)
+  }
+}
+
+fn on_one_line(texts: [Text]) -> Text {
   texts.flat_map(text => text.lines().map(line => copy line.trim())).join(" ")
 }
 

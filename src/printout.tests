@@ -107,7 +107,7 @@ test "a set is printed whole, whatever the order of the DEFAULT that the base le
   other = ` v T ::= { loose { 4, 2, 1 }, tidy { 4, 2, 1 } }`
   expect diff_of(declared, base + other, style)[1]
     == `base WITH { loose { 1, 2, 4 }, tidy { 1, 2, 4 } }`
-  helpers.expect_any_base_to_do(declared, base, other, style)
+  helpers.expect_diff_to_read_back(declared, base, other, style)
 }
 
 test "so is one whose DEFAULT names a value of another type" {
@@ -115,17 +115,6 @@ test "so is one whose DEFAULT names a value of another type" {
   values = `base T ::= {} v T ::= { s { { a }, { c } } } usual SET OF BIT STRING ::= `
   expect diff_of(declared, values + each(`{ '1'B, '01'B }`, `{ '1'B, '1'B }`), :omit)[1]
     == `base WITH { s { { a }, { c } } }`
-}
-
-test "a value whose items a DEFAULT counts doesn't take another order from the base" {
-  declared = `
-    Band ::= INTEGER { low(8), high(40) }
-    S ::= SET OF SET OF Band
-    T ::= SET { s S DEFAULT x WITH { [0] ABSENT } }
-    `
-
-  values = `base SET OF SET OF INTEGER ::= { { 8 }, { 9 } }  x S ::= { { 9 }, { 8 } }  v T ::= {}`
-  expect diff_of(declared, values, :omit)[1] == `{ { 9 }, { low } }`
 }
 
 test "sets are the same in any order, however deep they are" (seed: u32) {

@@ -2,7 +2,7 @@
 // makes up a value together with one way to write it and the two normal forms that it should have.
 // Each simple type has few values, so that a field often equals its default.
 import random
-import ./helpers { diff_of, expect_any_base_to_do, normal_form, problems_in, problems_with }
+import ./helpers { diff_of, expect_diff_to_read_back, normal_form, problems_in, problems_with }
 
 type Kind =
   | number
@@ -540,7 +540,7 @@ test "what diff prints matches the model, and reads back with the base in any fo
 
   types = maker.definitions.join("")
   written_base = "base {model.name} ::= {base.written}"
-  expect_any_base_to_do(types, written_base, values, style)
+  expect_diff_to_read_back(types, written_base, values, style)
   expect diff_of(types, written_base + values, style) == expected
 }
 
