@@ -1,4 +1,5 @@
-import ./helpers { diff_of, output, printed }
+import ./helpers { diff_of, expect_diff_to_read_back, output, printed }
+import ./profiles { DefaultStyle }
 
 const types = `
   Apn ::= SEQUENCE { name IA5String, qci INTEGER { signalling(5) } (1..255) DEFAULT 9 }
@@ -165,4 +166,40 @@ test "a set equals the base's even if their types sort its items differently" {
   values = `v SET OF SET OF Band ::= ` + each(`{ { 8 }, { 9 } }`, `{ { 9 }, { 8 } }`)
   expect output(`Band ::= INTEGER { low(8), high(40) } ` + base, values, :spell, "base")
     == `v SET OF SET OF Band ::= base WITH {}`
+}
+
+test "diff compares a set's items in any order" {
+  values = `base S ::= { 30, 10, 20 }  same S ::= { 20, 30, 10 }  near S ::= base WITH { [0] 31 }`
+  expect diff_of("S ::= SET OF INTEGER", values)
+    == [`{ 10, 20, 30 }`, `base WITH {}`, `{ 10, 20, 31 }`]
+}
+
+test "a set that differs is sorted under its own type, and not the base's" {
+  values = `
+    base SET OF BIT STRING ::= { '1'B, '01'B }
+    named SET OF BIT STRING { a(0), b(1), c(2) } ::= { { c }, { b } }
+    `
+
+  expect diff_of("", values) == [`{ '01'B, '1'B }`, `{ { b }, { c } }`]
+}
+
+test "a set is printed whole, whatever the order of the DEFAULT that the base leaves it to" (
+  style: DefaultStyle,
+) {
+  declared = `
+    T ::= SET { loose SET OF INTEGER DEFAULT { 3, 1, 2 }, tidy SET OF INTEGER DEFAULT { 1, 2, 3 } }
+    `
+
+  base = "base T ::= " + each(`{}`, `{ loose { 1, 2, 3 } }`, `{ loose { 2, 3, 1 } }`)
+  other = ` v T ::= { loose { 4, 2, 1 }, tidy { 4, 2, 1 } }`
+  expect diff_of(declared, base + other, style)[1]
+    == `base WITH { loose { 1, 2, 4 }, tidy { 1, 2, 4 } }`
+  expect_diff_to_read_back(declared, base, other, style)
+}
+
+test "a set is printed whole if its DEFAULT names a value of another type" {
+  declared = `T ::= SET { s SET OF BIT STRING { a(0), b(1), c(2) } DEFAULT usual }`
+  values = `base T ::= {} v T ::= { s { { a }, { c } } } usual SET OF BIT STRING ::= `
+  expect diff_of(declared, values + each(`{ '1'B, '01'B }`, `{ '1'B, '1'B }`), :omit)[1]
+    == `base WITH { s { { a }, { c } } }`
 }

@@ -87,7 +87,7 @@ test "a mistake isn't blamed on the next definition" {
     == ["f:2:{column}: the definition that starts at '{word}' is never finished"]
 }
 
-test "the next definition still gets an error for its own mistake" {
+test "after an unfinished definition, the next still gets an error for its own mistake" {
   expect mistakes("x T ::=\ny T ::=\nz T ::= \{ a ; }") == [
     "f:1:1: the definition that starts at 'x' is never finished",
     "f:2:1: the definition that starts at 'y' is never finished",

@@ -137,13 +137,13 @@ test "a large list isn't gone through for each reference, whatever type it cross
   quickly(() => { expect problems_in(text) == [] })
 }
 
-test "nor for each value that has the same type written out" {
+test "a large list isn't gone through for each value that has the same type written out" {
   (declared, item) = each(("SEQUENCE OF Plmn", `"#"`), ("SET OF INTEGER (0..999999)", "#"))
   text = "{networks} large {declared} ::= {large_list(item)} {many("v# {declared} ::= large")}"
   quickly(() => { expect problems_in(text) == [] })
 }
 
-test "nor for each place that it doesn't fit" {
+test "a large list isn't gone through for each place that it doesn't fit" {
   items = large_list(`"#"`).replace("}", `, "1" }`)
   uses = many(`v# P ::= { field large }`)
   text = "{uses} {networks} P ::= SET \{ field SET OF Plmn } large SET OF IA5String ::= {items}"

@@ -27,7 +27,7 @@ test "values are shared, so checking doesn't expand them" {
   expect problems_in("T ::= SET OF T {chain(100, `{ @, @ }`, `{}`)}") == []
 }
 
-test "nor does crossing them to another type" {
+test "crossing shared values to another type doesn't expand them" {
   expect problems_in("U ::= SET OF U v U ::= x0 T ::= SET OF T {chain(100, `{ @, @ }`, `{}`)}")
     == []
 }

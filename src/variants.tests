@@ -1,6 +1,6 @@
 import ./helpers { normal_form, problems_in, problems_with }
 
-// The types and values of the ticket's cases.
+// A profile's type, with a base and a variant of it for the tests to change.
 const profile = `
   SEQUENCE {
     imsi NumericString (SIZE (6..15)),
@@ -44,7 +44,7 @@ test "changes replace what their paths name, in any order" {
       + `apns { { name "ims", qci signalling }, { name "internet", qci signalling } } }`
 }
 
-test "the base stays as it was" {
+test "a base stays as it was, whatever its variants change" {
   expect normal_form(profile, `alice WITH {}`, :omit)
     == `{ imsi "001010000000001", services { voice, sms }, auth milenage : { k '00AA'H }, `
       + `apns { { name "ims", qci signalling }, { name "internet" } }, template { 2 23 143 } }`

@@ -16,17 +16,17 @@ awk 'BEGIN {
 test "$(grep -c 'imsi "0000000000' omitted)" = 100000
 test "$(grep -c services omitted)" = 0
 
-# An error in each is located, even when they're all on one line.
+# Their diff reads back as the same profiles.
+"$PROGRAM" diff --base s0 -t "$types" many > changes
+"$PROGRAM" normalize -t "$types" changes | cmp - spelled
+test "$(grep -c ' ::= s0 WITH {$' changes)" = 99999
+
+# An error in each of them is located, even when they're all on one line.
 sed 's/imsi "/imsi "0/' many | tr '\n' ' ' > wrong
 code=0
 "$PROGRAM" check -t "$types" wrong 2> errors || code=$?
 test "$code" = 1
 test "$(grep -c '^wrong:1:.*found 16 characters$' errors)" = 100000
-
-# So does their diff.
-"$PROGRAM" diff --base s0 -t "$types" many > changes
-"$PROGRAM" normalize -t "$types" changes | cmp - spelled
-test "$(grep -c ' ::= s0 WITH {$' changes)" = 99999
 
 # 20,000 variants share a list of 100,000 items, and one more changes every item.
 awk 'BEGIN {
@@ -61,7 +61,7 @@ for depth in 501 1000000; do
   grep -q 'nested more than 500 levels deep' errors
 done
 
-# So do the longest path, and changes inside changes to the same depth.
+# The longest path fits the stack, and so do changes inside changes to the same depth.
 nested 500 > tree
 awk 'BEGIN {
   printf "wide Tree ::= tree WITH { "
@@ -90,7 +90,7 @@ awk 'BEGIN {
 "$PROGRAM" normalize --defaults omit sets > out
 test "$(sed -n '2,499p' out | grep -c '{$')" = 498
 
-# diff doesn't sort that again at each level where it differs from the base.
+# diff doesn't sort that set of sets again at each level where it differs from the base.
 sed 's/.*sets Sets/other Sets/; s/{ {}, {}}/{}/; s/{ {}, /{ {{}}, /g' sets > other
 timeout 10 "$PROGRAM" diff --base sets -t sets other > out
 "$PROGRAM" normalize -t sets other | cmp - out
