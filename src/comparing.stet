@@ -2,8 +2,8 @@
 // compared once, since thousands of profiles may share them.
 import ./defaults { Defaults }
 import ./printer
-import ./restoring
-import ./sameness { are_only_changes, has_defaults_for, is_same_part, or_default }
+import ./restoring { has_every_default }
+import ./sameness { are_only_changes, is_same_part, value_or_default }
 import ./schema { Type }
 import ./shapes { TypeId }
 import ./sorting
@@ -23,7 +23,8 @@ pub type Comparer {
   pub readonly defaults: read Defaults,
   earlier: Map<Pair, Comparison>,
 }
-  claim has_defaults_for(@types, @written, @defaults) and schema.agree_with_origins(@types)
+  claim has_every_default(@types, @defaults) and @defaults.come_from(@written)
+  claim schema.agree_with_origins(@types)
   claim every pair, done in @earlier {
     every id in 0..@types.size {
       if @types[id].origin == pair.origin {
@@ -37,7 +38,8 @@ data Pair { origin: TypeId, first: ListPlace?, second: ListPlace?, sets_above: S
 data Comparison { first: Value, second: Value, unequal: Frozen<List<Size>> }
 
 pub fn Comparer.new(types: [Type], written: [Value], defaults: read Defaults) -> Comparer {
-  proved require has_defaults_for(types, written, defaults) and schema.agree_with_origins(types)
+  proved require has_every_default(types, defaults) and defaults.come_from(written)
+  proved require schema.agree_with_origins(types)
 
   Comparer { types, written, defaults, earlier: Map() }
 }
@@ -49,7 +51,7 @@ pub spec fn Comparer.mean_the_same(self, id: TypeId, first: Value?, second: Valu
 // The field's value, or its DEFAULT as that was written.
 pub fn Comparer.value_of(self, field: Field) -> Value? {
   proved require if field.default is some(id) { id < @written.size }
-  claim result == or_default(@written, field)
+  claim result == value_or_default(@written, field)
 
   field.value else field.default.map(id => @written[id])
 }
@@ -71,6 +73,7 @@ pub fn Comparer.is_same(
   }
 
   proof sameness.by_parts(@types, @written, @defaults, type_id, first, second)
+  proof restoring.written_defaults_keep_types(@types, @defaults, @written)
   match (@types[type_id].shape.value, first, second) {
     (:record(members, _), :record(ones), :record(others)) => {
       for at in 0..members.size {
@@ -163,22 +166,11 @@ fn Comparer.in_order(self, type_id: TypeId, value: Value) -> Value {
   proved require belongs_to(@types, type_id, value)
   claim sameness.sorts_to(@types, @defaults, type_id, value, result)
 
-  proof can_restore_any(@types, @written, @defaults, type_id, value)
+  proof restoring.no_default_is_missing(@types, @defaults, type_id, value)
   full = @defaults.restore(value)
-  proof restoring.filling_keeps_type(@types, @defaults.values, type_id, value, full)
+  proof restoring.restoring_keeps_type(@types, @defaults.values, type_id, value, full)
 
   sorting.sorted(@types, @defaults, type_id, full)
-}
-
-proof fn can_restore_any(
-  types: [Type],
-  written: [Value],
-  filled: Defaults,
-  type_id: TypeId,
-  value: Value,
-) {
-  require has_defaults_for(types, written, filled)
-  claim if belongs_to(types, type_id, value) { filled.can_restore(value) }
 }
 
 // Leaves out each field that means the same as its DEFAULT, at any depth.
@@ -188,6 +180,7 @@ pub fn Comparer.without_defaults(edit self, type_id: TypeId, value: Value) -> Va
   claim belongs_to(@types, type_id, result)
   claim @mean_the_same(type_id, value, result)
 
+  proof restoring.written_defaults_keep_types(@types, @defaults, @written)
   trimmed: Value = match (@types[type_id].shape.value, value) {
     (_, :simple(_)) => value
     (:choice(alternatives), :choice(name, inner)) =>
@@ -214,7 +207,7 @@ pub fn Comparer.without_defaults(edit self, type_id: TypeId, value: Value) -> Va
           @types,
           @defaults,
           field_type,
-          or_default(@written, field) else value,
+          value_or_default(@written, field) else value,
         )
         inner: Value? = match field.value {
           some(given) if field.default is some(id) and @is_same(field_type, given, @written[id]) =>

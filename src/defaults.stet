@@ -19,6 +19,13 @@ pub fn Defaults.add(edit self, id: ValueId, written: Value) {
   @values[id] = @restore(written)
 }
 
+// Each one spells out its definition's value, which is in `written`.
+pub spec fn Defaults.come_from(self, written: [Value]) -> Bool {
+  every id, full in @values {
+    id < written.size and restores_to(@values, written[id], full)
+  }
+}
+
 pub spec fn Defaults.can_restore(self, value: Value) -> Bool {
   every id: ValueId {
     if leaves_out(value, id) { @values.has(id) }

@@ -1,6 +1,7 @@
 // Works out the changes that turn one value into another.
 import ./changes { Step }
 import ./comparing { Comparer }
+import ./restoring
 import ./sameness
 import ./schema { Type }
 import ./shapes { TypeId }
@@ -55,6 +56,7 @@ fn Finder.compare_parts(
   }
 
   proof sameness.by_parts(comparer.types, comparer.written, comparer.defaults, type_id, base, value)
+  proof restoring.written_defaults_keep_types(comparer.types, comparer.defaults, comparer.written)
   match (comparer.types[type_id].shape.value, base, value) {
     (:record(fields, _), :record(before), :record(after)) => for at in 0..fields.size {
       invariant if @found.size == (old @found).size {

@@ -7,11 +7,12 @@ type Printout {
   checked: read Checked,
   ids: Set<ValueId>,
   base: ValueId?,
-  unread: List<Progress>,      // a reading from here finds all that a definition needs
-  defaults: Defaults,          // with their sets sorted
+  unread: List<Progress>,  // a reading from here finds all that a definition needs
+  sorted_defaults: Defaults,
   held: Set<ValueId> = Set(),  // the values that keep their written order
 }
-  claim @checked.has_all(@defaults) and @checked.are_rearranged(@defaults)
+  claim has_every_default(@checked.types, @sorted_defaults)
+    and @checked.are_rearranged(@sorted_defaults)
   claim @unread.size == @checked.program.values.size and every each in @unread { each is :pending }
 
 // Passes on the text of each value, along with its position in `ids`. With a base, values are
@@ -46,9 +47,9 @@ fn Checked.printout(self, ids: [ValueId], base: ValueId?) -> Printout {
   claim if @resolved.counting.is_empty() { result.held.is_empty() }
   claim result.base == base and every id: ValueId { result.ids.has(id) == ids.has(id) }
 
-  defaults = @sorted_defaults()
+  sorted_defaults = @sort_defaults()
   unread = List.filled(@program.values.size, Progress.pending)
-  var printout = Printout { checked: self, ids: Set.of(ids), base, unread, defaults }
+  var printout = Printout { checked: self, ids: Set.of(ids), base, unread, sorted_defaults }
 
   used = printout.relied_on()
   counted = printout.counted_by(used)
@@ -68,13 +69,13 @@ spec fn Checked.are_rearranged(self, filled: Defaults) -> Bool {
   }
 }
 
-fn Checked.sorted_defaults(self) -> Defaults {
-  claim @has_all(result) and @are_rearranged(result)
+fn Checked.sort_defaults(self) -> Defaults {
+  claim has_every_default(@types, result) and @are_rearranged(result)
 
   var filled = Defaults()
   ids = @default_ids()
   for at, id in ids {
-    invariant restoring.have_their_types(@program.values, @types, filled.values)
+    invariant restoring.suit_fields(@types, filled.values)
     invariant every done in ids[..at] { filled.values.has(done) }
     invariant @are_rearranged(filled)
       and every later in at..ids.size { not filled.values.has(ids[later]) }
@@ -88,7 +89,7 @@ fn Checked.sorted_defaults(self) -> Defaults {
     spec before = filled.values
     filled.add(id, value)
     proof restoring.restoring_lasts(before, filled.values)
-    proof restoring.filling_keeps_type(
+    proof restoring.restoring_keeps_type(
       @types,
       before,
       @program.values[id].type_id,
@@ -108,10 +109,10 @@ fn Printout.unprinted_base(self) -> ValueId? {
 fn Printout.sorted(self, type_id: TypeId, value: Value) -> Value {
   proved require validity.belongs_to(@checked.types, type_id, value)
   claim is_rearranged(@checked.types, type_id, value, result)
-  claim is_sorted(@checked.types, @defaults, type_id, result)
+  claim is_sorted(@checked.types, @sorted_defaults, type_id, result)
 
-  proof every_default_is_there(@checked, @defaults, type_id, value)
-  sorting.sorted(@checked.types, @defaults, type_id, value)
+  proof restoring.no_default_is_missing(@checked.types, @sorted_defaults, type_id, value)
+  sorting.sorted(@checked.types, @sorted_defaults, type_id, value)
 }
 
 fn Printout.as_written(self, id: ValueId, style: DefaultStyle) -> Value {
@@ -130,7 +131,7 @@ fn Printout.sorted_in_style(self, type_id: TypeId, written: Value, style: Defaul
   proved require validity.belongs_to(@checked.types, type_id, written)
   claim validity.belongs_to(@checked.types, type_id, result)
 
-  @checked.in_style(@defaults, type_id, @sorted(type_id, written), style)
+  @checked.in_style(@sorted_defaults, type_id, @sorted(type_id, written), style)
 }
 
 // These two are for looking at one value ahead of time.

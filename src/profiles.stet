@@ -3,16 +3,14 @@ part printout, reordering, loops, writer
 
 import graph
 import ./comparing { Comparer }
-import ./defaults {
-  Defaults, has_field_with, is_spelled_out, keeps_no_default, leaves_out, restores_to,
-}
+import ./defaults { Defaults, is_spelled_out, keeps_no_default, leaves_out, restores_to }
 import ./differences { Difference }
 import ./parser
 import ./printer
 import ./reader { Progress }
 import ./references { Crossings }
 import ./resolver { Resolved }
-import ./restoring
+import ./restoring { has_every_default }
 import ./schema { Schema }
 import ./set_meaning { is_rearranged, is_sorted }
 import ./shapes { TypeId }
@@ -26,7 +24,9 @@ import ./values { Value }
 pub type Checked { program: Program, types: Schema, resolved: Resolved }
   claim schema.is_schema_of(@program, @types) and schema.follows_names(@program, @types)
   claim resolver.are_values_of(@program, @types, @resolved.values)
-  claim resolver.has_every_default(@program, @types, @resolved)
+  claim schema.are_defaults_linked(@program.values, @types)
+  claim has_every_default(@types, @resolved.defaults)
+    and @resolved.defaults.come_from(@resolved.values)
 
 // What to do with a field that has its default value.
 pub type DefaultStyle = spell | omit
@@ -50,14 +50,6 @@ pub fn Checked.values_from(self, first_file: Size) -> List<ValueId> {
 
 pub fn Checked.value_named(self, name: Text) -> ValueId? { @program.value_names.get(name)?.id }
 
-// Every DEFAULT is there, and belongs to its field's type.
-spec fn Checked.has_all(self, filled: Defaults) -> Bool {
-  restoring.have_their_types(@program.values, @types, filled.values)
-    and every id, definition in @program.values {
-      if definition.role is :default { filled.values.has(id) }
-    }
-}
-
 // The value with its defaults spelled out or omitted.
 fn Checked.in_style(
   self,
@@ -66,7 +58,7 @@ fn Checked.in_style(
   written: Value,
   style: DefaultStyle,
 ) -> Value {
-  proved require @has_all(filled) and validity.belongs_to(@types, type_id, written)
+  proved require has_every_default(@types, filled) and validity.belongs_to(@types, type_id, written)
   claim never panics except ["deep recursion", "deep values"]
   claim terminates
   claim validity.belongs_to(@types, type_id, result)
@@ -86,33 +78,18 @@ fn Checked.in_style(
   full = @spelled_out(filled, type_id, written)
   if style is :spell { return full }
 
-  proof every_default_is_there(self, filled, type_id, full)
+  proof restoring.no_default_is_missing(@types, filled, type_id, full)
   short = filled.omit(full)
   proof restoring.omitting_keeps_type(@types, filled.values, type_id, short, full)
   short
 }
 
 fn Checked.spelled_out(self, filled: Defaults, type_id: TypeId, written: Value) -> Value {
-  proved require @has_all(filled) and validity.belongs_to(@types, type_id, written)
+  proved require has_every_default(@types, filled) and validity.belongs_to(@types, type_id, written)
   claim validity.belongs_to(@types, type_id, result)
 
-  proof every_default_is_there(self, filled, type_id, written)
+  proof restoring.no_default_is_missing(@types, filled, type_id, written)
   full = filled.restore(written)
-  proof restoring.restoring_keeps_type(
-    @program.values, @types, filled.values, type_id, written, full,
-  )
+  proof restoring.restoring_keeps_type(@types, filled.values, type_id, written, full)
   full
-}
-
-// No value of a declared type needs a DEFAULT that's missing.
-proof fn every_default_is_there(checked: Checked, filled: Defaults, type_id: TypeId, value: Value) {
-  require checked.has_all(filled) and validity.belongs_to(checked.types, type_id, value)
-  claim filled.can_restore(value) and filled.can_omit(value)
-
-  // Its fields only name DEFAULTs that were declared, and each of those was read.
-  prove every id: ValueId {
-    if has_field_with(value, id) or leaves_out(value, id) { filled.values.has(id) }
-  } by {
-    restoring.defaults_are_declared(checked.program.values, checked.types, type_id, value, id)
-  }
 }

@@ -66,7 +66,7 @@ pub fn read_definition(
   edit crossings: Crossings,
 ) -> Reading {
   proved require schema.agree_with_origins(types) and is_sound(program, types, progress)
-  proved require restoring.are_linked(program.values, types)
+  proved require schema.are_defaults_linked(program.values, types)
   proved require references.are_right(types, crossings)
   claim references.are_right(types, crossings)
   claim if result.known is some(known) {
@@ -122,7 +122,8 @@ type Reader {
   needs: List<ValueId> = [],
 }
   claim schema.agree_with_origins(@types) and is_sound(@program, @types, @progress)
-  claim restoring.are_linked(@program.values, @types) and references.are_right(@types, @crossings)
+  claim schema.are_defaults_linked(@program.values, @types)
+    and references.are_right(@types, @crossings)
   // Once a part has gone wrong, the definition is never taken to be whole.
   claim every method {
     if @is_whole { old @is_whole }

@@ -41,25 +41,10 @@ pub spec fn is_value_of(
     )
 }
 
-// Every DEFAULT is there, as it was written but with its own defaults spelled out.
-pub spec fn has_every_default(program: Program, types: [Type], resolved: Resolved) -> Bool {
-  restoring.are_linked(program.values, types)
-    and are_defaults_so_far(
-      program,
-      types,
-      resolved.values.map(each => some(each)),
-      resolved.defaults,
-    )
-}
-
-pub spec fn are_defaults_so_far(
-  program: Program,
-  types: [Type],
-  known: [Value?],
-  defaults: Defaults,
-) -> Bool {
+// Just the DEFAULTs that have been read are there, each as it was written but spelled out.
+spec fn are_defaults_so_far(program: Program, known: [Value?], defaults: Defaults) -> Bool {
   known.size == program.values.size
-    and restoring.have_their_types(program.values, types, defaults.values)
+    and (every id, _ in defaults.values { id < known.size })
     and every id in 0..known.size {
       if program.values[id].role is :default and known[id] is some(written) {
         defaults.values.has(id) and restores_to(defaults.values, written, defaults.values[id])
@@ -103,19 +88,25 @@ proof fn values_last(program: Program, types: [Type], before: [Value?], known: [
 // This keeps its own stack, so references can chain without limit.
 pub fn read_all(program: Program, types: [Type]) -> Resolved {
   proved require program.is_linked() and schema.is_schema_of(program, types)
-  claim if succeeds { has_every_default(program, types, result) }
   claim if succeeds { are_values_of(program, types, result.values) }
+  claim if succeeds { restoring.has_every_default(types, result.defaults) }
+  claim if succeeds {
+    result.defaults.come_from(result.values) and every id, definition in program.values {
+      result.defaults.values.has(id) == (definition.role is :default)
+    }
+  }
 
   var progress = List.filled(program.values.size, Progress.pending), problems = List<Problem>()
   var defaults = Defaults(), counting = Set<ValueId>(), stack = List<ValueId>()
   var crossings: Crossings = Map()
   for id in reverse 0..program.values.size { stack.push(id) }
 
-  prove restoring.are_linked(program.values, types)
+  prove schema.are_defaults_linked(program.values, types)
   while stack.pop() is some(id) {
     invariant reader.is_sound(program, types, progress) and references.are_right(types, crossings)
     invariant are_values_so_far(program, types, known_values(progress))
-    invariant are_defaults_so_far(program, types, known_values(progress), defaults)
+    invariant are_defaults_so_far(program, known_values(progress), defaults)
+    invariant restoring.suit_fields(types, defaults.values)
 
     if progress[id] is :known(_) | :broken { continue }
 
@@ -141,7 +132,6 @@ pub fn read_all(program: Program, types: [Type]) -> Resolved {
 
         defaults.add(id, known.value)
         proof restoring.restoring_keeps_type(
-          program.values,
           types,
           before,
           type_id,

@@ -1,26 +1,25 @@
-// Proofs of how spelling out and omitting defaults go with a value's type. There's no code here.
-import ./defaults { has_field_with, leaves_out, restores_to }
+// What the types need of their DEFAULTs, and proofs of how spelling out and omitting them go with a
+// value's type. There's no code here.
+import ./defaults { Defaults, has_field_with, leaves_out, restores_to }
 import ./schema { Type }
 import ./shapes { TypeId }
 import ./syntax { Definition, ValueId }
 import ./validity { belongs_to }
 import ./values { Value }
 
-pub spec fn are_linked(definitions: [Definition], types: [Type]) -> Bool {
-  every id in 0..types.size { syntax.has_defaults_for(definitions, types[id].shape) }
-}
-
-pub spec fn have_their_types(
-  definitions: [Definition],
-  types: [Type],
-  filled: Map<ValueId, Value>,
-) -> Bool {
-  every id, value in filled {
-    id < definitions.size and belongs_to(types, definitions[id].type_id, value)
+// Every field's DEFAULT is there, and belongs to the field's type.
+pub spec fn has_every_default(types: [Type], defaults: Defaults) -> Bool {
+  suit_fields(types, defaults.values) and every id in 0..types.size {
+    if types[id].shape is :record(fields, _) {
+      every _, field in fields {
+        if field.presence is :default(key) { defaults.values.has(key) }
+      }
+    }
   }
 }
 
-// Each DEFAULT that's there belongs to the type of every field that has it.
+// The half of that which holds while DEFAULTs are still being added: each one that's there belongs
+// to the type of every field that has it.
 pub spec fn suit_fields(types: [Type], filled: Map<ValueId, Value>) -> Bool {
   every id in 0..types.size {
     if types[id].shape is :record(fields, _) {
@@ -33,7 +32,20 @@ pub spec fn suit_fields(types: [Type], filled: Map<ValueId, Value>) -> Bool {
   }
 }
 
-pub proof fn filling_keeps_type(
+// No value of a declared type needs a DEFAULT that's missing.
+pub proof fn no_default_is_missing(
+  types: [Type],
+  defaults: Defaults,
+  type_id: TypeId,
+  value: Value,
+) {
+  require has_every_default(types, defaults)
+  claim if belongs_to(types, type_id, value) {
+    defaults.can_restore(value) and defaults.can_omit(value)
+  }
+}
+
+pub proof fn restoring_keeps_type(
   types: [Type],
   filled: Map<ValueId, Value>,
   type_id: TypeId,
@@ -54,24 +66,10 @@ pub proof fn defaults_are_declared(
   value: Value,
   id: ValueId,
 ) {
-  require are_linked(definitions, types)
+  require schema.are_defaults_linked(definitions, types)
   claim if belongs_to(types, type_id, value)
       and (has_field_with(value, id) or leaves_out(value, id)) {
     id < definitions.size and definitions[id].role is :default
-  }
-}
-
-pub proof fn restoring_keeps_type(
-  definitions: [Definition],
-  types: [Type],
-  filled: Map<ValueId, Value>,
-  type_id: TypeId,
-  short: Value,
-  full: Value,
-) {
-  require are_linked(definitions, types) and have_their_types(definitions, types, filled)
-  claim if restores_to(filled, short, full) and belongs_to(types, type_id, short) {
-    belongs_to(types, type_id, full)
   }
 }
 
@@ -84,6 +82,26 @@ pub proof fn omitting_keeps_type(
 ) {
   claim if restores_to(filled, short, full) and belongs_to(types, type_id, full) {
     belongs_to(types, type_id, short)
+  }
+}
+
+// A DEFAULT belongs to its field's type as it's written, too.
+pub proof fn written_defaults_keep_types(types: [Type], defaults: Defaults, written: [Value]) {
+  require has_every_default(types, defaults) and defaults.come_from(written)
+  claim every id in 0..types.size {
+    if types[id].shape is :record(fields, _) {
+      every _, field in fields {
+        if field.presence is :default(key) { belongs_to(types, field.type_id, written[key]) }
+      }
+    }
+  }
+
+  prove every type_id: TypeId {
+    every key, full in defaults.values {
+      if belongs_to(types, type_id, full) { belongs_to(types, type_id, written[key]) }
+    }
+  } by {
+    omitting_keeps_type(types, defaults.values, type_id, written[key], full)
   }
 }
 

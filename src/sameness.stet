@@ -1,28 +1,11 @@
 // Proofs that two values mean the same if their parts do. There's no code here.
 import ./defaults { Defaults, restores_to }
+import ./restoring { has_every_default }
 import ./schema { Type }
 import ./set_meaning { are_alike, is_rearranged, mean_the_same }
 import ./shapes { TypeId }
 import ./validity { belongs_to }
 import ./values { Field, Value }
-
-// Every field's DEFAULT is there, as it's `written` and spelled out, and belongs to the field's
-// type.
-pub spec fn has_defaults_for(types: [Type], written: [Value], defaults: Defaults) -> Bool {
-  every id in 0..types.size {
-    if types[id].shape is :record(fields, _) {
-      every _, field in fields {
-        if field.presence is :default(key) {
-          key < written.size
-            and belongs_to(types, field.type_id, written[key])
-            and defaults.values.get(key) is some(full)
-            and belongs_to(types, field.type_id, full)
-            and restores_to(defaults.values, written[key], full)
-        }
-      }
-    }
-  }
-}
 
 // None stands for a part that's absent.
 pub spec fn is_same_part(
@@ -39,7 +22,7 @@ pub spec fn is_same_part(
   }
 }
 
-pub spec fn or_default(written: [Value], field: Field) -> Value? {
+pub spec fn value_or_default(written: [Value], field: Field) -> Value? {
   if field.value is none and field.default is some(id) and id < written.size {
     written[id]
   } else {
@@ -86,8 +69,8 @@ pub spec fn have_same_parts(
           types,
           defaults,
           members.value_at(at).type_id,
-          or_default(written, ones[at]),
-          or_default(written, others[at]),
+          value_or_default(written, ones[at]),
+          value_or_default(written, others[at]),
         )
       }
     (:list(element, _), :list(_, ones), :list(_, others)) => ones.size == others.size
@@ -113,7 +96,7 @@ pub proof fn by_parts(
   first: Value,
   second: Value,
 ) {
-  require has_defaults_for(types, written, filled)
+  require has_every_default(types, filled) and filled.come_from(written)
   require belongs_to(types, id, first) and belongs_to(types, id, second)
   claim if have_same_parts(types, written, filled, id, first, second) {
     mean_the_same(types, filled, id, first, second)

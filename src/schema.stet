@@ -84,7 +84,7 @@ pub fn resolve(program: Program) -> Schema {
   var lookups = List.filled(program.types.size, Lookup.pending), problems = List<Problem>()
   var links = List<Link>()
   for id in 0..program.types.size {
-    invariant are_found_in(program, lookups) and are_linked(program, lookups, links)
+    invariant are_found_in(program, lookups) and are_aliases_linked(program, lookups, links)
 
     follow_aliases(program, id, edit lookups, edit links, edit problems)
   }
@@ -166,8 +166,8 @@ fn follow_aliases(
   edit links: List<Link>,
   edit problems: List<Problem>,
 ) {
-  proved require are_found_in(program, lookups) and are_linked(program, lookups, links)
-  claim are_found_in(program, lookups) and are_linked(program, lookups, links)
+  proved require are_found_in(program, lookups) and are_aliases_linked(program, lookups, links)
+  claim are_found_in(program, lookups) and are_aliases_linked(program, lookups, links)
 
   var aliases = List<(TypeId, Text)>(), id = start
   while lookups[id] is :pending {
@@ -204,4 +204,9 @@ fn follow_aliases(
     links.push(Link { alias, base: id })
     id = alias
   }
+}
+
+// Each field's DEFAULT is a definition that's declared with the field's own type.
+pub spec fn are_defaults_linked(definitions: [syntax.Definition], types: [Type]) -> Bool {
+  every id in 0..types.size { syntax.has_defaults_for(definitions, types[id].shape) }
 }

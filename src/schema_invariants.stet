@@ -15,7 +15,7 @@ spec fn is_found(lookups: [Lookup], id: Int) -> Bool { lookups.get(id) is some(:
 
 // Each alias that's been found has its base's origin, and has a link, which no link of the base
 // follows.
-spec fn are_linked(program: Program, lookups: [Lookup], links: [Link]) -> Bool {
+spec fn are_aliases_linked(program: Program, lookups: [Lookup], links: [Link]) -> Bool {
   (every id in 0..lookups.size {
     if lookups[id] is :found(resolved) {
       resolved.limits.is_empty()

@@ -74,7 +74,7 @@ pub fn spelled_text(types: [Type], defaults: Defaults, type_id: TypeId, item: Va
   proved require can_spell(types, defaults, type_id, item)
 
   full = defaults.restore(item)
-  proof restoring.filling_keeps_type(types, defaults.values, type_id, item, full)
+  proof restoring.restoring_keeps_type(types, defaults.values, type_id, item, full)
   printer.value_text(types, type_id, full)
 }
 
