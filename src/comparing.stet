@@ -1,5 +1,4 @@
-// Tells whether two values mean the same, without spelling them out. Each pair of lists is only
-// compared once, since thousands of profiles may share them.
+// Tells whether two values mean the same, without spelling them out.
 import ./defaults { Defaults }
 import ./printer
 import ./restoring { has_every_default }
@@ -22,6 +21,7 @@ pub type Comparer {
   pub readonly written: [Value],
   pub readonly defaults: read Defaults,
   earlier: Map<Pair, Comparison>,
+  sets_above: SetDepth = 0,  // how many sets the values that are being compared are inside
 }
   claim has_every_default(@types, @defaults) and @defaults.come_from(@written)
   claim schema.agree_with_origins(@types)
@@ -56,13 +56,7 @@ pub fn Comparer.value_of(self, field: Field) -> Value? {
   field.value else field.default.map(id => @written[id])
 }
 
-pub fn Comparer.is_same(
-  edit self,
-  type_id: TypeId,
-  first: Value,
-  second: Value,
-  sets_above: SetDepth = 0,
-) -> Bool {
+pub fn Comparer.is_same(edit self, type_id: TypeId, first: Value, second: Value) -> Bool {
   proved require belongs_to(@types, type_id, first) and belongs_to(@types, type_id, second)
   claim never panics except ["deep recursion", "deep values", printer.Printer.item]
   claim if result { @mean_the_same(type_id, first, second) }
@@ -86,7 +80,7 @@ pub fn Comparer.is_same(
         }
 
         is_same = match (@value_of(ones[at]), @value_of(others[at])) {
-          (some(one), some(other)) => @is_same(members.value_at(at).type_id, one, other, sets_above)
+          (some(one), some(other)) => @is_same(members.value_at(at).type_id, one, other)
           (none, none) => true
           else => false
         }
@@ -97,58 +91,39 @@ pub fn Comparer.is_same(
       true
     }
     (_, :list(_, ones), :list(_, others)) =>
-      ones.size == others.size and @unequal_items(type_id, first, second, sets_above).is_empty()
+      ones.size == others.size and @unequal_items(type_id, first, second).is_empty()
     (:choice(alternatives), :choice(name, one), :choice(chosen, other)) =>
-      name == chosen and @is_same(alternatives[name].type_id, one, other, sets_above)
+      name == chosen and @is_same(alternatives[name].type_id, one, other)
     else => false
   }
 }
 
-// The positions that both lists have, and differ at. Sets with the same items have none.
+// The positions that both lists have, and differ at. Sets with the same items have none. The
+// answer is kept, since thousands of profiles may share the lists.
 pub fn Comparer.unequal_items(
   edit self,
   type_id: TypeId,
   first: Value,
   second: Value,
-  sets_above: SetDepth = 0,
 ) -> Frozen<List<Size>> {
   proved require belongs_to(@types, type_id, first) and belongs_to(@types, type_id, second)
   proved require first is :list(_, _) and second is :list(_, _)
   claim never panics except ["deep recursion", "deep values", printer.Printer.item]
   claim are_only_changes(@types, @defaults, type_id, first, second, result)
 
-  (:list(element, order), :list(first_place, ones), :list(second_place, others)) =
-    (@types[type_id].shape.value, first, second) else panic("both are lists of this type")
-
+  (:list(first_place, _), :list(second_place, _)) = (first, second) else panic("both are lists")
   pair = Pair {
     origin: @types[type_id].origin,
     first: first_place,
     second: second_place,
-    sets_above,
+    sets_above: @sets_above,
   }
 
   if @earlier.get(pair) is some(done) and done.first == first and done.second == second {
     return done.unequal
   }
 
-  may_sort = order is :set and sets_above < max_sets_above
-  var positions = List<Size>()
-  for at in 0..min(ones.size, others.size) {
-    invariant every done in 0..at {
-      positions.has(done) or @mean_the_same(element.type_id, ones[done], others[done])
-    }
-
-    depth = if may_sort { sets_above + 1 } else { sets_above }
-    if not @is_same(element.type_id, ones[at], others[at], depth) { positions.push(at) }
-  }
-
-  proof sameness.by_parts(@types, @written, @defaults, type_id, first, second)
-  if may_sort
-      and not positions.is_empty()
-      and @in_order(type_id, first) == @in_order(type_id, second) {
-    positions = []
-  }
-
+  positions = @compare_lists(type_id, first, second)
   prove every id in 0..@types.size {
     if @types[id].origin == pair.origin {
       are_only_changes(@types, @defaults, id, first, second, positions)
@@ -162,7 +137,55 @@ pub fn Comparer.unequal_items(
   unequal
 }
 
-fn Comparer.in_order(self, type_id: TypeId, value: Value) -> Value {
+// Works out the answer that `unequal_items` keeps.
+fn Comparer.compare_lists(edit self, type_id: TypeId, first: Value, second: Value) -> List<Size> {
+  proved require belongs_to(@types, type_id, first) and belongs_to(@types, type_id, second)
+  proved require first is :list(_, _) and second is :list(_, _)
+  claim never panics except ["deep recursion", "deep values", printer.Printer.item]
+  claim are_only_changes(@types, @defaults, type_id, first, second, result)
+
+  (:list(element, order), :list(_, ones), :list(_, others)) =
+    (@types[type_id].shape.value, first, second) else panic("both are lists of this type")
+
+  sets_above = @sets_above
+  may_sort = order is :set and sets_above < max_sets_above
+  if may_sort { @sets_above += 1 }
+  positions = @compare_items(element.type_id, ones, others)
+  @sets_above = sets_above
+
+  proof sameness.by_parts(@types, @written, @defaults, type_id, first, second)
+  if not may_sort or positions.is_empty() { return positions }
+  if @spelled_and_sorted(type_id, first) == @spelled_and_sorted(type_id, second) { return [] }
+  positions
+}
+
+// Compares the items position by position.
+fn Comparer.compare_items(
+  edit self,
+  type_id: TypeId,
+  ones: [Value],
+  others: [Value],
+) -> List<Size> {
+  proved require every item in ones { belongs_to(@types, type_id, item) }
+  proved require every item in others { belongs_to(@types, type_id, item) }
+  claim never panics except ["deep recursion", "deep values", printer.Printer.item]
+  claim every at in 0..min(ones.size, others.size) {
+    result.has(at) or @mean_the_same(type_id, ones[at], others[at])
+  }
+
+  var positions = List<Size>()
+  for at in 0..min(ones.size, others.size) {
+    invariant every done in 0..at {
+      positions.has(done) or @mean_the_same(type_id, ones[done], others[done])
+    }
+
+    if not @is_same(type_id, ones[at], others[at]) { positions.push(at) }
+  }
+
+  positions
+}
+
+fn Comparer.spelled_and_sorted(self, type_id: TypeId, value: Value) -> Value {
   proved require belongs_to(@types, type_id, value)
   claim sameness.sorts_to(@types, @defaults, type_id, value, result)
 

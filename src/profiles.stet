@@ -11,6 +11,7 @@ import ./reader { Progress }
 import ./references { Crossings }
 import ./resolver { Resolved }
 import ./restoring { has_every_default }
+import ./sameness
 import ./schema { Schema }
 import ./set_meaning { is_rearranged, is_sorted }
 import ./shapes { TypeId }

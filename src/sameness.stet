@@ -1,11 +1,64 @@
-// Proofs that two values mean the same if their parts do. There's no code here.
+// When two values mean the same. This is for claims, and is written apart from comparing.stet.
+part sameness_proofs
+
 import ./defaults { Defaults, restores_to }
 import ./restoring { has_every_default }
 import ./schema { Type }
-import ./set_meaning { are_alike, is_rearranged, mean_the_same }
+import ./set_meaning { is_rearranged }
 import ./shapes { TypeId }
 import ./validity { belongs_to }
 import ./values { Field, Value }
+
+// With their defaults spelled out, they're the same value but for the order of its sets.
+pub spec fn mean_the_same(
+  types: [Type],
+  defaults: Defaults,
+  id: TypeId,
+  first: Value,
+  second: Value,
+) -> Bool {
+  every one: Value {
+    every other: Value {
+      if restores_to(defaults.values, first, one) and restores_to(defaults.values, second, other) {
+        are_alike(types, id, one, other)
+      }
+    }
+  }
+}
+
+// Two values whose defaults are spelled out differ at most in the order of their sets.
+pub spec fn are_alike(types: [Type], id: TypeId, first: Value, second: Value) -> Bool {
+  first == second
+    or (id < types.size and match first {
+      :simple(_) => false
+      :choice(name, inner) => second is :choice(same_name, other)
+        and same_name == name
+        and types[id].shape is :choice(alternatives)
+        and alternatives.get(name) is some(chosen)
+        and are_alike(types, chosen.type_id, inner, other)
+      :record(fields) => second is :record(others)
+        and types[id].shape is :record(members, _)
+        and others.size == fields.size
+        and members.size == fields.size
+        and every at in 0..fields.size {
+          if fields[at].value is some(inner) {
+            others[at].value is some(other)
+              and are_alike(types, members.value_at(at).type_id, inner, other)
+          } else {
+            others[at].value is none
+          }
+        }
+      :list(_, items) => second is :list(_, others)
+        and types[id].shape is :list(element, _)
+        and others.size == items.size
+        and ((every at in 0..items.size {
+          are_alike(types, element.type_id, items[at], others[at])
+        })
+          or any common: Value {
+            is_rearranged(types, id, first, common) and is_rearranged(types, id, second, common)
+          })
+    })
+}
 
 // None stands for a part that's absent.
 pub spec fn is_same_part(
@@ -52,57 +105,6 @@ pub spec fn are_only_changes(
   }
 }
 
-// Each field, item or alternative of one means the same as its counterpart in the other.
-pub spec fn have_same_parts(
-  types: [Type],
-  written: [Value],
-  defaults: Defaults,
-  id: TypeId,
-  first: Value,
-  second: Value,
-) -> Bool {
-  id < types.size and match (types[id].shape.value, first, second) {
-    (:record(members, _), :record(ones), :record(others)) => ones.size == members.size
-      and others.size == members.size
-      and every at in 0..members.size {
-        is_same_part(
-          types,
-          defaults,
-          members.value_at(at).type_id,
-          value_or_default(written, ones[at]),
-          value_or_default(written, others[at]),
-        )
-      }
-    (:list(element, _), :list(_, ones), :list(_, others)) => ones.size == others.size
-      and every at in 0..ones.size {
-        mean_the_same(types, defaults, element.type_id, ones[at], others[at])
-      }
-    (:choice(alternatives), :choice(name, one), :choice(chosen, other)) => name == chosen
-      and alternatives.get(name) is some(member)
-      and mean_the_same(types, defaults, member.type_id, one, other)
-    else => first is :simple(_) and first == second
-  }
-}
-
-pub proof fn of_itself(types: [Type], filled: Defaults, id: TypeId, value: Value) {
-  claim mean_the_same(types, filled, id, value, value)
-}
-
-pub proof fn by_parts(
-  types: [Type],
-  written: [Value],
-  filled: Defaults,
-  id: TypeId,
-  first: Value,
-  second: Value,
-) {
-  require has_every_default(types, filled) and filled.come_from(written)
-  require belongs_to(types, id, first) and belongs_to(types, id, second)
-  claim if have_same_parts(types, written, filled, id, first, second) {
-    mean_the_same(types, filled, id, first, second)
-  }
-}
-
 // Spelled out, the value can be rearranged into `sorted`.
 pub spec fn sorts_to(
   types: [Type],
@@ -113,31 +115,5 @@ pub spec fn sorts_to(
 ) -> Bool {
   every full: Value {
     if restores_to(filled.values, value, full) { is_rearranged(types, id, full, sorted) }
-  }
-}
-
-pub proof fn under_alias(
-  types: [Type],
-  filled: Defaults,
-  id: TypeId,
-  alias: TypeId,
-  first: Value,
-  second: Value,
-) {
-  claim if id < types.size
-      and alias < types.size
-      and identical(types[id].shape, types[alias].shape)
-      and mean_the_same(types, filled, id, first, second) {
-    mean_the_same(types, filled, alias, first, second)
-  }
-
-  if id >= types.size or alias >= types.size or not identical(types[id].shape, types[alias].shape) {
-    return
-  }
-
-  prove every one: Value {
-    every other: Value {
-      is_rearranged(types, id, one, other) == is_rearranged(types, alias, one, other)
-    }
   }
 }

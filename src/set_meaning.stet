@@ -1,5 +1,5 @@
 // What it means to sort a value's sets. This is for claims, and is written apart from the code.
-import ./defaults { Defaults, restores_to }
+import ./defaults { Defaults }
 import ./schema { Type }
 import ./shapes { TypeId }
 import ./sorting
@@ -74,57 +74,6 @@ pub proof fn any_order_pairs_off(
       any_order_pairs_off(types, id, items, partners[..partners.size - 1], moved.without(at))
     }
   }
-}
-
-// With their defaults spelled out, they're the same value but for the order of its sets.
-pub spec fn mean_the_same(
-  types: [Type],
-  defaults: Defaults,
-  id: TypeId,
-  first: Value,
-  second: Value,
-) -> Bool {
-  every one: Value {
-    every other: Value {
-      if restores_to(defaults.values, first, one) and restores_to(defaults.values, second, other) {
-        are_alike(types, id, one, other)
-      }
-    }
-  }
-}
-
-// Two values whose defaults are spelled out differ at most in the order of their sets.
-pub spec fn are_alike(types: [Type], id: TypeId, first: Value, second: Value) -> Bool {
-  first == second
-    or (id < types.size and match first {
-      :simple(_) => false
-      :choice(name, inner) => second is :choice(same_name, other)
-        and same_name == name
-        and types[id].shape is :choice(alternatives)
-        and alternatives.get(name) is some(chosen)
-        and are_alike(types, chosen.type_id, inner, other)
-      :record(fields) => second is :record(others)
-        and types[id].shape is :record(members, _)
-        and others.size == fields.size
-        and members.size == fields.size
-        and every at in 0..fields.size {
-          if fields[at].value is some(inner) {
-            others[at].value is some(other)
-              and are_alike(types, members.value_at(at).type_id, inner, other)
-          } else {
-            others[at].value is none
-          }
-        }
-      :list(_, items) => second is :list(_, others)
-        and types[id].shape is :list(element, _)
-        and others.size == items.size
-        and ((every at in 0..items.size {
-          are_alike(types, element.type_id, items[at], others[at])
-        })
-          or any common: Value {
-            is_rearranged(types, id, first, common) and is_rearranged(types, id, second, common)
-          })
-    })
 }
 
 // Every SET OF in the value has its items in order, at any depth.

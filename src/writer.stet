@@ -67,9 +67,7 @@ spec fn Printout.is_shown(
       and (if style is :spell {
         kept == written
       } else {
-        set_meaning.mean_the_same(
-          @checked.types, @checked.resolved.defaults, type_id, written, kept,
-        )
+        sameness.mean_the_same(@checked.types, @checked.resolved.defaults, type_id, written, kept)
       })
       and value == @sorted_in_style(type_id, kept, style)
   }
