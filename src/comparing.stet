@@ -195,71 +195,3 @@ fn Comparer.spelled_and_sorted(self, type_id: TypeId, value: Value) -> Value {
 
   sorting.sorted(@types, @defaults, type_id, full)
 }
-
-// Leaves out each field that means the same as its DEFAULT, at any depth.
-pub fn Comparer.without_defaults(edit self, type_id: TypeId, value: Value) -> Value {
-  proved require belongs_to(@types, type_id, value)
-  claim never panics except ["deep recursion", "deep values", printer.Printer.item]
-  claim belongs_to(@types, type_id, result)
-  claim @mean_the_same(type_id, value, result)
-
-  proof restoring.written_defaults_keep_types(@types, @defaults, @written)
-  trimmed: Value = match (@types[type_id].shape.value, value) {
-    (_, :simple(_)) => value
-    (:choice(alternatives), :choice(name, inner)) =>
-      :choice(name, Frozen.of(@without_defaults(alternatives[name].type_id, inner)))
-    (:record(members, _), :record(fields)) => {
-      var kept = List<Field>()
-      for at, field in fields.value {
-        invariant kept.size == at and every done in 0..at {
-          validity.has_default_of(members.value_at(done), kept[done])
-            and @mean_the_same(
-              members.value_at(done).type_id,
-              @value_of(fields[done]),
-              @value_of(kept[done]),
-            )
-            and if kept[done].value is some(part) {
-              belongs_to(@types, members.value_at(done).type_id, part)
-            } else {
-              members.value_at(done).presence is not :required
-            }
-        }
-
-        field_type = members.value_at(at).type_id
-        proof sameness.of_itself(
-          @types,
-          @defaults,
-          field_type,
-          value_or_default(@written, field) else value,
-        )
-        inner: Value? = match field.value {
-          some(given) if field.default is some(id) and @is_same(field_type, given, @written[id]) =>
-            none
-          some(given) => @without_defaults(field_type, given)
-          none => none
-        }
-
-        kept.push(Field { default: field.default, value: inner })
-      }
-
-      :record(Frozen.of(kept))
-    }
-    (:list(element, _), :list(place, items)) => {
-      var kept = List<Value>()
-      for at, item in items.value {
-        invariant kept.size == at and every done in 0..at {
-          belongs_to(@types, element.type_id, kept[done])
-            and @mean_the_same(element.type_id, items[done], kept[done])
-        }
-
-        kept.push(@without_defaults(element.type_id, item))
-      }
-
-      :list(place, Frozen.of(kept))
-    }
-    else => panic("the value was read under this type")
-  }
-
-  proof sameness.by_parts(@types, @written, @defaults, type_id, value, trimmed)
-  trimmed
-}

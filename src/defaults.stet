@@ -1,4 +1,4 @@
-// Spells out and omits the fields that have a DEFAULT.
+// The DEFAULTs, and how they fill in the fields that a value leaves out.
 import ./syntax { ValueId }
 import ./values { Field, Value }
 
@@ -67,41 +67,6 @@ pub fn Defaults.restore(self, value: Value) -> Value {
       }
 
       :record(Frozen.of(restored))
-    }
-  }
-}
-
-// Leaves out every field that equals its default, at any depth. It takes a value from `restore`, so
-// that a field is compared by what it means and not by how much of it was written.
-pub fn Defaults.omit(self, value: Value) -> Value {
-  proved require is_spelled_out(value) and @can_omit(value)
-  claim never panics except ["deep recursion", "deep values"]
-  claim terminates
-  claim @can_restore(result)
-  claim restores_to(@values, result, value)
-  claim keeps_no_default(@values, value, result)
-
-  match value {
-    :simple(_) => value
-    :choice(name, inner) => :choice(name, Frozen.of(@omit(inner)))
-    :list(_, items) => {
-      var kept = List<Value>()
-      for item in items.value { kept.push(@omit(item)) }
-      :list(none, Frozen.of(kept))
-    }
-    :record(fields) => {
-      var kept = List<Field>()
-      for field in fields.value {
-        inner: Value? = match field.value {
-          some(given) if field.default is some(id) and @values[id] == given => none
-          some(given) => @omit(given)
-          none => none
-        }
-
-        kept.push(Field { default: field.default, value: inner })
-      }
-
-      :record(Frozen.of(kept))
     }
   }
 }
@@ -196,10 +161,4 @@ proof fn restores_one_way(
 
   about restores_to(defaults, short, first), restores_to(defaults, short, second)
   claim first == second
-}
-
-// Omitting defaults and then restoring them gives the same value.
-pub proof fn omitting_loses_nothing(defaults: Defaults, full: Value) {
-  require is_spelled_out(full) and defaults.can_omit(full)
-  claim defaults.restore(defaults.omit(full)) == full
 }

@@ -5,6 +5,7 @@ import graph
 import ./comparing { Comparer }
 import ./defaults { Defaults, is_spelled_out, keeps_no_default, leaves_out, restores_to }
 import ./differences { Difference }
+import ./omitting
 import ./parser
 import ./printer
 import ./reader { Progress }
@@ -80,7 +81,7 @@ fn Checked.in_style(
   if style is :spell { return full }
 
   proof restoring.no_default_is_missing(@types, filled, type_id, full)
-  short = filled.omit(full)
+  short = omitting.omit(filled, full)
   proof restoring.omitting_keeps_type(@types, filled.values, type_id, short, full)
   short
 }

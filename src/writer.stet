@@ -91,7 +91,7 @@ fn Writer.shown(edit self, type_id: TypeId, written: Value, style: DefaultStyle)
   claim @printout.is_shown(type_id, written, style, result)
 
   // A large field that will be omitted is dropped first, so that it's never sorted or spelled out.
-  kept = if style is :omit { @comparer.without_defaults(type_id, written) } else { written }
+  kept = if style is :omit { omitting.trim(edit @comparer, type_id, written) } else { written }
   @printout.sorted_in_style(type_id, kept, style)
 }
 
