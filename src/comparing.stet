@@ -8,6 +8,7 @@ import ./shapes { TypeId }
 import ./sorting
 import ./validity { belongs_to }
 import ./values { Field, ListPlace, Value }
+import ./weights { weight }
 
 // Sets are compared item by item, and sorted if that fails. One that's inside this many others is
 // left for them to sort, or a deep value would be sorted again at every level.
@@ -60,6 +61,8 @@ pub fn Comparer.is_same(edit self, type_id: TypeId, first: Value, second: Value)
   proved require belongs_to(@types, type_id, first) and belongs_to(@types, type_id, second)
   claim never panics except ["deep recursion", "deep values", printer.Printer.item]
   claim if result { @mean_the_same(type_id, first, second) }
+  claim terminates
+  decreases (weight(@defaults, first), 3)
 
   if first == second {
     proof sameness.of_itself(@types, @defaults, type_id, first)
@@ -68,6 +71,8 @@ pub fn Comparer.is_same(edit self, type_id: TypeId, first: Value, second: Value)
 
   proof sameness.by_parts(@types, @written, @defaults, type_id, first, second)
   proof restoring.written_defaults_keep_types(@types, @defaults, @written)
+  proof restoring.no_default_is_missing(@types, @defaults, type_id, first)
+  proof weights.fields_are_lighter(@defaults, @written, first)
   match (@types[type_id].shape.value, first, second) {
     (:record(members, _), :record(ones), :record(others)) => {
       for at in 0..members.size {
@@ -110,6 +115,7 @@ pub fn Comparer.unequal_items(
   proved require first is :list(_, _) and second is :list(_, _)
   claim never panics except ["deep recursion", "deep values", printer.Printer.item]
   claim are_only_changes(@types, @defaults, type_id, first, second, result)
+  decreases (weight(@defaults, first), 2)
 
   (:list(first_place, _), :list(second_place, _)) = (first, second) else panic("both are lists")
   pair = Pair {
@@ -143,6 +149,7 @@ fn Comparer.compare_lists(edit self, type_id: TypeId, first: Value, second: Valu
   proved require first is :list(_, _) and second is :list(_, _)
   claim never panics except ["deep recursion", "deep values", printer.Printer.item]
   claim are_only_changes(@types, @defaults, type_id, first, second, result)
+  decreases (weight(@defaults, first), 1)
 
   (:list(element, order), :list(_, ones), :list(_, others)) =
     (@types[type_id].shape.value, first, second) else panic("both are lists of this type")
@@ -172,6 +179,8 @@ fn Comparer.compare_items(
   claim every at in 0..min(ones.size, others.size) {
     result.has(at) or @mean_the_same(type_id, ones[at], others[at])
   }
+
+  decreases (1 + ones.sum(item => weight(@defaults, item)), 0)
 
   var positions = List<Size>()
   for at in 0..min(ones.size, others.size) {

@@ -70,6 +70,7 @@ pub fn padded_size(limits: [Frozen<Limit>], given: Bits) -> Integer? {
 
   var size = Integer.from_int(given.size)
   while broken_by(limits, :size, size) is some(limit) {
+    decreases limits.sum(each => starts_above(each, size.value()))
     invariant every n: Length {
       if n.bits >= given.size and is_allowed(limits, :size, n.bits) { size.value() <= n.bits }
     }
@@ -80,9 +81,17 @@ pub fn padded_size(limits: [Frozen<Limit>], given: Bits) -> Integer? {
   size
 }
 
+// How many of the limit's ranges start above `n`.
+spec fn starts_above(limit: Limit, n: Int) -> Int {
+  limit.ranges.count(range => range.low is some(low) and low.value() > n)
+}
+
 // The lowest start of a range that's above `n`.
 fn Limit.next_start(self, n: Integer) -> Integer? {
-  claim if result is some(start) { start.value() > n.value() }
+  claim if result is some(start) {
+    start.value() > n.value() and any range in @ranges { range.low == start }
+  }
+
   claim every range in @ranges {
     if range.low is some(low) and low.value() > n.value() {
       result is some(start) and start.value() <= low.value()

@@ -59,6 +59,7 @@ pub proof fn omitting_loses_nothing(defaults: Defaults, full: Value) {
 pub fn trim(edit comparer: Comparer, type_id: TypeId, value: Value) -> Value {
   proved require belongs_to(comparer.types, type_id, value)
   claim never panics except ["deep recursion", "deep values", printer.Printer.item]
+  claim terminates
   claim belongs_to(comparer.types, type_id, result)
   claim comparer.mean_the_same(type_id, value, result)
 

@@ -10,6 +10,7 @@ import ./shapes { Names, Shape, TypeId }
 import ./syntax { Definition }
 import ./validity
 import ./values { Simple, Value }
+import ./weights { part_count }
 
 const max_padded_bits = 4096
 
@@ -64,6 +65,7 @@ type Printer { types: [Type], out: Text, depth: Size = 0 }
 
 fn Printer.value(edit self, type_id: TypeId, value: Value) {
   proved require validity.belongs_to(@types, type_id, value)
+  decreases (part_count(value), 0)
 
   declared = @types[type_id]
   match value {
@@ -96,6 +98,7 @@ fn Printer.value(edit self, type_id: TypeId, value: Value) {
 // Each item of a record or a list has its own line, so that profiles compare well line by line.
 fn Printer.item(edit self, index: Int, label: Str?, type_id: TypeId, value: Value?) {
   proved require if value is some(given) { validity.belongs_to(@types, type_id, given) }
+  decreases (if value is some(given) { part_count(given) } else { 0 }, 1)
 
   @out.add(if index == 0 { "\{" } else { "," })
   @depth += 1
