@@ -1,6 +1,6 @@
 import random
 import ./helpers { diff_of, large_list, many, printed, quickly, without_name }
-import ./profiles { DefaultStyle }
+import ./printout { DefaultStyle }
 
 test "sets are the same in any order, however deep they are" (seed: u32) {
   var rng = random.new(seed), base = "1", other = "1"

@@ -1,5 +1,5 @@
 import ./helpers { diff_of, expect_diff_to_read_back, output, printed }
-import ./profiles { DefaultStyle }
+import ./printout { DefaultStyle }
 
 const types = `
   Apn ::= SEQUENCE { name IA5String, qci INTEGER { signalling(5) } (1..255) DEFAULT 9 }

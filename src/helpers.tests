@@ -1,6 +1,7 @@
 import random
 import tasks
-import ./profiles { Checked, DefaultStyle }
+import ./printout { DefaultStyle }
+import ./profiles { Checked }
 import ./source { Rejected, Source }
 import ./syntax { ValueId }
 
@@ -129,7 +130,7 @@ fn checked_files(sources: [Source]) -> Checked {
 // Every helper prints through this, and so in just the way that the command does.
 fn texts_of(checked: Checked, ids: [ValueId], base: ValueId?, style: DefaultStyle) -> List<Text> {
   var texts = List<Text>()
-  checked.each_text(ids, base, style, (_, text) => texts.push(text))
+  printout.each_text(checked, ids, base, style, (_, text) => texts.push(text))
   texts
 }
 

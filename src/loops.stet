@@ -4,24 +4,34 @@
 //     T ::= SET { kids SEQUENCE OF T DEFAULT { leaf } }
 //     base T ::= {}
 //     leaf T ::= base WITH { kids[0] ABSENT }
-part of profiles
+part of printout
 
 // Reading `id` back may take `other`. A value that's printed takes its base and the DEFAULTs that
 // it leaves out, and any other takes what it does in the input. A base that isn't printed may also
 // be read with its defaults omitted.
 spec fn Printout.takes(self, id: ValueId, other: ValueId, style: DefaultStyle) -> Bool {
-  opaque
-
   if not @ids.has(id) {
-    @written_needs(id).has(other)
-      or (@base == id
-        and id < @checked.program.values.size
-        and leaves_out(@in_full(id, :omit), other))
-  } else if @base is some(from) and @changes_from(from, id, style) is some(changes) {
-    other == from
-      or any change in changes { change.value is some(whole) and leaves_out(whole, other) }
+    @written_needs(id).has(other) or (@base == id and leaves_out_in_full(id, other, :omit))
+  } else if @base is some(from) {
+    any Printout.changes_from(_, base, of, used) returned found {
+      base == from
+        and of == id
+        and used == style
+        and if found is some(changes) {
+          other == from
+            or any change in changes { change.value is some(whole) and leaves_out(whole, other) }
+        } else {
+          leaves_out_in_full(id, other, style)
+        }
+    }
   } else {
-    id < @checked.program.values.size and leaves_out(@in_full(id, style), other)
+    leaves_out_in_full(id, other, style)
+  }
+}
+
+spec fn leaves_out_in_full(id: ValueId, other: ValueId, style: DefaultStyle) -> Bool {
+  any Printout.value_in_full(_, of, used) returned value {
+    of == id and used == style and leaves_out(value, other)
   }
 }
 
@@ -36,7 +46,7 @@ spec fn Printout.depends_on_itself(self, id: ValueId, style: DefaultStyle) -> Bo
 
 // Returns the values that have to be printed in full with their defaults spelled out, which depends
 // on nothing.
-fn Printout.on_loops(self, style: DefaultStyle) -> Set<ValueId> {
+fn Printout.on_loops(edit self, style: DefaultStyle) -> Set<ValueId> {
   claim every id in result { @depends_on_itself(id, style) }
 
   var looped = Set<ValueId>()
@@ -44,7 +54,11 @@ fn Printout.on_loops(self, style: DefaultStyle) -> Set<ValueId> {
 
   needs = @needs_on_loops(style)
   for id, _ in needs {
-    if @ids.has(id) and @leads_back(needs, id, style) { looped.add(id) }
+    invariant every each in looped { @depends_on_itself(each, style) }
+
+    if not @ids.has(id) { continue }
+    reached = graph.reachable(needs[id], other => needs.get(other) else [])
+    if reached.has(id) { looped.add(id) }
   }
 
   looped
@@ -52,13 +66,13 @@ fn Printout.on_loops(self, style: DefaultStyle) -> Set<ValueId> {
 
 // What each definition needs, for all that may be on a loop. Every loop goes through a DEFAULT, or
 // through something that the base is written with.
-fn Printout.needs_on_loops(self, style: DefaultStyle) -> Map<ValueId, List<ValueId>> {
+fn Printout.needs_on_loops(edit self, style: DefaultStyle) -> Map<ValueId, List<ValueId>> {
   claim @are_taken(result, style)
   claim every _, others in result {
     every other in others { result.has(other) }
   }
 
-  var needs = Map<ValueId, List<ValueId>>(), stack = @checked.default_ids()
+  var needs = Map<ValueId, List<ValueId>>(), stack = @default_ids()
   if @unprinted_base() is some(from) { stack.extend(@written_needs(from)) }
 
   while stack.pop() is some(id) {
@@ -83,27 +97,13 @@ spec fn Printout.are_taken(self, needs: Map<ValueId, List<ValueId>>, style: Defa
   }
 }
 
-fn Printout.leads_back(
-  self,
-  needs: Map<ValueId, List<ValueId>>,
-  id: ValueId,
-  style: DefaultStyle,
-) -> Bool {
-  proved require @are_taken(needs, style)
-  claim if result { @depends_on_itself(id, style) }
-
-  // `needs` is proved to have all that it leads to, so the `else` is never reached.
-  reached = graph.reachable(needs[id], other => needs.get(other) else [])
-  reached.has(id)
-}
-
 // The definitions that one depends on, as it's written in the input.
 fn Printout.written_needs(self, id: ValueId) -> List<ValueId> {
   var crossings: Crossings = Map()
   reader.read_definition(@checked.program, @checked.types, @unread, id, edit crossings).needs
 }
 
-fn Printout.unprinted_needs(self, id: ValueId) -> List<ValueId> {
+fn Printout.unprinted_needs(edit self, id: ValueId) -> List<ValueId> {
   claim if not @ids.has(id) {
     every other in result {
       every style: DefaultStyle { @takes(id, other, style) }
@@ -112,11 +112,11 @@ fn Printout.unprinted_needs(self, id: ValueId) -> List<ValueId> {
 
   if @base != id { return @written_needs(id) }
 
-  @written_needs(id) + left_out(@in_full(id, :omit)).keys()
+  @written_needs(id) + left_out(@value_in_full(id, :omit)).keys()
 }
 
 // The definitions that a value's text depends on.
-fn Printout.printed_needs(self, id: ValueId, style: DefaultStyle) -> List<ValueId> {
+fn Printout.printed_needs(edit self, id: ValueId, style: DefaultStyle) -> List<ValueId> {
   claim if @ids.has(id) {
     every other in result { @takes(id, other, style) }
   }
@@ -130,7 +130,7 @@ fn Printout.printed_needs(self, id: ValueId, style: DefaultStyle) -> List<ValueI
     return needs.keys()
   }
 
-  left_out(@in_full(id, style)).keys()
+  left_out(@value_in_full(id, style)).keys()
 }
 
 // The DEFAULTs that the value leaves out, at any depth.

@@ -1,8 +1,9 @@
-// The command line: reads the files, and prints what src/profiles.stet makes of them.
+// The command line. profiles.stet checks the files that it reads, and printout.stet gives the text.
 import cli
 import io
 import system
-import ./profiles { Checked, DefaultStyle }
+import ./printout { DefaultStyle }
+import ./profiles { Checked }
 import ./source { Rejected, Source }
 import ./syntax { ValueId }
 
@@ -85,11 +86,11 @@ fn normalize(files: [cli.FileOrDash], options: Normalize, base_name: Text?) {
 }
 
 fn print(checked: Checked, ids: [ValueId], base: ValueId?, style: DefaultStyle) {
-  claim before Checked.each_text(_, printed, from, used, _) {
+  claim before printout.each_text(_, printed, from, used, _) {
     printed == ids and from == base and used == style
   }
 
-  io.with_stdout(add => checked.each_text(ids, base, style, (index, text) => {
+  io.with_stdout(add => printout.each_text(checked, ids, base, style, (index, text) => {
     if index > 0 { add("\n") }
     add(text)
   })) catch e {

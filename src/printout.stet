@@ -1,8 +1,58 @@
-// Prepares checked values for printing, with their sets sorted. Checking keeps them in written
-// order, since that's how positions count.
-part of profiles
+// Decides what `normalize` and `diff` print for each value. `each_text` is the only way in.
+//
+// A value is printed as changes to the base if it can be, and otherwise in full. Whatever is given
+// whole is in normal form (normal_form.stet). So that the output reads back, a few values keep
+// their written order (reordering.stet), and a few have their defaults spelled out (loops.stet).
+part normal_form, reordering, loops
 
-// What one command works out for all the values that it prints.
+import graph
+import ./comparing { Comparer }
+import ./defaults { Defaults, is_spelled_out, keeps_no_default, leaves_out, restores_to }
+import ./differences { Difference }
+import ./omitting
+import ./printer
+import ./profiles { Checked }
+import ./reader { Progress }
+import ./references { Crossings }
+import ./restoring { has_every_default }
+import ./sameness { mean_the_same }
+import ./schema { Type }
+import ./set_meaning { is_rearranged, is_sorted }
+import ./shapes { TypeId }
+import ./sorting
+import ./source { Problem }
+import ./syntax { ValueId }
+import ./validity { belongs_to }
+import ./values { Value }
+
+// What to do with a field that has its default value.
+pub type DefaultStyle = spell | omit
+
+// Passes on the text of each value, along with its position in `ids`.
+pub fn each_text<E>(
+  checked: Checked,
+  ids: [ValueId],
+  base: ValueId?,
+  style: DefaultStyle,
+  handle: fn(Int, Str) fails E,
+) {
+  // Each value gets the style that was asked for, unless its text would then depend on itself.
+  claim before Printout.text_in_full(printout, id, used) {
+    ids.has(id) and (used == style or (style is :omit and printout.depends_on_itself(id, style)))
+  }
+
+  claim before Printout.text(_, id, used) { ids.has(id) and used == style }
+  claim before Printout.new(_, printed, from) { printed == ids and from == base }
+
+  var output = Printout(checked, ids, base)
+  on_loops = output.on_loops(style)
+  for index, id in ids {
+    text = if on_loops.has(id) { output.text_in_full(id, :spell) } else { output.text(id, style) }
+    handle(index, text)
+  }
+}
+
+// One command's work. The last two fields keep what it learns about the lists that values share.
 type Printout {
   checked: read Checked,
   ids: Set<ValueId>,
@@ -10,46 +60,29 @@ type Printout {
   unread: List<Progress>,  // a reading from here finds all that a definition needs
   sorted_defaults: Defaults,
   held: Set<ValueId> = Set(),  // the values that keep their written order
+  comparer: Comparer,
+  crossings: Crossings = Map(),
 }
   claim has_every_default(@checked.types, @sorted_defaults)
-    and @checked.are_rearranged(@sorted_defaults)
+  claim are_sorted_defaults_of(@checked, @sorted_defaults)
   claim @unread.size == @checked.program.values.size and every each in @unread { each is :pending }
+  claim identical(@comparer.types, @checked.types)
+  claim identical(@comparer.defaults, @checked.resolved.defaults)
+  claim references.are_right(@checked.types, @crossings)
 
-// Passes on the text of each value, along with its position in `ids`. With a base, values are
-// printed as changes to it where they can be.
-pub fn Checked.each_text<E>(
-  self,
-  ids: [ValueId],
-  base: ValueId?,
-  style: DefaultStyle,
-  handle: fn(Int, Str) fails E,
-) {
-  // Each value gets the style that was asked for, unless its text would then depend on itself.
-  claim before Writer.normalized(used_writer, id, used) {
-    ids.has(id)
-      and (used == style or (style is :omit and used_writer.printout.depends_on_itself(id, style)))
-  }
-
-  claim before Writer.text(_, id, used) { ids.has(id) and used == style }
-  claim before Checked.printout(_, printed, from) { printed == ids and from == base }
-
-  printout = @printout(ids, base)
-  on_loops = printout.on_loops(style)
-  var writer = printout.writer()
-  for index, id in ids {
-    text = if on_loops.has(id) { writer.normalized(id, :spell) } else { writer.text(id, style) }
-    handle(index, text)
-  }
-}
-
-fn Checked.printout(self, ids: [ValueId], base: ValueId?) -> Printout {
+fn Printout.new(checked: read Checked, ids: [ValueId], base: ValueId?) -> Printout {
   // Nothing escapes sorting unless a change names an item of a set.
-  claim if @resolved.counting.is_empty() { result.held.is_empty() }
+  claim if checked.resolved.counting.is_empty() { result.held.is_empty() }
   claim result.base == base and every id: ValueId { result.ids.has(id) == ids.has(id) }
 
-  sorted_defaults = @sort_defaults()
-  unread = List.filled(@program.values.size, Progress.pending)
-  var printout = Printout { checked: self, ids: Set.of(ids), base, unread, sorted_defaults }
+  var printout = Printout {
+    checked,
+    ids: Set.of(ids),
+    base,
+    unread: List.filled(checked.program.values.size, Progress.pending),
+    sorted_defaults: sort_defaults(checked),
+    comparer: Comparer(checked.types, checked.resolved.values, checked.resolved.defaults),
+  }
 
   used = printout.relied_on()
   counted = printout.counted_by(used)
@@ -57,116 +90,101 @@ fn Checked.printout(self, ids: [ValueId], base: ValueId?) -> Printout {
   printout
 }
 
-fn Checked.default_ids(self) -> List<ValueId> { @resolved.defaults.values.keys() }
+// The value as changes to the base if it can be written that way, and otherwise in full.
+fn Printout.text(edit self, id: ValueId, style: DefaultStyle) -> Text {
+  // What changes give whole gets that style too.
+  claim before spell_or_omit(_, _, _, _, used) { used == style }
 
-// Each DEFAULT is as it was written, but for the order of its sets, with its own spelled out.
-spec fn Checked.are_rearranged(self, filled: Defaults) -> Bool {
-  every id, full in filled.values {
-    id < @program.values.size and any short: Value {
-      is_rearranged(@types, @program.values[id].type_id, @resolved.values[id], short)
-        and restores_to(filled.values, short, full)
-    }
-  }
+  base = @base else return @text_in_full(id, style)
+  changes = @changes_from(base, id, style) else return @text_in_full(id, style)
+  definitions = @checked.program.values
+  printer.changes_text(@checked.types, definitions[id], definitions[base].name, changes)
 }
 
-fn Checked.sort_defaults(self) -> Defaults {
-  claim has_every_default(@types, result) and @are_rearranged(result)
+fn Printout.text_in_full(edit self, id: ValueId, style: DefaultStyle) -> Text {
+  require id < @checked.program.values.size and @checked.program.values[id].role is :named(_)
+  claim never panics except ["deep recursion", "deep values", printer.Printer.item]
+  claim terminates
 
-  var filled = Defaults()
-  ids = @default_ids()
-  for at, id in ids {
-    invariant restoring.suit_fields(@types, filled.values)
-    invariant every done in ids[..at] { filled.values.has(done) }
-    invariant @are_rearranged(filled)
-      and every later in at..ids.size { not filled.values.has(ids[later]) }
-
-    written = @resolved.values[id]
-    if not left_out(written).all(other => filled.values.has(other)) {
-      panic("a DEFAULT is read after those that it leaves out")
-    }
-
-    value = sorting.sorted(@types, filled, @program.values[id].type_id, written)
-    spec before = filled.values
-    filled.add(id, value)
-    proof restoring.restoring_lasts(before, filled.values)
-    proof restoring.restoring_keeps_type(
-      @types,
-      before,
-      @program.values[id].type_id,
-      value,
-      filled.values[id],
-    )
+  // This ties the text to the claims of `value_in_full`.
+  claim any value: Value {
+    @is_value_in_full(id, style, value)
+      and result == printer.definition_text(@checked.types, @checked.program.values[id], value)
   }
 
-  filled
+  value = @value_in_full(id, style)
+  printer.definition_text(@checked.types, @checked.program.values[id], value)
 }
 
-// A base that isn't printed may be read back as it was written, or in either normal form.
-fn Printout.unprinted_base(self) -> ValueId? {
-  if @base is some(from) and not @ids.has(from) { from } else { none }
-}
-
-fn Printout.sorted(self, type_id: TypeId, value: Value) -> Value {
-  proved require validity.belongs_to(@checked.types, type_id, value)
-  claim is_rearranged(@checked.types, type_id, value, result)
-  claim is_sorted(@checked.types, @sorted_defaults, type_id, result)
-
-  proof restoring.no_default_is_missing(@checked.types, @sorted_defaults, type_id, value)
-  sorting.sorted(@checked.types, @sorted_defaults, type_id, value)
-}
-
-fn Printout.as_written(self, id: ValueId, style: DefaultStyle) -> Value {
+// What's printed for a definition that isn't given as changes.
+fn Printout.value_in_full(edit self, id: ValueId, style: DefaultStyle) -> Value {
   require id < @checked.program.values.size
+  claim @is_value_in_full(id, style, result)
 
-  resolved = @checked.resolved
-  @checked.in_style(
-    resolved.defaults,
-    @checked.program.values[id].type_id,
-    resolved.values[id],
-    style,
-  )
+  if @held.has(id) { return unsorted_form(@checked, id, style) }
+  @sorted_form(@checked.program.values[id].type_id, @checked.resolved.values[id], style)
 }
 
-fn Printout.sorted_in_style(self, type_id: TypeId, written: Value, style: DefaultStyle) -> Value {
-  proved require validity.belongs_to(@checked.types, type_id, written)
-  claim validity.belongs_to(@checked.types, type_id, result)
-
-  @checked.in_style(@sorted_defaults, type_id, @sorted(type_id, written), style)
+spec fn Printout.is_value_in_full(self, id: ValueId, style: DefaultStyle, value: Value) -> Bool {
+  id < @checked.program.values.size
+    and belongs_to(@checked.types, @checked.program.values[id].type_id, value)
+    and if @held.has(id) {
+      value == unsorted_form(@checked, id, style)
+    } else {
+      @is_sorted_form(
+        @checked.program.values[id].type_id,
+        @checked.resolved.values[id],
+        style,
+        value,
+      )
+    }
 }
 
-// These two are for looking at one value ahead of time.
-fn Printout.in_full(self, id: ValueId, style: DefaultStyle) -> Value {
-  var writer = @writer()
-  writer.in_full(id, style)
-}
-
+// Returns none if the value has to be printed in full.
 fn Printout.changes_from(
-  self,
+  edit self,
   base: ValueId,
   id: ValueId,
   style: DefaultStyle,
 ) -> List<Difference>? {
-  var writer = @writer()
-  writer.changes_from(base, id, style)
+  claim if result is some(changes) { differences.have_their_types(@checked.types, changes) }
+
+  if id == base or @held.has(id) { return none }
+
+  type_id = @checked.program.values[id].type_id
+  before = try @fitted(base, id)
+  after = @checked.resolved.values[id]
+  var changes = List<Difference>()
+  for found in try differences.between(edit @comparer, type_id, before, after) {
+    whole = found.value.map(part => @sorted_form(found.type_id, part, style))
+    changes.push(Difference { ..found, value: whole })
+  }
+
+  changes
 }
 
 // The base's value as the definition `id` would have it through a reference, if it fits.
-fn Checked.fitted(self, base: ValueId, id: ValueId, edit crossings: Crossings) -> Value? {
-  proved require references.are_right(@types, crossings)
-  claim references.are_right(@types, crossings)
+fn Printout.fitted(edit self, base: ValueId, id: ValueId) -> Value? {
   claim if result is some(value) {
-    validity.belongs_to(@types, @program.values[id].type_id, value)
+    belongs_to(@checked.types, @checked.program.values[id].type_id, value)
   }
 
-  definition = @program.values[id]
+  definitions = @checked.program.values
   references.convert(
-    @types,
-    @resolved.values[base],
-    @program.values[base].type_id,
-    definition.type_id,
-    definition.notation.place,
-    edit crossings,
+    @checked.types,
+    @checked.resolved.values[base],
+    definitions[base].type_id,
+    definitions[id].type_id,
+    definitions[id].notation.place,
+    edit @crossings,
   ) catch Problem(_) {
     return none
   }
+}
+
+fn Printout.default_ids(self) -> List<ValueId> { @checked.resolved.defaults.values.keys() }
+
+// A base that isn't printed may be read back as it was written, or in either normal form.
+fn Printout.unprinted_base(self) -> ValueId? {
+  if @base is some(from) and not @ids.has(from) { from } else { none }
 }

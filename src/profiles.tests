@@ -3,6 +3,7 @@
 // Each simple type has few values, so that a field often equals its default.
 import random
 import ./helpers { diff_of, expect_diff_to_read_back, normal_form, problems_in, problems_with }
+import ./printout { DefaultStyle }
 
 type Kind =
   | number
