@@ -182,7 +182,7 @@ fn Reader.changed_part(
     :inside(inner) if is_missing => {
       :default(id) = member.presence
         else fail wrong_step("this is absent in the base, so a path can't go through it")
-      @changed(member.type_id, @depend_on(id, start)?.value, inner, place)
+      @changed(member.type_id, @known_default(id), inner, place)
     }
     :inside(inner) => @changed(member.type_id, before, inner, place)
   }

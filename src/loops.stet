@@ -98,10 +98,7 @@ spec fn Printout.are_taken(self, needs: Map<ValueId, List<ValueId>>, style: Defa
 }
 
 // The definitions that one depends on, as it's written in the input.
-fn Printout.written_needs(self, id: ValueId) -> List<ValueId> {
-  var crossings: Crossings = Map()
-  reader.read_definition(@checked.program, @checked.types, @unread, id, edit crossings).needs
-}
+fn Printout.written_needs(self, id: ValueId) -> List<ValueId> { @checked.resolved.needs[id] }
 
 fn Printout.unprinted_needs(edit self, id: ValueId) -> List<ValueId> {
   claim if not @ids.has(id) {

@@ -12,7 +12,6 @@ import ./differences { Difference }
 import ./omitting
 import ./printer
 import ./profiles { Checked }
-import ./reader { Progress }
 import ./references { Crossings }
 import ./restoring { has_every_default }
 import ./sameness { mean_the_same }
@@ -57,7 +56,6 @@ type Printout {
   checked: read Checked,
   ids: Set<ValueId>,
   base: ValueId?,
-  unread: List<Progress>,  // a reading from here finds all that a definition needs
   sorted_defaults: Defaults,
   held: Set<ValueId> = Set(),  // the values that keep their written order
   comparer: Comparer,
@@ -65,7 +63,6 @@ type Printout {
 }
   claim has_every_default(@checked.types, @sorted_defaults)
   claim are_sorted_defaults_of(@checked, @sorted_defaults)
-  claim @unread.size == @checked.program.values.size and every each in @unread { each is :pending }
   claim identical(@comparer.types, @checked.types)
   claim identical(@comparer.defaults, @checked.resolved.defaults)
   claim references.are_right(@checked.types, @crossings)
@@ -79,7 +76,6 @@ fn Printout.new(checked: read Checked, ids: [ValueId], base: ValueId?) -> Printo
     checked,
     ids: Set.of(ids),
     base,
-    unread: List.filled(checked.program.values.size, Progress.pending),
     sorted_defaults: sort_defaults(checked),
     comparer: Comparer(checked.types, checked.resolved.values, checked.resolved.defaults),
   }

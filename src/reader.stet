@@ -54,7 +54,7 @@ pub spec fn is_sound(program: Program, types: [Type], progress: [Progress]) -> B
 pub data Reading {
   known: Known?,
   problems: List<Problem>,
-  needs: List<ValueId>,    // pending definitions, which have to be read before this is read again
+  needs: List<ValueId>,    // each definition that it names, and each DEFAULT that it leaves out
   counts_set_items: Bool,  // whether a change names an existing item of a SET OF
 }
 
@@ -220,13 +220,17 @@ fn Reader.height_of(self, value: Value) -> Int {
     :simple(_) => []
     :choice(_, inner) => [inner.value]
     :list(_, items) => items.value
-    :record(fields) => fields.filter_map(field => field.value else field.default.map(id => {
-      :known(known) = @progress[id] else panic("a known value has its defaults")
-      known.value
-    }))
+    :record(fields) =>
+      fields.filter_map(field => field.value else field.default.map(id => @known_default(id)))
   }
 
   1 + (parts.map(part => @height_of(part)).max() else 0)
+}
+
+// A DEFAULT that a known value leaves out. It's that value that needs it, and not this definition.
+fn Reader.known_default(self, id: ValueId) -> Value {
+  :known(known) = @progress[id] else panic("a known value has its defaults")
+  known.value
 }
 
 fn Reader.reference(edit self, type_id: TypeId, name: Text, written: Notation) -> Value? {
@@ -248,11 +252,11 @@ fn Reader.named_value(edit self, name: Text, place: Place) -> Value? {
 
 // Returns none if the definition has yet to be read, or has problems, which are reported there.
 fn Reader.depend_on(edit self, id: ValueId, place: Place) -> Known? {
+  @needs.push(id)
   match @progress[id] {
     :known(known) => return known
     :started => fail problem(place, "{@program.values[id].label()} is defined in terms of itself")
-    :pending => @needs.push(id)
-    :broken => {}
+    :pending | :broken => {}
   }
 
   @is_whole = false

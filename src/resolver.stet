@@ -10,9 +10,12 @@ import ./syntax { Program, ValueId }
 import ./validity
 import ./values { Value }
 
-// `values` has one for each ValueId, with only the fields that were written. `counting` is the
-// definitions that depend on a set's order, because they change an item by its position.
-pub data Resolved { values: List<Value>, defaults: Defaults, counting: Set<ValueId> }
+pub data Resolved {
+  values: List<Value>,         // for each ValueId, with only the fields that were written
+  needs: List<List<ValueId>>,  // for each ValueId, the definitions that it's written with
+  defaults: Defaults,
+  counting: Set<ValueId>,  // the definitions that change an item of a set by its position
+}
 
 // Each definition has the value that its notation means under its declared type, and that value
 // belongs to the type.
@@ -98,7 +101,7 @@ pub fn read_all(program: Program, types: [Type]) -> Resolved {
 
   var progress = List.filled(program.values.size, Progress.pending), problems = List<Problem>()
   var defaults = Defaults(), counting = Set<ValueId>(), stack = List<ValueId>()
-  var crossings: Crossings = Map()
+  var needs = List.filled(program.values.size, List<ValueId>()), crossings: Crossings = Map()
   for id in reverse 0..program.values.size { stack.push(id) }
 
   prove schema.are_defaults_linked(program.values, types)
@@ -114,7 +117,8 @@ pub fn read_all(program: Program, types: [Type]) -> Resolved {
     progress[id] = :started
     prove known_values(progress) == earlier
     reading = reader.read_definition(program, types, progress, id, edit crossings)
-    if reading.needs.is_empty() {
+    pending = reading.needs.filter(other => progress[other] is :pending)
+    if pending.is_empty() {
       progress[id] = if reading.known is some(known) { :known(known) } else { :broken }
       proof values_last(program, types, earlier, known_values(progress))
       problems.extend(reading.problems)
@@ -140,10 +144,12 @@ pub fn read_all(program: Program, types: [Type]) -> Resolved {
         )
         proof restoring.restoring_lasts(before, defaults.values)
       }
+
+      needs[id] = reading.needs
     } else {
       // One reading finds all that it needs, so no definition is read more than twice.
       stack.push(id)
-      stack.extend(reading.needs)
+      stack.extend(pending)
     }
   }
 
@@ -155,5 +161,5 @@ pub fn read_all(program: Program, types: [Type]) -> Resolved {
   })
 
   prove values.map(each => some(each)) == known_values(progress)
-  Resolved { values, defaults, counting }
+  Resolved { values, needs, defaults, counting }
 }
