@@ -166,7 +166,7 @@ fn Reader.changed_part(
     fail wrong_step("the base has no such item, so it can only be added whole")
   }
 
-  if before is not none and declared.shape is :list(_, :set) { @counts_set_items = true }
+  if before is not none and declared.shape is :list(_, :set) { @changes_by_position = true }
 
   start = change.starts[0]
   match change.action {

@@ -2,8 +2,9 @@
 //
 // A value is printed as changes to the base if it can be, and otherwise in full. Whatever is given
 // whole is in normal form (normal_form.stet). So that the output reads back, a few values keep
-// their written order (reordering.stet), and a few have their defaults spelled out (loops.stet).
-part normal_form, reordering, loops
+// their written order (written_order.stet), and a few have their defaults spelled out
+// (loops.stet).
+part normal_form, needs, written_order, loops
 
 import graph
 import ./comparing { Comparer }
@@ -57,7 +58,7 @@ type Printout {
   ids: Set<ValueId>,
   base: ValueId?,
   sorted_defaults: Defaults,
-  held: Set<ValueId> = Set(),  // the values that keep their written order
+  in_written_order: Set<ValueId> = Set(),  // the values that keep their written order
   comparer: Comparer,
   crossings: Crossings = Map(),
 }
@@ -68,8 +69,8 @@ type Printout {
   claim references.are_right(@checked.types, @crossings)
 
 fn Printout.new(checked: read Checked, ids: [ValueId], base: ValueId?) -> Printout {
-  // Nothing escapes sorting unless a change names an item of a set.
-  claim if checked.resolved.counting.is_empty() { result.held.is_empty() }
+  // No value keeps its written order unless some set is changed by position.
+  claim if checked.resolved.changing_by_position.is_empty() { result.in_written_order.is_empty() }
   claim result.base == base and every id: ValueId { result.ids.has(id) == ids.has(id) }
 
   var printout = Printout {
@@ -80,9 +81,7 @@ fn Printout.new(checked: read Checked, ids: [ValueId], base: ValueId?) -> Printo
     comparer: Comparer(checked.types, checked.resolved.values, checked.resolved.defaults),
   }
 
-  used = printout.relied_on()
-  counted = printout.counted_by(used)
-  if not counted.is_empty() and printout.may_reorder(used) { printout.held = counted }
+  printout.in_written_order = printout.find_written_order()
   printout
 }
 
@@ -117,14 +116,14 @@ fn Printout.value_in_full(edit self, id: ValueId, style: DefaultStyle) -> Value 
   require id < @checked.program.values.size
   claim @is_value_in_full(id, style, result)
 
-  if @held.has(id) { return unsorted_form(@checked, id, style) }
+  if @in_written_order.has(id) { return unsorted_form(@checked, id, style) }
   @sorted_form(@checked.program.values[id].type_id, @checked.resolved.values[id], style)
 }
 
 spec fn Printout.is_value_in_full(self, id: ValueId, style: DefaultStyle, value: Value) -> Bool {
   id < @checked.program.values.size
     and belongs_to(@checked.types, @checked.program.values[id].type_id, value)
-    and if @held.has(id) {
+    and if @in_written_order.has(id) {
       value == unsorted_form(@checked, id, style)
     } else {
       @is_sorted_form(
@@ -145,7 +144,7 @@ fn Printout.changes_from(
 ) -> List<Difference>? {
   claim if result is some(changes) { differences.have_their_types(@checked.types, changes) }
 
-  if id == base or @held.has(id) { return none }
+  if id == base or @in_written_order.has(id) { return none }
 
   type_id = @checked.program.values[id].type_id
   before = try @fitted(base, id)
@@ -179,8 +178,3 @@ fn Printout.fitted(edit self, base: ValueId, id: ValueId) -> Value? {
 }
 
 fn Printout.default_ids(self) -> List<ValueId> { @checked.resolved.defaults.values.keys() }
-
-// A base that isn't printed may be read back as it was written, or in either normal form.
-fn Printout.unprinted_base(self) -> ValueId? {
-  if @base is some(from) and not @ids.has(from) { from } else { none }
-}

@@ -54,8 +54,8 @@ pub spec fn is_sound(program: Program, types: [Type], progress: [Progress]) -> B
 pub data Reading {
   known: Known?,
   problems: List<Problem>,
-  needs: List<ValueId>,    // each definition that it names, and each DEFAULT that it leaves out
-  counts_set_items: Bool,  // whether a change names an existing item of a SET OF
+  needs: List<ValueId>,       // each definition that it names, and each DEFAULT that it leaves out
+  changes_by_position: Bool,  // whether a change names an existing item of a SET OF
 }
 
 pub fn read_definition(
@@ -104,7 +104,7 @@ pub fn read_definition(
     known,
     problems: reader.problems,
     needs: reader.needs,
-    counts_set_items: reader.counts_set_items,
+    changes_by_position: reader.changes_by_position,
   }
 }
 
@@ -116,7 +116,7 @@ type Reader {
   path: List<Text> = [],  // the steps to the part that's being read, as in alice, .apns, [2]
   height: Int = 0,
   has_changes: Bool = false,
-  counts_set_items: Bool = false,
+  changes_by_position: Bool = false,
   is_whole: Bool = true,
   problems: List<Problem> = [],
   needs: List<ValueId> = [],

@@ -11,10 +11,10 @@ import ./validity
 import ./values { Value }
 
 pub data Resolved {
-  values: List<Value>,         // for each ValueId, with only the fields that were written
-  needs: List<List<ValueId>>,  // for each ValueId, the definitions that it's written with
-  defaults: Defaults,
-  counting: Set<ValueId>,  // the definitions that change an item of a set by its position
+  values: List<Value>,                 // for each ValueId, with only the fields that were written
+  needs: List<List<ValueId>>,          // for each ValueId, the definitions that it's written with
+  defaults: Defaults,                  // spelled out, with their sets in written order
+  changing_by_position: Set<ValueId>,  // the definitions that change a set by position
 }
 
 // Each definition has the value that its notation means under its declared type, and that value
@@ -100,7 +100,7 @@ pub fn read_all(program: Program, types: [Type]) -> Resolved {
   }
 
   var progress = List.filled(program.values.size, Progress.pending), problems = List<Problem>()
-  var defaults = Defaults(), counting = Set<ValueId>(), stack = List<ValueId>()
+  var defaults = Defaults(), changing_by_position = Set<ValueId>(), stack = List<ValueId>()
   var needs = List.filled(program.values.size, List<ValueId>()), crossings: Crossings = Map()
   for id in reverse 0..program.values.size { stack.push(id) }
 
@@ -122,7 +122,7 @@ pub fn read_all(program: Program, types: [Type]) -> Resolved {
       progress[id] = if reading.known is some(known) { :known(known) } else { :broken }
       proof values_last(program, types, earlier, known_values(progress))
       problems.extend(reading.problems)
-      if reading.counts_set_items { counting.add(id) }
+      if reading.changes_by_position { changing_by_position.add(id) }
       if program.values[id].role is :default and reading.known is some(known) {
         spec before = defaults.values
         spec type_id = program.values[id].type_id
@@ -161,5 +161,5 @@ pub fn read_all(program: Program, types: [Type]) -> Resolved {
   })
 
   prove values.map(each => some(each)) == known_values(progress)
-  Resolved { values, needs, defaults, counting }
+  Resolved { values, needs, defaults, changing_by_position }
 }
