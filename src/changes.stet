@@ -1,5 +1,6 @@
 // The changes that follow WITH, as they're written. Paths that start alike are kept as one tree.
 import ./notation { Notation }
+import ./recovery
 import ./source { Place, Problem, problem }
 import ./stream { Stream }
 
@@ -33,18 +34,18 @@ pub fn parse(edit input: Stream) -> Changes {
   if input.eat("}") { return changes }
 
   loop {
-    notation.need_more(input, opening)
+    recovery.refuse_unclosed_brace(input, opening)
     start = input.place()
     path = parse_path(edit input) catch Problem(found) {
       fail problem(start, "in this path, {found.message}")
     }
 
     if input.is_at(",") or input.is_at("}") { fail problem(start, "this path has no value") }
-    notation.need_more(input, opening)
+    recovery.refuse_unclosed_brace(input, opening)
     action: Action = if input.eat("ABSENT") { :absent } else { :put(notation.parse(edit input)) }
     add(edit changes, path, start, action)
 
-    notation.need_more(input, opening)
+    recovery.refuse_unclosed_brace(input, opening)
     if not input.has_more_items() { return changes }
   }
 }

@@ -1,8 +1,10 @@
 import ./helpers { problems_in }
+import ./tokens
 
 // Each constraint's measure and its number of ranges.
 fn outline(text: Str) -> Text {
-  var input = Stream(text, 0)
+  words = tokens.split(text, 0)
+  var input = Stream(words)
   all = parse_all(edit input)
   expect input.is_at_end()
   all.map(each => "{each.measure.name} {each.ranges.size}").join(", ")

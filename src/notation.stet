@@ -2,6 +2,7 @@
 import big { Integer }
 import ./changes { Changes }
 import ./meaning
+import ./recovery
 import ./source { Place, problem }
 import ./stream { Stream }
 
@@ -120,20 +121,13 @@ fn parse_items(edit input: Stream, opening: Place) -> List<Item> {
   if input.eat("}") { return items }
 
   loop {
-    need_more(input, opening)
+    recovery.refuse_unclosed_brace(input, opening)
     item.push(parse(edit input))
     if input.is_at(",") or input.is_at("}") {
       items.push(replace(edit item, []))
       if input.eat("}") { return items }
       input.advance()
     }
-  }
-}
-
-// Fails if the definition has ended inside the braces that start at `opening`.
-pub fn need_more(input: Stream, opening: Place) {
-  if input.is_at_end() or input.is_at_definition() {
-    fail problem(opening, "this '\{' is never closed")
   }
 }
 

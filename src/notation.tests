@@ -1,7 +1,9 @@
 import ./source { Problem }
+import ./tokens
 
 fn parsed(text: Str) -> Notation {
-  var input = Stream(text, 0)
+  words = tokens.split(text, 0)
+  var input = Stream(words)
   parse(edit input)
 }
 

@@ -1,8 +1,10 @@
 // Parses the definitions in the input files.
 import ./notation
+import ./recovery { Failure }
 import ./source { Place, Problem, Rejected, Source, problem }
 import ./stream { Stream }
 import ./syntax { Definition, Named, Program }
+import ./tokens { Token }
 import ./type_parser
 
 // Reports the first mistake in each definition.
@@ -16,7 +18,7 @@ pub fn parse(sources: [Source]) -> Program {
       continue
     }
 
-    parse_file(Stream(text, file), edit program, edit problems)
+    parse_file(tokens.split(text, file), edit program, edit problems)
   }
 
   if not problems.is_empty() { fail Rejected { problems } }
@@ -26,21 +28,27 @@ pub fn parse(sources: [Source]) -> Program {
 // Where the parser is among a file's modules. Skipping past a mistake may skip a header or an END.
 type Position = outside | inside(header: Place) | unknown
 
-fn parse_file(take input: Stream, edit program: Program, edit problems: List<Problem>) {
+fn parse_file(all: [Token], edit program: Program, edit problems: List<Problem>) {
   claim program.extends(old program)
 
-  var position = Position.outside, previous = input.position
+  var input = Stream(all), position = Position.outside
+  var previous = input
   while not input.is_at_end() {
-    start = input.position
-    parse_statement(edit input, edit program, edit problems, edit position) catch failure {
-      found = match failure {
+    start = input
+    parse_statement(edit input, edit program, edit problems, edit position) catch mistake {
+      found = match mistake {
         Problem(found) => found
         TooDeep(_) => problem(input.place(), notation.too_deep())
       }
 
-      problems.push(recover(edit input, previous, start, found))
+      recovered = recovery.recover(
+        Failure { problem: found, previous, start, stuck: input },
+        reach_of_statement,
+      )
+      problems.push(recovered.problem)
+      input = input.at(recovered.position)
       position = :unknown
-      previous = input.position
+      previous = input
       continue
     }
 
@@ -50,36 +58,11 @@ fn parse_file(take input: Stream, edit program: Program, edit problems: List<Pro
   report_open_module(position, edit problems)
 }
 
-// Moves on from a mistake in the statement at `start`, and returns what to report. Nothing marks
-// the end of a definition, so that statement, or the one at `previous`, may have run into the next.
-fn recover(edit input: Stream, previous: Size, start: Size, take found: Problem) -> Problem {
-  stuck = input.position
-  for next in previous + 1..=stuck {
-    input.go_to(next)
-    is_run_into = next != start and input.place().offset <= found.place.offset
-    if is_run_into and input.is_at_definition() and reads_past(edit input, stuck) {
-      input.go_to(if start < next { start } else { previous })
-      first = input.peek()
-      unfinished =
-        problem(first.place, "the definition that starts at '{first.text}' is never finished")
-      input.go_to(next)
-      return unfinished
-    }
-  }
-
-  input.go_to(stuck)
-  input.skip_to_definition_after(start)
-  found
-}
-
-// Whether the statement here goes past `stuck` before it ends or has a mistake. It isn't kept.
-fn reads_past(edit input: Stream, stuck: Size) -> Bool {
-  here = input.position
-  var program = Program {}, problems = List<Problem>(), position = Position.unknown
+// The position at which the statement at `start` ends or gets stuck. Nothing in it is kept.
+fn reach_of_statement(start: Stream) -> Size {
+  var input = start, program = Program {}, problems = List<Problem>(), position = Position.unknown
   parse_statement(edit input, edit program, edit problems, edit position) catch _ {}
-  is_past = input.position > stuck
-  input.go_to(here)
-  is_past
+  input.position
 }
 
 fn report_open_module(position: Position, edit problems: List<Problem>) {

@@ -2,9 +2,13 @@
 import ./source { Place, Problem, problem }
 import ./tokens { Kind, Token }
 
-pub type Stream { tokens: List<Token>, pub readonly position: Size = 0 }
+// It only borrows the tokens, so a copy is a cheap way to look elsewhere. The last is `:end`.
+pub type Stream { tokens: [Token], pub readonly position: Size = 0 }
 
-pub fn Stream.new(text: Str, file: Size) -> Stream { Stream { tokens: tokens.split(text, file) } }
+pub fn Stream.new(all: [Token]) -> Stream { Stream { tokens: all } }
+
+// Another stream, at a position that this one has had before.
+pub fn Stream.at(self, position: Size) -> Stream { Stream { tokens: @tokens, position } }
 
 pub fn Stream.peek(self) -> Token { @tokens[@position] }
 
@@ -18,9 +22,6 @@ pub fn Stream.is_at_end(self) -> Bool { @peek().kind is :end }
 pub fn Stream.advance(edit self) {
   if not @is_at_end() { @position += 1 }
 }
-
-// Takes a position that it has had before.
-pub fn Stream.go_to(edit self, position: Size) { @position = position }
 
 pub fn Stream.eat(edit self, text: Str) -> Bool {
   if not @is_at(text) { return false }
@@ -83,8 +84,6 @@ pub fn Stream.is_at_changes(self) -> Bool {
 }
 
 // Whether a line such as `bob Profile ::=` starts here, though its `::=` may start the next line.
-// ASN.1 has nothing that ends a definition, so this is how a missing brace is noticed, and where
-// parsing starts again after a mistake.
 pub fn Stream.is_at_definition(self) -> Bool {
   if not @peek().starts_line or @peek().kind is not :lower_name | :upper_name { return false }
   if @is_at("DEFINITIONS") or @is_at_module_option() { return false }
@@ -98,12 +97,4 @@ pub fn Stream.is_at_definition(self) -> Bool {
   }
 
   false
-}
-
-// Moves to the first definition after the one at `start`. A parser that missed the end of that one
-// may already have gone into the next, so this goes back, but not to before that one's `::=`.
-pub fn Stream.skip_to_definition_after(edit self, start: Size) {
-  @position = start + (@tokens[start..@position].find_where(token => token.text == "::=") else 0)
-  @advance()
-  while not @is_at_end() and not @is_at_definition() { @advance() }
 }
