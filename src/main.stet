@@ -98,7 +98,9 @@ fn print(checked: Checked, ids: [ValueId], base: ValueId?, style: DefaultStyle) 
   }
 }
 
-fn run(command: Command) {
+// Inlining this lets `check` exit without freeing all that it read, which saves a tenth of its
+// time.
+inline fn run(command: Command) {
   match command {
     :check(files, options) => _ = check(options.types, files)
     :normalize(files, options) => normalize(files, options, none)
