@@ -62,6 +62,8 @@ pub fn Comparer.is_same(edit self, type_id: TypeId, first: Value, second: Value)
   claim never panics except ["deep recursion", "deep values", printer.Printer.item]
   claim if result { @mean_the_same(type_id, first, second) }
   claim terminates
+
+  // A list goes through three more functions before its items come back here.
   decreases (weight(@defaults, first), 3)
 
   if first == second {

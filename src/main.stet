@@ -98,8 +98,7 @@ fn print(checked: Checked, ids: [ValueId], base: ValueId?, style: DefaultStyle) 
   }
 }
 
-// Inlining this lets `check` exit without freeing all that it read, which saves a tenth of its
-// time.
+// Inlined, this lets `check` exit without freeing what it read, which is a tenth of its work.
 inline fn run(command: Command) {
   match command {
     :check(files, options) => _ = check(options.types, files)

@@ -3,13 +3,13 @@
 part of printout
 
 // The form that a definition is read back in.
-type Form =
+type ReadAs =
   | printed  // as it is in the output
   | default  // as it's written
   | base     // an unprinted base, as it's written or in either normal form
   | shared   // any other value, as it's written, though another run may normalize it
 
-fn Printout.form_of(self, id: ValueId) -> Form {
+fn Printout.read_as(self, id: ValueId) -> ReadAs {
   if @ids.has(id) { return :printed }
   if @base == id { return :base }
   if @checked.program.values[id].role is :default { :default } else { :shared }
@@ -19,8 +19,8 @@ fn Printout.form_of(self, id: ValueId) -> Form {
 // they're made from, as far as the first printed values.
 fn Printout.read_with(self) -> Set<ValueId> {
   var starts = @default_ids()
-  if @base is some(base) and @form_of(base) is :base { starts.push(base) }
-  graph.reachable(starts, id => if @form_of(id) is :printed {
+  if @base is some(base) and @read_as(base) is :base { starts.push(base) }
+  graph.reachable(starts, id => if @read_as(id) is :printed {
     []
   } else {
     @checked.resolved.needs[id]
@@ -29,14 +29,14 @@ fn Printout.read_with(self) -> Set<ValueId> {
 
 // Whether the output needs only itself, since it leaves out no DEFAULT and has any base in it.
 fn Printout.is_self_contained(self, style: DefaultStyle) -> Bool {
-  style is :spell and not (@base is some(base) and @form_of(base) is :base)
+  style is :spell and not (@base is some(base) and @read_as(base) is :base)
 }
 
 // The definitions that have to be read before this one can be.
 fn Printout.needs_for_value(edit self, id: ValueId, style: DefaultStyle) -> List<ValueId> {
   claim every other in result { @takes(id, other, style) }
 
-  match @form_of(id) {
+  match @read_as(id) {
     :printed => @needs_of_text(id, style)
     :base => left_out(@value_in_full(id, :omit)).keys() + @checked.resolved.needs[id]
     :default | :shared => @checked.resolved.needs[id]
@@ -46,7 +46,7 @@ fn Printout.needs_for_value(edit self, id: ValueId, style: DefaultStyle) -> List
 // The definitions that the order of this one's sets may come from. For a printed value that's the
 // DEFAULTs of all its fields, since their order decides whether a field is left out.
 fn Printout.needs_for_order(self, id: ValueId) -> List<ValueId> {
-  match @form_of(id) {
+  match @read_as(id) {
     :printed => defaults_in(unsorted_form(@checked, id, :spell))
     :base | :shared =>
       left_out(unsorted_form(@checked, id, :omit)).keys() + @checked.resolved.needs[id]

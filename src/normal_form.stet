@@ -10,13 +10,8 @@ fn Printout.sorted_form(edit self, type_id: TypeId, written: Value, style: Defau
 
   types = @checked.types
   kept = if style is :omit { omitting.trim(edit @comparer, type_id, written) } else { written }
-  spell_or_omit(
-    types,
-    @sorted_defaults,
-    type_id,
-    sort_sets(types, @sorted_defaults, type_id, kept),
-    style,
-  )
+  sorted = sort_sets(types, @sorted_defaults, type_id, kept)
+  spell_or_omit(types, @sorted_defaults, type_id, sorted, style)
 }
 
 // This ties `value` to the claims of `sort_sets` and `spell_or_omit`. Under :omit, they may start
@@ -51,13 +46,8 @@ fn unsorted_form(checked: Checked, id: ValueId, style: DefaultStyle) -> Value {
   require id < checked.program.values.size
 
   type_id = checked.program.values[id].type_id
-  spell_or_omit(
-    checked.types,
-    checked.resolved.defaults,
-    type_id,
-    checked.resolved.values[id],
-    style,
-  )
+  written = checked.resolved.values[id]
+  spell_or_omit(checked.types, checked.resolved.defaults, type_id, written, style)
 }
 
 fn sort_sets(types: [Type], sorted_defaults: Defaults, type_id: TypeId, value: Value) -> Value {

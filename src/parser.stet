@@ -1,6 +1,6 @@
 // Parses the definitions in the input files.
 import ./notation
-import ./recovery { Failure }
+import ./recovery { FailedStatement }
 import ./source { Place, Problem, Rejected, Source, problem }
 import ./stream { Stream }
 import ./syntax { Definition, Named, Program }
@@ -42,7 +42,7 @@ fn parse_file(all: [Token], edit program: Program, edit problems: List<Problem>)
       }
 
       recovered = recovery.recover(
-        Failure { problem: found, previous, start, stuck: input },
+        FailedStatement { problem: found, previous, start, stuck: input },
         reach_of_statement,
       )
       problems.push(recovered.problem)

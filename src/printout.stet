@@ -3,7 +3,7 @@
 // A value is printed as changes to the base if it can be, and otherwise in full. Whatever is given
 // whole is in normal form (normal_form.stet). So that the output reads back, a few values keep
 // their written order (written_order.stet), and a few have their defaults spelled out
-// (loops.stet).
+// (loops.stet). printer.stet lays out the text of what's decided here.
 part normal_form, needs, written_order, loops
 
 import graph

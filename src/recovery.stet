@@ -11,7 +11,7 @@ import ./source { Place, Problem, problem }
 import ./stream { Stream }
 
 // A statement that couldn't be parsed.
-pub data Failure {
+pub data FailedStatement {
   problem: Problem,
   previous: Stream,  // at the statement before it, or at this one if that wasn't parsed either
   start: Stream,
@@ -29,24 +29,24 @@ pub fn refuse_unclosed_brace(input: Stream, opening: Place) {
 }
 
 // `reach` tries to parse a statement, and returns the position at which it ends or gets stuck.
-pub fn recover(failure: Failure, reach: fn(Stream) -> Size) -> Recovery {
-  overrun = overrun_definition(failure, reach)
-    else return Recovery { problem: failure.problem, position: next_definition(failure) }
+pub fn recover(failed: FailedStatement, reach: fn(Stream) -> Size) -> Recovery {
+  overrun = overrun_definition(failed, reach)
+    else return Recovery { problem: failed.problem, position: next_definition(failed) }
 
   // The statement before may only have parsed by taking the first words of the next definition.
-  unfinished = if overrun < failure.start.position { failure.previous } else { failure.start }
+  unfinished = if overrun < failed.start.position { failed.previous } else { failed.start }
   message = "the definition that starts at '{unfinished.peek().text}' is never finished"
   Recovery { problem: problem(unfinished.place(), message), position: overrun }
 }
 
 // The first definition that the parser ran into before the mistake, and that reads further by
 // itself.
-fn overrun_definition(failure: Failure, reach: fn(Stream) -> Size) -> Size? {
-  for position in failure.previous.position + 1..=failure.stuck.position {
-    here = failure.start.at(position)
+fn overrun_definition(failed: FailedStatement, reach: fn(Stream) -> Size) -> Size? {
+  for position in failed.previous.position + 1..=failed.stuck.position {
+    here = failed.start.at(position)
     was_run_into =
-      position != failure.start.position and here.place().offset <= failure.problem.place.offset
-    if was_run_into and here.is_at_definition() and reach(here) > failure.stuck.position {
+      position != failed.start.position and here.place().offset <= failed.problem.place.offset
+    if was_run_into and here.is_at_definition() and reach(here) > failed.stuck.position {
       return position
     }
   }
@@ -56,10 +56,10 @@ fn overrun_definition(failure: Failure, reach: fn(Stream) -> Size) -> Size? {
 
 // The first definition after the one that failed, or the end of the file. The parser may have gone
 // past its start, so this looks from the failed one's `::=`, or from its first word if it had none.
-fn next_definition(failure: Failure) -> Size {
-  var input = failure.start
-  while input.position < failure.stuck.position and not input.is_at("::=") { input.advance() }
-  if input.position == failure.stuck.position { input = failure.start }
+fn next_definition(failed: FailedStatement) -> Size {
+  var input = failed.start
+  while input.position < failed.stuck.position and not input.is_at("::=") { input.advance() }
+  if input.position == failed.stuck.position { input = failed.start }
 
   input.advance()
   while not input.is_at_end() and not input.is_at_definition() { input.advance() }
