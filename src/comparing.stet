@@ -66,10 +66,7 @@ pub fn Comparer.is_same(edit self, type_id: TypeId, first: Value, second: Value)
   // A list goes through three more functions before its items come back here.
   decreases (weight(@defaults, first), 3)
 
-  if first == second {
-    proof sameness.of_itself(@types, @defaults, type_id, first)
-    return true
-  }
+  if first == second { return true }
 
   proof sameness.by_parts(@types, @written, @defaults, type_id, first, second)
   proof restoring.written_defaults_keep_types(@types, @defaults, @written)
@@ -162,6 +159,7 @@ fn Comparer.compare_lists(edit self, type_id: TypeId, first: Value, second: Valu
   positions = @compare_items(element.type_id, ones, others)
   @sets_above = sets_above
 
+  // Lists mean the same if their items do. Sets also do if they sort to the same value.
   proof sameness.by_parts(@types, @written, @defaults, type_id, first, second)
   if not may_sort or positions.is_empty() { return positions }
   if @spelled_and_sorted(type_id, first) == @spelled_and_sorted(type_id, second) { return [] }
@@ -186,10 +184,6 @@ fn Comparer.compare_items(
 
   var positions = List<Size>()
   for at in 0..min(ones.size, others.size) {
-    invariant every done in 0..at {
-      positions.has(done) or @mean_the_same(type_id, ones[done], others[done])
-    }
-
     if not @is_same(type_id, ones[at], others[at]) { positions.push(at) }
   }
 

@@ -133,6 +133,7 @@ fn add_limits(program: Program, links: [Link], edit schema: Schema) {
 
   var problems = List<Problem>()
   for id, written in program.types {
+    // Each type starts with no limits, so its own come first.
     invariant every later in id..schema.size { schema[later].limits.is_empty() }
     invariant if problems.is_empty() {
       every done in 0..id { has_own_limits(program.types[done], schema[done]) }
@@ -171,6 +172,7 @@ fn follow_aliases(
 
   var aliases = List<(TypeId, Text)>(), id = start
   while lookups[id] is :pending {
+    // The next loop goes back along this trail.
     invariant is_trail(program, lookups, aliases, id)
 
     written = program.types[id]
