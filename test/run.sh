@@ -20,6 +20,19 @@ expect_text() {
 
 cp "$(dirname "$0")"/../examples/*.asn .
 
+expect_exit 0 "$PROGRAM" normalize first.asn
+diff - out <<'END'
+ann Subscriber ::= {
+  imsi "001010000000001",
+  services { voice, sms },
+  barred {
+    "00102",
+    "26201"
+  },
+  qci 9
+}
+END
+
 expect_exit 0 "$PROGRAM" check -t types.asn profiles.asn
 
 expect_exit 0 "$PROGRAM" normalize -t types.asn --defaults omit --value alice profiles.asn
